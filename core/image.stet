@@ -1,0 +1,95 @@
+// Grayscale images, and the windows that they are compared through.
+
+// A window is a square with this side, unless the image is too small to hold one.
+pub const window_side = 8
+
+// A rectangle of pixels. The image's top left pixel is at 0, 0.
+pub data Rect { left: Size, top: Size, width: Size, height: Size }
+
+// The first column past the rectangle.
+pub fn Rect.right(self) -> Int { @left + @width }
+
+// The first row past the rectangle.
+pub fn Rect.bottom(self) -> Int { @top + @height }
+
+pub fn Rect.has(self, x: Int, y: Int) -> Bool { @left <= x < @right() and @top <= y < @bottom() }
+
+// One byte for each pixel, from 0 for black to 255 for white, row by row from the top.
+pub type Image {
+  pub readonly width: Size,
+  pub readonly height: Size,
+  pub readonly pixels: List<u8>,
+} where pixels.size == width * height
+
+pub data WrongPixelCount { width: Int, height: Int, pixel_count: Size }
+
+pub WrongPixelCount is Shown {
+  fn text(self) -> Text {
+    "{@pixel_count} pixels don't make a {@width}x{@height} image"
+  }
+}
+
+pub fn Image.new(width: Size, height: Size, take pixels: List<u8>) -> Image fails WrongPixelCount {
+  claim fails == ((old pixels).size != width * height)
+  claim if succeeds {
+    result.width == width and result.height == height and result.pixels == old pixels
+  }
+
+  if i128(width) * i128(height) != pixels.size {
+    fail WrongPixelCount { width, height, pixel_count: pixels.size }
+  }
+
+  Image { width, height, pixels }
+}
+
+// Returns `count` pixels of row y, starting at the column `left`.
+pub fn Image.row(self, y: Size, left: Size, count: Size) -> [u8] {
+  require y < @height, left + count <= @width
+
+  claim result.size == count
+
+  start = y * @width + left
+  @pixels[start..start + count]
+}
+
+// The windows of an image. They all have one size, and there is one at each place where it fits.
+pub data Grid { window_width: Side, window_height: Side, across: Size, down: Size }
+
+pub type Side = Int where 1 <= it <= window_side
+
+pub fn Grid.new(width: Size, height: Size) -> Grid {
+  require width > 0, height > 0
+
+  window_width = min(width, window_side)
+  window_height = min(height, window_side)
+  Grid {
+    window_width,
+    window_height,
+    across: width - window_width + 1,
+    down: height - window_height + 1,
+  }
+}
+
+// The window whose top left pixel is at left, top.
+pub fn Grid.window(self, left: Size, top: Size) -> Rect {
+  Rect { left, top, width: @window_width, height: @window_height }
+}
+
+pub proof fn every_pixel_is_in_a_window(width: Size, height: Size, x: Size, y: Size) {
+  require x < width, y < height
+
+  spec grid = Grid.new(width, height)
+  spec left = min(x, grid.across - 1)
+  spec top = min(y, grid.down - 1)
+
+  claim 0 <= left < grid.across and 0 <= top < grid.down and grid.window(left, top).has(x, y)
+}
+
+pub proof fn every_window_is_in_the_image(width: Size, height: Size, left: Size, top: Size) {
+  require width > 0, height > 0
+  require left < Grid.new(width, height).across, top < Grid.new(width, height).down
+
+  spec window = Grid.new(width, height).window(left, top)
+
+  claim window.right() <= width and window.bottom() <= height
+}
