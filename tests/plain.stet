@@ -33,3 +33,43 @@ pub fn sums(before: Image, after: Image, window: Rect) -> Sums {
 
   total
 }
+
+// How far a score of the package's may be from the plain one. It scores a window in F32.
+pub const rounding = 1e-6
+
+// The textbook formula, from the pixels and not from their sums.
+pub fn window_score(before: Image, after: Image, window: Rect) -> F64 {
+  count = F64(window.width * window.height)
+  total = sums(before, after, window)
+  mean_a = F64(total.before) / count
+  mean_b = F64(total.after) / count
+
+  var variance_a = 0.0, variance_b = 0.0, covariance = 0.0
+  for y in window.top..window.top + window.height {
+    for x in window.left..window.left + window.width {
+      a = F64(before.pixels[y * before.width + x]) - mean_a
+      b = F64(after.pixels[y * after.width + x]) - mean_b
+      variance_a += a * a / count
+      variance_b += b * b / count
+      covariance += a * b / count
+    }
+  }
+
+  brightness = (2.0 * mean_a * mean_b + 6.5025) / (mean_a * mean_a + mean_b * mean_b + 6.5025)
+  structure = (2.0 * covariance + 58.5225) / (variance_a + variance_b + 58.5225)
+  brightness * structure
+}
+
+pub data ScoredWindow { window: Rect, score: F64 }
+
+pub fn scored_windows(before: Image, after: Image) -> List<ScoredWindow> {
+  windows(before.width, before.height).map(window => {
+    ScoredWindow { window, score: window_score(before, after, window) }
+  })
+}
+
+pub fn overall_score(scored: [ScoredWindow]) -> F64 {
+  var total = 0.0
+  for each in scored { total += each.score }
+  total / F64(scored.size)
+}
