@@ -3,20 +3,32 @@
 pub module
 
 import ./core/image { Grid }
+import ./core/regions { Flagged }
 import ./core/similarity
 import ./core/sums
 
 pub type Image = image.Image
 pub type Rect = image.Rect
+pub type Region = regions.Region
 pub type WrongPixelCount = image.WrongPixelCount
+
+// At this threshold, a lone pixel may move by 8 gray levels on any background, while one that flips
+// between black and white is flagged even in the busiest window.
+pub const default_threshold = 0.98
 
 pub data Comparison {
   // The mean of all the windows' scores, from -1 to 1. Only identical images score 1.
   score: F64,
+  // Where windows fell below the threshold, from the top.
+  regions: List<Region>,
 }
 
+// Whether the picture changed noticeably. Test this and not the score, in which a small change is
+// diluted by the rest of the image.
+pub fn Comparison.has_changed(self) -> Bool { not @regions.is_empty() }
+
 // Why a comparison was refused.
-pub type Problem = sizes_differ(Sizes)
+pub type Problem = sizes_differ(Sizes) | bad_threshold(F64)
 
 pub data Sizes { before_width: Size, before_height: Size, after_width: Size, after_height: Size }
 
@@ -27,12 +39,24 @@ Problem is Shown {
         before = "{sizes.before_width}x{sizes.before_height}"
         "the image was {before}, and is now {sizes.after_width}x{sizes.after_height}"
       }
+      :bad_threshold(threshold) => "the threshold is {threshold}, but has to be from -1 to 1"
     }
   }
 }
 
-// Scores every 8x8 window of two images of the same size.
-pub fn compare(before: Image, after: Image) -> Comparison fails Problem {
+// Scores every 8x8 window of two images of the same size, and puts boxes around those that score
+// below the threshold. A threshold of 1 flags every difference, and a lower one allows more.
+pub fn compare(before: Image, after: Image, threshold: F64 = default_threshold) -> Comparison
+    fails Problem {
+  spec is_same_size = before.width == after.width and before.height == after.height
+
+  claim succeeds == (is_same_size and -1.0 <= threshold <= 1.0)
+  claim if succeeds and before.pixels == after.pixels {
+    result.score == 1.0 and result.regions.is_empty()
+  }
+
+  // This refuses NaN too, which no score is below, so that every test would pass.
+  if not (-1.0 <= threshold <= 1.0) { fail :bad_threshold(threshold) }
   if before.width != after.width or before.height != after.height {
     fail :sizes_differ(Sizes {
       before_width: before.width,
@@ -43,14 +67,17 @@ pub fn compare(before: Image, after: Image) -> Comparison fails Problem {
   }
 
   // This is the commonest case, and it takes in empty images, which have no windows.
-  if before.pixels == after.pixels { return Comparison { score: 1.0 } }
+  if before.pixels == after.pixels { return Comparison { score: 1.0, regions: [] } }
 
   grid = Grid.new(before.width, before.height)
   whole = Rect { left: 0, top: 0, width: before.width, height: before.height }
   var shortfall = 0.0, scores = List<F32>.filled(whole.width.round_up(sums.lanes), 0.0)
-  sums.each_row(before, after, whole, (_, row) => {
+  var flagged = Flagged.new(grid, threshold)
+  sums.each_row(before, after, whole, (top, row) => {
     shortfall += similarity.score_row(row, grid, edit scores)
+    flagged.add_row(scores, whole.left, top)
   })
 
-  Comparison { score: 1.0 - shortfall / F64(grid.across * grid.down) }
+  score = 1.0 - shortfall / F64(grid.across * grid.down)
+  Comparison { score, regions: flagged.into_regions() }
 }

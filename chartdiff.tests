@@ -4,9 +4,9 @@ import ./tests/samples { Texture }
 type Width = Int where 1 <= it <= 40
 type Height = Int where 1 <= it <= 20
 
-test "identical images get a perfect score" {
+test "identical images get a perfect score and no regions" {
   picture = samples.textured(each(0, 1, 7, 33), each(0, 1, 8, 20), each(Texture.all), 1)
-  expect compare(picture, picture) == Comparison { score: 1.0 }
+  expect compare(picture, picture, each(0.98, 1.0)) == Comparison { score: 1.0, regions: [] }
 }
 
 test "scores that were worked out by hand" {
@@ -36,4 +36,75 @@ test "images of different sizes are refused, even with the same pixels" {
 
   message = "{compare(samples.flat(4, 6, 0), samples.flat(6, 4, 0)).score}" catch e { "{e}" }
   expect message == "the image was 4x6, and is now 6x4"
+}
+
+test "a threshold that isn't a possible score is refused" {
+  picture = samples.flat(9, 9, 0)
+  threshold = each(1.0000001, -1.0000001, 98.0, F64.nan(), F64.infinity())
+  expect compare(picture, picture, threshold) fails :bad_threshold(_)
+}
+
+expect "{Problem.bad_threshold(98.0)}" == "the threshold is 98, but has to be from -1 to 1"
+
+fn boxes(comparison: Comparison) -> List<Rect> { comparison.regions.map(region => region.box) }
+
+test "a changed pixel gets a box around the windows that hold it" {
+  blank = samples.flat(50, 40, 255)
+  comparison = compare(blank, samples.with_pixel(blank, 20, 10, 0))
+  expect comparison.has_changed()
+  expect boxes(comparison) == [Rect { left: 13, top: 3, width: 15, height: 15 }]
+}
+
+test "a change is found at any pixel, in an image of any shape" {
+  blank = samples.flat(each(1, 5, 8, 17, 24), each(1, 7, 8, 10), 255)
+  for y in 0..blank.height {
+    for x in 0..blank.width {
+      [box] = boxes(compare(blank, samples.with_pixel(blank, x, y, 0))) else panic("not one box")
+      expect box.has(x, y) and box.right() <= blank.width and box.bottom() <= blank.height
+    }
+  }
+}
+
+test "a score at the threshold passes, and one that's below it by any amount is flagged" {
+  (before, after) = (samples.flat(8, 8, 100), samples.flat(8, 8, 110))
+  score = compare(before, after, 1.0).regions[0].lowest_score
+  expect not compare(before, after, score).has_changed()
+  expect compare(before, after, score.nextafter(1.0)).has_changed()
+}
+
+test "a threshold of 1 flags the least difference, even in the busiest window" {
+  checks = samples.checks(8, 8)
+  comparison = compare(checks, samples.with_pixel(checks, each(0, 2, 4), 0, 254), 1.0)
+  expect comparison.has_changed() and comparison.score < 1.0
+  expect compare(samples.flat(8, 8, 255), samples.flat(8, 8, 254), 1.0).has_changed()
+}
+
+test "by default, a lone pixel may move by 8 levels on a flat background of any level" {
+  for level in 0..=247 {
+    dark = samples.flat(8, 8, u8(level))
+    light = samples.flat(8, 8, u8(level + 8))
+    expect not compare(dark, samples.with_pixel(dark, 3, 4, u8(level + 8))).has_changed()
+    expect not compare(light, samples.with_pixel(light, 3, 4, u8(level))).has_changed()
+  }
+}
+
+test "by default, a faint pixel passes and a flipped one is flagged, on any background" (
+  texture: Texture,
+  seed: u16,
+  place: (u8, u8),
+  level: u8,
+) {
+  (x, y) = (Int(place.0) % 12, Int(place.1) % 12)
+  background = samples.textured(12, 12, texture, seed)
+  with_level = samples.with_pixel(background, x, y, level)
+  nearby = if level < 128 { level + 8 } else { level - 8 }
+  expect not compare(with_level, samples.with_pixel(background, x, y, nearby)).has_changed()
+
+  black = samples.with_pixel(background, x, y, 0)
+  expect compare(black, samples.with_pixel(background, x, y, 255)).has_changed()
+}
+
+test "by default, a flipped pixel is flagged in the busiest window, at a corner" {
+  checks = samples.checks(20, 20)
+  expect compare(checks, samples.with_pixel(checks, 19, 19, 0)).has_changed()
 }

@@ -2,6 +2,7 @@
 // it shares no arithmetic with the package.
 
 import /core/image { Image, Rect }
+import /core/regions { Region }
 
 pub data Sums { before: Int = 0, after: Int = 0, squares: Int = 0, products: Int = 0 }
 
@@ -72,4 +73,40 @@ pub fn overall_score(scored: [ScoredWindow]) -> F64 {
   var total = 0.0
   for each in scored { total += each.score }
   total / F64(scored.size)
+}
+
+// Takes the first flagged window that's left, gathers all that it reaches, and puts a box around
+// them.
+pub fn regions(scored: [ScoredWindow], threshold: F64) -> List<Region> {
+  var left_over = scored.filter(each => each.score < threshold), found = List<Region>()
+  while not left_over.is_empty() {
+    var group: List<ScoredWindow> = [left_over.remove(0)], done = 0
+    while done < group.size {
+      window = group[done].window
+      group.append(left_over.filter(other => touch(window, other.window)))
+      left_over.retain(other => not touch(window, other.window))
+      done += 1
+    }
+
+    found.push(region_around(group))
+  }
+
+  found
+}
+
+fn touch(a: Rect, b: Rect) -> Bool {
+  (a.left - b.left).abs() <= a.width and (a.top - b.top).abs() <= a.height
+}
+
+fn region_around(group: [ScoredWindow]) -> Region {
+  var left = Int.max_value(), top = Int.max_value(), right = 0, bottom = 0, lowest_score = 1.0
+  for each in group {
+    left = min(left, each.window.left)
+    top = min(top, each.window.top)
+    right = max(right, each.window.left + each.window.width)
+    bottom = max(bottom, each.window.top + each.window.height)
+    lowest_score = min(lowest_score, each.score)
+  }
+
+  Region { box: Rect { left, top, width: right - left, height: bottom - top }, lowest_score }
 }

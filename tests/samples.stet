@@ -24,3 +24,14 @@ pub fn textured(width: Size, height: Size, texture: Texture, seed: Int) -> Image
     :faint_noise => u8(250 + rng.below(6))
   })
 }
+
+// A checkerboard with white at its top left. No window has a larger variance.
+pub fn checks(width: Size, height: Size) -> Image {
+  from_pixels(width, height, (x, y) => if (x + y) % 2 == 0 { 255 } else { 0 })
+}
+
+pub fn with_pixel(picture: Image, x: Size, y: Size, level: u8) -> Image {
+  var pixels = picture.pixels
+  pixels[y * picture.width + x] = level
+  Image.new(picture.width, picture.height, pixels) catch _ { panic("the size hasn't changed") }
+}
