@@ -2,6 +2,7 @@
 
 pub module
 
+import ./core/changes
 import ./core/image { Grid }
 import ./core/regions { Flagged }
 import ./core/similarity
@@ -70,13 +71,14 @@ pub fn compare(before: Image, after: Image, threshold: F64 = default_threshold) 
   if before.pixels == after.pixels { return Comparison { score: 1.0, regions: [] } }
 
   grid = Grid.new(before.width, before.height)
-  whole = Rect { left: 0, top: 0, width: before.width, height: before.height }
-  var shortfall = 0.0, scores = List<F32>.filled(whole.width.round_up(sums.lanes), 0.0)
-  var flagged = Flagged.new(grid, threshold)
-  sums.each_row(before, after, whole, (top, row) => {
-    shortfall += similarity.score_row(row, grid, edit scores)
-    flagged.add_row(scores, whole.left, top)
-  })
+  var shortfall = 0.0, flagged = Flagged.new(grid, threshold)
+  for area in changes.changed_areas(before, after) {
+    var scores = List<F32>.filled(area.width.round_up(sums.lanes), 0.0)
+    sums.each_row(before, after, area, (top, row) => {
+      shortfall += similarity.score_row(row, grid, edit scores)
+      flagged.add_row(scores, area.left, top)
+    })
+  }
 
   score = 1.0 - shortfall / F64(grid.across * grid.down)
   Comparison { score, regions: flagged.into_regions() }

@@ -1,3 +1,4 @@
+import ./tests/agreement
 import ./tests/plain
 import ./tests/samples { Texture }
 
@@ -107,4 +108,30 @@ test "by default, a faint pixel passes and a flipped one is flagged, on any back
 test "by default, a flipped pixel is flagged in the busiest window, at a corner" {
   checks = samples.checks(20, 20)
   expect compare(checks, samples.with_pixel(checks, 19, 19, 0)).has_changed()
+}
+
+type Length = Int where 1 <= it <= 80
+type Count = Int where 0 <= it <= 12
+type Percent = Int where 0 <= it <= 100
+
+test "scattered changes get the plain version's score and boxes" (
+  size: (Length, Length),
+  texture: Texture,
+  count: Count,
+  percent: Percent,
+  seed: u16,
+) {
+  before = samples.textured(size.0, size.1, texture, seed)
+  after = samples.speckled(before, count, Int(seed) + 1)
+  expect agreement.holds(before, after, F64(percent) / 100.0)
+}
+
+test "so does a change on either side of the seam between two bands" {
+  blank = samples.flat(20, 50, 255)
+  expect agreement.holds(blank, samples.with_pixel(blank, 9, each(30..42), 0), default_threshold)
+}
+
+test "so do many changes, side by side in several bands" {
+  before = samples.flat(150, 110, 255)
+  expect agreement.holds(before, samples.speckled(before, 25, each(0..4)), default_threshold)
 }

@@ -36,7 +36,8 @@ pub fn Flagged.new(grid: Grid, threshold: F64) -> Flagged {
   Flagged { grid, cutoff }
 }
 
-// Flags the low scores in a row of windows, of which the first is at left, top.
+// Flags the low scores in a row of windows, of which the first is at left, top. Rows may come in
+// any order, but the parts of one row have to come from left to right.
 pub simd fn Flagged.add_row(edit self, scores: [F32], left: Size, top: Size) {
   require scores.size % window_side == 0
 
@@ -75,6 +76,8 @@ inline fn Flagged.add_run(edit self, first: Size, last: Size, top: Size, lowest:
 
 // Returns a region for each connected group of runs, in the reading order of their first windows.
 pub fn Flagged.into_regions(take self) -> List<Region> {
+  @runs.sort_by_int(run => run.box.top)
+
   var regions = List<Region>(), places = List<Size>.filled(@runs.size, 0)
   for i, first in first_of_groups(@runs) {
     if first == i {

@@ -35,3 +35,10 @@ pub fn with_pixel(picture: Image, x: Size, y: Size, level: u8) -> Image {
   pixels[y * picture.width + x] = level
   Image.new(picture.width, picture.height, pixels) catch _ { panic("the size hasn't changed") }
 }
+
+// Gives the picture `count` pixels at random places, with random levels.
+pub fn speckled(picture: Image, count: Size, seed: Int) -> Image {
+  var rng = random.new(seed), pixels = picture.pixels
+  for _ in 0..count { pixels[rng.below(pixels.size)] = u8(rng.below(256)) }
+  Image.new(picture.width, picture.height, pixels) catch _ { panic("the size hasn't changed") }
+}

@@ -1,0 +1,26 @@
+// Checks a whole comparison against the plain version.
+
+import chartdiff { Image }
+import ./plain
+
+// Whether the boxes are the plain version's exactly, and the scores to within rounding.
+pub fn holds(before: Image, after: Image, rough_threshold: F64) -> Bool {
+  scored = plain.scored_windows(before, after)
+
+  // A window that's within rounding of the threshold could rightly fall on either side of it.
+  var threshold = rough_threshold
+  while scored.any(each => (each.score - threshold).abs() <= plain.rounding) {
+    threshold -= plain.rounding
+  }
+
+  found = chartdiff.compare(before, after, threshold)
+  expected = plain.regions(scored, threshold)
+  if found.regions.map(region => region.box) != expected.map(region => region.box) { return false }
+  for i, region in found.regions {
+    if not is_close(region.lowest_score, expected[i].lowest_score) { return false }
+  }
+
+  is_close(found.score, plain.overall_score(scored))
+}
+
+fn is_close(a: F64, b: F64) -> Bool { (a - b).abs() <= plain.rounding }
