@@ -28,6 +28,20 @@ pub data Comparison {
 // diluted by the rest of the image.
 pub fn Comparison.has_changed(self) -> Bool { not @regions.is_empty() }
 
+// A report for a failing test, with a line for each region.
+Comparison is Shown {
+  fn text(self) -> Text {
+    var report = "score {@score.to_fixed(6)}, {@regions.size.with_noun("region", "regions")}"
+    for region in @regions {
+      box = region.box
+      report.add("\n  {box.width}x{box.height} at ({box.left}, {box.top})")
+      report.add(", lowest score {region.lowest_score.to_fixed(3)}")
+    }
+
+    report
+  }
+}
+
 // Why a comparison was refused.
 pub type Problem = sizes_differ(Sizes) | bad_threshold(F64)
 
