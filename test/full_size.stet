@@ -1,0 +1,37 @@
+// Compares the package with the plain version on images of a million pixels. A script is built with
+// optimization, so this runs the real vector instructions, where the other tests go a lane at a
+// time.
+
+import chartdiff { Rect }
+import /demo/charts { Chart }
+import /tests/agreement
+import /tests/samples
+import /tests/vector_sums
+
+fn check(title: Str, holds: Bool) {
+  if not holds { panic("failed: {title}") }
+  Console.print("ok: {title}")
+}
+
+fn main() {
+  chart = charts.made_up(7)
+  var bars = chart.bars
+  bars[4] += 2
+  edited = Chart { ..chart, bars, first_year: 2016, bar_level: 112 }
+  check("an edited chart", agreement.holds(chart.render(), edited.render(), 0.98))
+
+  noise = samples.textured(1003, 997, :noise, 1)
+  other_noise = samples.textured(1003, 997, :black_and_white, 2)
+  whole = Rect { left: 0, top: 0, width: 1003, height: 997 }
+  check("the sums of noise", vector_sums.agree(noise, other_noise, whole))
+  check("the score of noise", agreement.holds(noise, other_noise, -0.45))
+  check(
+    "every window flagged",
+    chartdiff.compare(noise, other_noise).regions.map(region => region.box) == [whole],
+  )
+
+  for (width, height) in [(1_000_000, 1), (1, 1_000_000), (111_111, 9)] {
+    strip = samples.textured(width, height, :faint_noise, 3)
+    check("a {width}x{height} strip", agreement.holds(strip, samples.speckled(strip, 100, 4), 0.98))
+  }
+}
