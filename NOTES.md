@@ -11,6 +11,10 @@
 3. The vector code's window sums are exactly those of a plain version that visits one window at a
    time, and the scores differ only by rounding.
 4. Every window that falls below my threshold is inside a box, and no box is larger than its windows.
-5. By default, one faintly different pixel never fails my test, and one that flips between black and
-   white always does.
+5. By default, one faintly different pixel in a chart never fails my test, and one that flips between
+   black and white always does.
 6. A comparison that makes no sense, such as one of different sizes, is refused and never passes.
+
+## Other rules
+- Two empty images of the same width and height are identical. A 0x2 and a 0x3 differ in size.
+- Regions whose boxes have the same top are listed by their leftmost window on that row.

@@ -1,4 +1,87 @@
 # chartdiff
 
-A package that compares two renderings of a chart by structural similarity, and tells a test whether
-the picture changed noticeably, and where.
+A Stet package that compares two renderings of a chart by structural similarity (SSIM), and tells a
+test whether the picture changed noticeably, and where. One faintly different pixel passes. A moved
+bar or a wrong digit in an axis label doesn't.
+
+## Using it
+
+Add it to your project with `stet add PATH/TO/THIS/FOLDER charts/chartdiff`. Then, in a test file:
+
+```stet
+import charts/chartdiff { Image }
+
+// Your own renderer goes here: one gray byte for each pixel, row by row from the top.
+fn render(dot_level: u8) -> Image {
+  var pixels = List.filled(200 * 100, u8(255))
+  pixels[50 * 200 + 120] = dot_level
+  Image.new(200, 100, pixels)
+}
+
+test "a faint dot goes unnoticed" {
+  expect chartdiff.compare(render(255), render(250)).regions == []
+}
+
+test "a black dot is found" {
+  comparison = chartdiff.compare(render(255), render(0))
+  expect comparison.has_changed()
+  expect "{comparison}" == "score 0.996631, 1 region\n  15x15 at (113, 43), lowest score 0.055"
+}
+```
+
+| Name | What it is |
+|-|-|
+| `Image.new(width, height, pixels)` | Makes an image. It fails unless there are `width * height` pixels. |
+| `compare(before, after, threshold = 0.98)` | Returns a `Comparison`. It fails if the sizes differ, or the threshold isn't from -1 to 1. |
+| `comparison.has_changed()` | Whether there are any regions. Test this, since a small change hardly moves the score. |
+| `comparison.score` | The mean score of all the windows, from -1 to 1. Identical images score 1. |
+| `comparison.regions` | Each has a `box` (`left`, `top`, `width`, `height`, in pixels) and its windows' `lowest_score`. |
+
+demo/main.stet edits a made-up bar chart in a few ways, and prints the report on each:
+
+    stet build demo/main.stet -o tmp/demo && tmp/demo
+
+## How it decides
+
+- **Windows** are 8x8 and unweighted, and there is one at every position where it fits, up to the very
+  edges. In an image narrower or shorter than 8 pixels, the window shrinks to fit.
+- **A window is flagged** if its score is below the threshold. At the default of 0.98, a lone pixel in
+  a full-size window may move by 8 gray levels, and one that flips between black and white is always
+  flagged. Go lower to allow more. A threshold of 1 flags every difference.
+- **Flagged windows that overlap or touch,** even at a corner, make one region. Its box is the smallest
+  around them, so it reaches up to 7 pixels past the change. Regions are listed from the top, and the
+  boxes of two separate changes may overlap.
+- **Brightness is judged by ratio,** as SSIM does. By default, a whole blank area may go from 255 to
+  215 unflagged, while one that goes from 0 to 1 is flagged. Use a higher threshold if shades matter.
+
+## Speed
+
+Areas where no pixel changed are skipped. In the rest, running integer sums give the means, variances
+and covariances of 16 neighboring windows at a time, with vector instructions. This is what a hundred
+pairs of 1250x800 charts took on one core of an AMD EPYC:
+
+| The change | AVX-512 | AVX2 |
+|-|-:|-:|
+| One bar and the labels | 0.03 s | 0.02 s |
+| Faint noise on every pixel | 0.09 s | 0.15 s |
+| Every window flagged | 0.19 s | 0.23 s |
+
+    stet build bench/main.stet -o tmp/bench && tmp/bench
+
+## What's proved, and what's tested
+
+Proved, of every call that returns:
+- Identical images get a score of exactly 1 and no regions.
+- `compare` fails exactly when the sizes differ or the threshold isn't from -1 to 1, and `Image.new`
+  exactly when the pixel count is wrong.
+- The grid of windows covers every pixel, and stays inside the image. That each of its windows with a
+  changed pixel then gets scored is only tested.
+
+Tested against a plain version that visits one window at a time (tests/plain.stet), on generated
+images and on the built code at a million pixels:
+- The window sums are exactly the same.
+- Each score is within 0.000001.
+- The boxes are exactly the same, unless a window's score is within that much of the threshold.
+
+What the default threshold lets through is only tested too. Indexes and sizes that aren't proved safe
+are checked at run time.

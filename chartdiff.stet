@@ -13,7 +13,7 @@ pub type Rect = image.Rect
 pub type Region = regions.Region
 pub type WrongPixelCount = image.WrongPixelCount
 
-// At this threshold, a lone pixel may move by 8 gray levels on any background, while one that flips
+// At this threshold, a lone pixel in an 8x8 window may move by 8 gray levels, while one that flips
 // between black and white is flagged even in the busiest window.
 pub const default_threshold = 0.98
 

@@ -105,6 +105,11 @@ test "by default, a faint pixel passes and a flipped one is flagged, on any back
   expect compare(black, samples.with_pixel(background, x, y, 255)).has_changed()
 }
 
+test "brightness is judged by ratio, as the README says" {
+  expect not compare(samples.flat(8, 8, 255), samples.flat(8, 8, 215)).has_changed()
+  expect compare(samples.flat(8, 8, 0), samples.flat(8, 8, 1)).has_changed()
+}
+
 test "by default, a flipped pixel is flagged in the busiest window, at a corner" {
   checks = samples.checks(20, 20)
   expect compare(checks, samples.with_pixel(checks, 19, 19, 0)).has_changed()
