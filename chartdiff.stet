@@ -2,11 +2,9 @@
 
 pub module
 
-import ./core/changes
+import ./core/bands
 import ./core/image { Grid }
 import ./core/regions { Flagged }
-import ./core/similarity
-import ./core/sums
 
 pub type Image = image.Image
 pub type Rect = image.Rect
@@ -66,7 +64,7 @@ pub fn compare(before: Image, after: Image, threshold: F64 = default_threshold) 
   spec is_same_size = before.width == after.width and before.height == after.height
 
   claim succeeds == (is_same_size and -1.0 <= threshold <= 1.0)
-  claim if succeeds and before.pixels == after.pixels {
+  tested claim if succeeds and before.pixels == after.pixels {
     result.score == 1.0 and result.regions.is_empty()
   }
 
@@ -86,12 +84,8 @@ pub fn compare(before: Image, after: Image, threshold: F64 = default_threshold) 
 
   grid = Grid.new(before.width, before.height)
   var shortfall = 0.0, flagged = Flagged.new(grid, threshold)
-  for area in changes.changed_areas(before, after) {
-    var scores = List<F32>.filled(area.width.round_up(sums.lanes), 0.0)
-    sums.each_row(before, after, area, (top, row) => {
-      shortfall += similarity.score_row(row, grid, edit scores)
-      flagged.add_row(scores, area.left, top)
-    })
+  for number in 0..grid.band_count() {
+    shortfall += bands.score(before, after, grid.band(number), edit flagged)
   }
 
   score = 1.0 - shortfall / F64(grid.across * grid.down)

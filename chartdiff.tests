@@ -132,8 +132,9 @@ test "scattered changes get the plain version's score and boxes" (
 }
 
 test "so does a change on either side of the seam between two bands" {
-  blank = samples.flat(20, 50, 255)
-  expect agreement.holds(blank, samples.with_pixel(blank, 9, each(30..42), 0), default_threshold)
+  blank = samples.flat(20, 80, 255)
+  y = Grid.new(20, 80).band(1).top + each(-2..10)
+  expect agreement.holds(blank, samples.with_pixel(blank, 9, y, 0), default_threshold)
 }
 
 test "so do many changes, side by side in several bands" {

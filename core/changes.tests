@@ -4,29 +4,30 @@ import /tests/samples
 type Length = Int where 1 <= it <= 90
 type Count = Int where 0 <= it <= 12
 
-fn Rect.holds(self, other: Rect) -> Bool {
-  @has(other.left, other.top) and @has(other.right() - 1, other.bottom() - 1)
+// The rows of windows that are found to have changed, for each strip of each band.
+fn changed_windows(before: Image, after: Image) -> List<List<u64>> {
+  grid = Grid.new(before.width, before.height)
+  List.filled_by(grid.band_count(), number => {
+    changes = Changes.new(before, after, grid.band(number))
+    List.filled_by(grid.strip_count(), strip => changes.windows(strip))
+  })
 }
 
-test "a changed window is in exactly one area, and no window is in two" (
-  width: Length,
-  height: Length,
-  count: Count,
-  seed: u16,
-) {
+test "every changed window is found" (width: Length, height: Length, count: Count, seed: u16) {
   before = samples.flat(width, height, 0)
   after = samples.speckled(before, count, seed)
-  areas = changed_areas(before, after)
+  found = changed_windows(before, after)
+  band_rows = Grid.new(width, height).band(0).rows
   for window in plain.windows(width, height) {
-    holders = areas.count(area => area.holds(window))
-    expect holders <= 1
-    if plain.sums(before, after, window).after > 0 { expect holders == 1 }
+    if plain.sums(before, after, window).after == 0 { continue }
+    expect found[window.top / band_rows][window.left / lanes] & rows.only(window.top % band_rows)
+      != 0
   }
 }
 
 test "only the surroundings of a change are scored" {
-  blank = samples.flat(200, 100, 255)
-  expect changed_areas(blank, blank) == []
-  expect changed_areas(blank, samples.with_pixel(blank, 100, 50, 254))
-    == [Rect { left: 93, top: 32, width: 15, height: 39 }]
+  blank = samples.flat(70, 100, 255)
+  expect changed_windows(blank, blank) == [[0, 0, 0, 0], [0, 0, 0, 0]]
+  expect changed_windows(blank, samples.with_pixel(blank, 36, 20, 254))
+    == [[0, 0xff << 13, 0xff << 13, 0], [0, 0, 0, 0]]
 }

@@ -75,6 +75,33 @@ pub fn Grid.window(self, left: Size, top: Size) -> Rect {
   Rect { left, top, width: @window_width, height: @window_height }
 }
 
+// Windows are scored in bands. A band's pixels span at most 64 rows, so that a set of its rows is a
+// u64, with bit 0 for the top one. A row of windows goes by the row of its top pixels.
+pub const max_band_rows = 64 - (window_side - 1)
+
+// Some whole rows of windows.
+pub data Band { top: Size, rows: Int where 1 <= it <= max_band_rows }
+
+pub fn Grid.band_count(self) -> Size { @down.ceil_div(max_band_rows) }
+
+pub fn Grid.band(self, number: Size) -> Band {
+  require number < @band_count()
+
+  top = number * max_band_rows
+  Band { top, rows: min(max_band_rows, @down - top) }
+}
+
+// How many rows of pixels the band's windows cover.
+pub fn Grid.pixel_rows(self, band: Band) -> RowCount { band.rows + @window_height - 1 }
+
+pub type RowCount = Int where 1 <= it <= 64
+
+// A band is cut into strips of this many windows across, which are worked on at once: one AVX-512
+// vector, or two of AVX2.
+pub const lanes = 16
+
+pub fn Grid.strip_count(self) -> Size { @across.ceil_div(lanes) }
+
 pub proof fn every_pixel_is_in_a_window(width: Size, height: Size, x: Size, y: Size) {
   require x < width, y < height
 

@@ -21,3 +21,16 @@ test "a window shrinks to fit a small image" {
   expect Grid.new(3, 20) == Grid { window_width: 3, window_height: 8, across: 1, down: 13 }
   expect Grid.new(1, 1) == Grid { window_width: 1, window_height: 1, across: 1, down: 1 }
 }
+
+test "the bands take in each row of windows once" {
+  for height in 1..=500 {
+    grid = Grid.new(1, height)
+    var next = 0
+    for number in 0..grid.band_count() {
+      expect grid.band(number).top == next
+      next += grid.band(number).rows
+    }
+
+    expect next == grid.down
+  }
+}

@@ -1,6 +1,7 @@
 import /tests/plain
 import /tests/samples { Texture }
-import ./image { Image, Rect }
+import /tests/vector_sums
+import ./image { Grid, Image, Rect }
 
 type Width = Int where 1 <= it <= 40
 type Height = Int where 1 <= it <= 12
@@ -8,11 +9,11 @@ type Height = Int where 1 <= it <= 12
 // The score of each window, in reading order.
 fn window_scores(before: Image, after: Image) -> List<F32> {
   grid = Grid.new(before.width, before.height)
+  area = i32(grid.window_width * grid.window_height)
+  var found = List<F32>.filled(grid.across * grid.down, 0.0)
   whole = Rect { left: 0, top: 0, width: before.width, height: before.height }
-  var found = List<F32>(), scores = List<F32>.filled(before.width.round_up(lanes), 0.0)
-  sums.each_row(before, after, whole, (_, row) => {
-    _ = score_row(row, grid, edit scores)
-    found.extend(scores[..grid.across])
+  vector_sums.each_window(before, after, whole, (window, row, lane) => {
+    found[window.top * grid.across + window.left] = scores(row, area)[lane]
   })
 
   found

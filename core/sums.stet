@@ -1,122 +1,161 @@
-// Adds up the pixels of every window, in integers and with vector instructions.
+// Adds up the pixels of every window in a strip, in integers and with vector instructions.
 //
-// Each column keeps a running total over the rows that the windows span. Moving down a row adds one
-// pixel to it and takes one away, and a window's sum is then that of eight neighboring totals.
+// Each lane has one column of windows. Going down the strip, it adds its eight pixels of each row
+// to running totals, and a window's sums are what those have gained over the last eight rows.
 //
-// The largest sum is 2 * 64 * 255^2, which is under 2^23, so nothing here wraps. The wrapping
-// operators only keep overflow guards out of the vector loops.
+// The arithmetic is written in the shapes that become dot-product instructions, which multiply and
+// add four bytes or two 16-bit halves in each lane. Check `stet asm` after changing it.
+//
+// A window's largest sum is 2 * 64 * 255^2, which is under 2^23. Only the running total of the
+// levels can wrap, and its differences are still exact.
 
-import ./image { Grid, Image, Rect }
+import ./image { Grid, Image, Band, lanes, window_side }
+import ./rows { Row }
 
-// How many neighboring windows are worked on at once: one AVX-512 vector, or two of AVX2.
-pub const lanes = 16
+pub type Lanes = [i32; lanes]
 
-type Lanes = [i32; lanes]
-
-// Sums for a row of columns or windows, from the left. Each list is padded with zeros to a multiple
-// of `lanes`.
+// Sums for a row of a strip's windows, from the left.
 pub data Sums {
-  // The sums of the before pixels and of the after pixels. Each is under 2^14, so they share a lane
-  // and one addition does both. `before_sum` and `after_sum` take them apart.
-  levels: List<i32>,
+  // The sums of the before pixels and of the after pixels. Each is under 2^14, so they share a
+  // lane. `before_sum` and `after_sum` take them apart.
+  levels: Lanes = [0; lanes],
   // The sum of before^2 + after^2. Similarity needs the two variances only as their total.
-  squares: List<i32>,
+  squares: Lanes = [0; lanes],
   // The sum of before * after.
-  products: List<i32>,
-} where squares.size == levels.size and products.size == levels.size
+  products: Lanes = [0; lanes],
+}
 
-pub inline fn before_sum(levels: i32) -> i32 { levels & 0xffff }
+pub inline fn before_sum(levels: i32) -> i32 { i16.wrap(levels) }
 
 pub inline fn after_sum(levels: i32) -> i32 { levels >> 16 }
 
-fn Sums.zeros(count: Size) -> Sums {
-  zeros = List<i32>.filled(count.round_up(lanes), 0)
-  Sums { levels: zeros, squares: zeros, products: zeros }
+// Multiplies the two lanes' low halves and their high halves, and adds the products.
+pub inline fn dot_halves(x: i32, y: i32) -> i32 {
+  i32(i16.wrap(x)) * i32(i16.wrap(y)) +% (x >> 16) * (y >> 16)
 }
 
-// Visits each row of the windows that lie wholly inside `area`, from the top. `visit` gets the
-// row's y, and sums whose first item is for the window at the area's left edge. The area has to
-// hold a whole window of the images' grid.
-pub fn each_row(before: Image, after: Image, area: Rect, visit: fn(Size, Sums)) {
+// A row of a strip's windows covers 23 pixels, which are loaded as this many.
+const load_size = 32
+
+// The pixels of both images, from a strip's top left corner on. Each row is `stride` after the
+// last.
+pub data Strip { before: [u8], after: [u8], stride: Size } where after.size == before.size
+
+// Returns the strip where it lies in the images, unless loading its rows would run past their end,
+// or its windows aren't full size. Lanes past the right edge get pixels from the next row.
+pub inline fn Strip.in_place(before: Image, after: Image, band: Band, left: Size) -> Strip? {
   require before.width == after.width, before.height == after.height
-  require area.width > 0, area.right() <= before.width
-  require area.height > 0, area.bottom() <= before.height
 
-  grid = Grid.new(area.width, area.height)
-  blank = List<u8>.filled(area.width, 0)
-  var columns = Sums.zeros(area.width), windows = Sums.zeros(area.width)
-  for y in area.top..area.bottom() {
-    new_before = before.row(y, area.left, area.width)
-    new_after = after.row(y, area.left, area.width)
-    leaving = y - grid.window_height
-    if leaving < area.top {
-      columns.slide(new_before, new_after, blank, blank)
-    } else {
-      old_before = before.row(leaving, area.left, area.width)
-      old_after = after.row(leaving, area.left, area.width)
-      columns.slide(new_before, new_after, old_before, old_after)
-    }
-
-    top = leaving + 1
-    if top >= area.top {
-      add_across(columns.levels, grid.across, edit windows.levels)
-      add_across(columns.squares, grid.across, edit windows.squares)
-      add_across(columns.products, grid.across, edit windows.products)
-      visit(top, windows)
-    }
-  }
+  start = band.top * before.width + left
+  end = start + (band.rows + window_side - 2) * before.width + load_size
+  if before.width < window_side or end > before.pixels.size { return none }
+  Strip { before: before.pixels[start..end], after: after.pixels[start..end], stride: before.width }
 }
 
-// Adds a new row of each image to the columns' totals, and takes an old row away.
-simd fn Sums.slide(
-  edit self,
-  new_before: [u8],
-  new_after: [u8],
-  old_before: [u8],
-  old_after: [u8],
-) {
-  require new_after.size == new_before.size, new_before.size <= @levels.size
-  require old_before.size == new_before.size, old_after.size == new_before.size
+// A copy of a strip with zeros beyond the images' edges. They add nothing to any sum, so a window
+// that has shrunk to fit can be summed as a full one.
+pub type Padded { before: [u8; 64 * load_size], after: [u8; 64 * load_size] }
 
-  for x in 0..new_before.size {
-    (a, b) = (i32(new_before[x]), i32(new_after[x]))
-    (old_a, old_b) = (i32(old_before[x]), i32(old_after[x]))
-    @levels[x] = @levels[x] +% (a - old_a + (b - old_b) * 0x1_0000)
-    @squares[x] = @squares[x] +% ((a - old_a) * (a + old_a) + (b - old_b) * (b + old_b))
-    @products[x] = @products[x] +% (a * b - old_a * old_b)
-  }
-}
-
-// Sets each of the first `count` windows to the sum of the eight columns that start there, and the
-// rest to zero. A window of a narrower image needs no special case, since the padding adds nothing.
-//
-// It goes from right to left, and doubles the span three times in registers. That's several times
-// faster than loading the columns at eight offsets.
-simd fn add_across(columns: [i32], count: Size, edit windows: [i32]) {
-  require windows.size == columns.size, count <= windows.size
-
-  var next_ones: Lanes = [0; lanes], next_twos: Lanes = [0; lanes], next_fours: Lanes = [0; lanes]
-  for block in reverse 0..columns.size / lanes {
-    at = block * lanes
-    var ones: Lanes = [0; lanes]
-    for k in 0..lanes { ones[k] = columns[at + k] }
-    twos = add_shifted(ones, next_ones, 1)
-    fours = add_shifted(twos, next_twos, 2)
-    eights = add_shifted(fours, next_fours, 4)
-    for k in 0..lanes { windows[at + k] = eights[k] }
-    (next_ones, next_twos, next_fours) = (ones, twos, fours)
+pub inline fn Padded.new(before: Image, after: Image, band: Band, left: Size) -> Padded {
+  var padded = Padded { before: [0; 64 * load_size], after: [0; 64 * load_size] }
+  count = min(load_size, before.width - left)
+  for y in 0..Grid.new(before.width, before.height).pixel_rows(band) {
+    padded.before[y * load_size..][..count].copy_from(before.row(band.top + y, left, count))
+    padded.after[y * load_size..][..count].copy_from(after.row(band.top + y, left, count))
   }
 
-  windows[count..].fill(0)
+  padded
 }
 
-// Adds to each lane the one that is `step` to its right, where `next` continues `row`.
-inline fn add_shifted(row: Lanes, next: Lanes, step: Int) -> Lanes {
-  require 0 < step < lanes
+pub inline fn Padded.strip(self) -> Strip {
+  Strip { before: @before, after: @after, stride: load_size }
+}
 
+// The running totals as they were at each of the last eight rows. It's only scratch space.
+pub type History = [Sums; window_side]
+
+// Visits the rows of windows in `wanted`, from the top. The set can't have gaps.
+pub inline fn Strip.each_row(self, wanted: u64, edit history: History, visit: fn(Row, Sums)) {
+  require wanted != 0
+
+  var totals = Sums {}, oldest = 0
+  first = rows.first(wanted)
+  for i in 0..window_side - 1 {
+    history[i] = totals
+    totals.add_row(self, first + i)
+  }
+
+  history[window_side - 1] = totals
+  rows.each_in(wanted, top => {
+    totals.add_row(self, top + window_side - 1)
+    window = totals.since(history[oldest])
+    history[oldest] = totals
+    oldest = (oldest + 1) % window_side
+    visit(top, window)
+  })
+}
+
+// The instruction multiplies an unsigned byte by a signed one, so the running totals of squares and
+// products are kept with 128 taken off each second factor. `since` makes up for that.
+inline fn Sums.add_row(edit self, strip: Strip, y: Size) {
+  before = load(strip.before, y * strip.stride)
+  after = load(strip.after, y * strip.stride)
+  (a, next_a) = (fours(before, 0), fours(before, 4))
+  (b, next_b) = (fours(after, 0), fours(after, 4))
+
+  ones = [i8(1); 4 * lanes]
+  after_levels = add_dots(add_dots([0; lanes], b, ones), next_b, ones)
+  for k in 0..lanes { @levels[k] = @levels[k] +% (after_levels[k] <<% 16) }
+  @levels = add_dots(add_dots(@levels, a, ones), next_a, ones)
+  @squares = add_dots(add_dots(@squares, a, less_128(a)), next_a, less_128(next_a))
+  @squares = add_dots(add_dots(@squares, b, less_128(b)), next_b, less_128(next_b))
+  @products = add_dots(add_dots(@products, a, less_128(b)), next_a, less_128(next_b))
+}
+
+// Returns the true sums of the rows that were added since the totals were `earlier`.
+inline fn Sums.since(self, earlier: Sums) -> Sums {
+  var sums = Sums {}
+  for k in 0..lanes {
+    levels = @levels[k] -% earlier.levels[k]
+    sums.levels[k] = levels
+    sums.squares[k] = @squares[k] -% earlier.squares[k] +% dot_halves(levels, 128 * 0x1_0001)
+    sums.products[k] = @products[k] -% earlier.products[k] +% dot_halves(levels, 128)
+  }
+
+  sums
+}
+
+inline fn load(pixels: [u8], at: Size) -> [u8; load_size] {
+  source = pixels[at..at + load_size]
+  var row = [u8(0); load_size]
+  for k in 0..load_size { row[k] = source[k] }
+  row
+}
+
+// Gives lane k the four pixels that start at k + offset.
+inline fn fours(row: [u8; load_size], offset: Int) -> [u8; 4 * lanes] {
+  require 0 <= offset <= 4
+
+  var bytes = [u8(0); 4 * lanes]
+  for k in 0..4 * lanes { bytes[k] = row[offset + k / 4 + k % 4] }
+  bytes
+}
+
+inline fn less_128(bytes: [u8; 4 * lanes]) -> [i8; 4 * lanes] {
+  var signed = [i8(0); 4 * lanes]
+  for k in 0..4 * lanes { signed[k] = i8.wrap(bytes[k] ^ 128) }
+  signed
+}
+
+// Adds to each lane the products of its four bytes of x and of y.
+inline fn add_dots(totals: Lanes, x: [u8; 4 * lanes], y: [i8; 4 * lanes]) -> Lanes {
   var sums: Lanes = [0; lanes]
   for k in 0..lanes {
-    sums[k] = row[k] +% (if k + step < lanes { row[k + step] } else { next[k + step - lanes] })
+    dot = i32(x[4 * k]) * i32(y[4 * k])
+      + i32(x[4 * k + 1]) * i32(y[4 * k + 1])
+      + i32(x[4 * k + 2]) * i32(y[4 * k + 2])
+      + i32(x[4 * k + 3]) * i32(y[4 * k + 3])
+    sums[k] = totals[k] +% dot
   }
 
   sums

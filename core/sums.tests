@@ -1,5 +1,6 @@
 import /tests/samples { Texture }
 import /tests/vector_sums
+import ./image { Rect }
 
 type Width = Int where 1 <= it <= 70
 type Height = Int where 1 <= it <= 20

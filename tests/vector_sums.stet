@@ -1,35 +1,56 @@
 // Reads the vector code's sums out in the plain version's form, so that the two can be compared.
 
-import /core/image { Grid, Image, Rect }
-import /core/sums
+import /core/image { Grid, Image, Rect, lanes, window_side }
+import /core/rows
+import /core/sums { History, Padded, Strip, Sums }
 import ./plain
 
-// Whether every window inside the area gets exactly the plain version's sums, once and in order,
-// with only zeros after the last window of each row.
-pub fn agree(before: Image, after: Image, area: Rect) -> Bool {
-  across = Grid.new(area.width, area.height).across
-  var found = List<(Int, Int, plain.Sums)>(), is_padding_zero = true
-  sums.each_row(before, after, area, (top, row) => {
-    for i, levels in row.levels {
-      window = plain.Sums {
-        before: sums.before_sum(levels),
-        after: sums.after_sum(levels),
-        squares: row.squares[i],
-        products: row.products[i],
-      }
-
-      if i < across {
-        found.push((area.left + i, top, window))
-      } else if window != plain.Sums {} {
-        is_padding_zero = false
-      }
+// Visits the windows that lie wholly inside the area, each with its row's sums and its lane there.
+pub inline fn each_window(before: Image, after: Image, area: Rect, visit: fn(Rect, Sums, Int)) {
+  grid = Grid.new(before.width, before.height)
+  var history: History = [Sums {}; window_side]
+  for number in 0..grid.band_count() {
+    band = grid.band(number)
+    var wanted: u64 = 0
+    for y in 0..band.rows {
+      if area.top <= band.top + y <= area.bottom() - grid.window_height { wanted |= rows.only(y) }
     }
+
+    if wanted == 0 { continue }
+
+    for left in 0..grid.across by lanes {
+      padded = Padded.new(before, after, band, left)
+      strip = Strip.in_place(before, after, band, left) else padded.strip()
+      strip.each_row(wanted, edit history, (y, row) => {
+        for lane in 0..lanes {
+          window = grid.window(left + lane, band.top + y)
+          if window.left >= area.left and window.right() <= area.right() {
+            visit(window, row, lane)
+          }
+        }
+      })
+    }
+  }
+}
+
+// Whether every window inside the area gets exactly the plain version's sums, once.
+pub simd fn agree(before: Image, after: Image, area: Rect) -> Bool {
+  var found = List<(Rect, plain.Sums)>()
+  each_window(before, after, area, (window, row, lane) => {
+    total = plain.Sums {
+      before: sums.before_sum(row.levels[lane]),
+      after: sums.after_sum(row.levels[lane]),
+      squares: row.squares[lane],
+      products: row.products[lane],
+    }
+
+    found.push((window, total))
   })
 
   expected = plain.windows(area.width, area.height).map(place => {
     window = Rect { ..place, left: area.left + place.left, top: area.top + place.top }
-    (Int(window.left), Int(window.top), plain.sums(before, after, window))
+    (window, plain.sums(before, after, window))
   })
 
-  is_padding_zero and found == expected
+  found.sorted_by(((window, _)) => (window.top, window.left)) == expected
 }

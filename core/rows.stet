@@ -1,0 +1,44 @@
+// Sets of a band's rows, with a bit for each row.
+
+pub type Row = Int where 0 <= it < 64
+
+pub inline fn only(row: Row) -> u64 { u64(1) << row }
+
+// The rows from the top down to `last`.
+pub inline fn through(last: Row) -> u64 { u64.max_value() >> (63 - last) }
+
+// The rows from the first in the set to the last, with no gaps.
+pub inline fn span(set: u64) -> u64 {
+  require set != 0
+
+  through(last(set)) & (set | (0 -% set))
+}
+
+pub inline fn first(set: u64) -> Row {
+  require set != 0
+
+  set.trailing_zeros()
+}
+
+pub inline fn last(set: u64) -> Row {
+  require set != 0
+
+  63 - set.leading_zeros()
+}
+
+// Adds the 7 rows above each one. From rows of pixels, that gives the rows of windows that hold
+// them.
+pub inline fn spread_up(set: u64) -> u64 {
+  twos = set | set >> 1
+  fours = twos | twos >> 2
+  fours | fours >> 4
+}
+
+// Visits the rows in a set, from the top.
+pub inline fn each_in(set: u64, visit: fn(Row)) {
+  var rest = set
+  while rest != 0 {
+    visit(first(rest))
+    rest &= rest - 1
+  }
+}

@@ -1,0 +1,9 @@
+expect through(0) == 1 and through(63) == u64.max_value()
+expect span(0b10_0100) == 0b11_1100 and span(only(63)) == only(63)
+expect spread_up(only(9) | only(63)) == 0xff00_0000_0000_03fc
+
+test "a set's rows are visited from the top" {
+  var visited = List<Int>()
+  each_in(only(63) | only(0) | only(5), row => visited.push(row))
+  expect visited == [0, 5, 63]
+}
