@@ -4,7 +4,8 @@ pub module
 
 import ./core/bands
 import ./core/image { Grid }
-import ./core/regions { Flagged }
+import ./core/regions { Regions }
+import ./core/similarity
 
 pub type Image = image.Image
 pub type Rect = image.Rect
@@ -83,11 +84,14 @@ pub fn compare(before: Image, after: Image, threshold: F64 = default_threshold) 
   if before.pixels == after.pixels { return Comparison { score: 1.0, regions: [] } }
 
   grid = Grid.new(before.width, before.height)
-  var shortfall = 0.0, flagged = Flagged.new(grid, threshold)
+  cutoff = similarity.cutoff(threshold)
+  var shortfall = 0.0, found = Regions.new()
   for number in 0..grid.band_count() {
-    shortfall += bands.score(before, after, grid.band(number), edit flagged)
+    scored = bands.score(before, after, grid.band(number), cutoff)
+    shortfall += scored.shortfall
+    found.add_band(take scored.flagged)
   }
 
   score = 1.0 - shortfall / F64(grid.across * grid.down)
-  Comparison { score, regions: flagged.into_regions() }
+  Comparison { score, regions: found.list(grid) }
 }

@@ -3,18 +3,25 @@
 import hint
 import ./changes { Changes }
 import ./image { Band, Grid, Image, lanes, window_side }
-import ./regions { Flagged }
+import ./regions { Flagged, LastSlab, Slab }
 import ./rows
 import ./similarity { Area, Scores }
 import ./sums { History, Padded, Strip, Sums }
 
-// Flags the band's low scores, and returns how far its scores fall short of 1 in total.
-pub simd fn score(before: Image, after: Image, band: Band, edit flagged: Flagged) -> F64 {
+pub data Scored {
+  // How far the band's scores fall short of 1 in total.
+  shortfall: F64,
+  // Its windows that score less than the cutoff.
+  flagged: Flagged,
+}
+
+pub simd fn score(before: Image, after: Image, band: Band, cutoff: F32) -> Scored {
   require before.width == after.width, before.height == after.height
 
   grid = Grid.new(before.width, before.height)
   changed = Changes.new(before, after, band)
   var scorer = Scorer {}, shortfalls = [0.0; lanes]
+  var flagged = Flagged.new(band), last_slab = LastSlab.new()
   for number in 0..grid.strip_count() {
     windows = changed.windows(number)
     if windows == 0 { continue }
@@ -29,16 +36,35 @@ pub simd fn score(before: Image, after: Image, band: Band, edit flagged: Flagged
     }
 
     if grid.across - left < lanes { scorer.drop_lanes(grid.across - left, wanted) }
-    rows.each_in(wanted, y => {
-      for k in 0..lanes { shortfalls[k] += F64(1.0 - scorer.scores[y][k]) }
-      flagged.add_row(scorer.scores[y], left, band.top + y)
-    })
+    tally = scorer.tally(wanted, cutoff)
+    for k in 0..lanes { shortfalls[k] += tally.shortfalls[k] }
+    for half in 0..2 {
+      flagged.add_slab(edit last_slab, left + half * window_side, tally.slab(half), set => {
+        scorer.lowest_in(tally, half, set)
+      })
+    }
   }
 
-  var total = 0.0
-  for shortfall in shortfalls { total += shortfall }
-  total
+  var shortfall = 0.0
+  for part in shortfalls { shortfall += part }
+  Scored { shortfall, flagged }
 }
+
+// What was found in each of a strip's columns.
+type Tally {
+  shortfalls: [F64; lanes] = [0.0; lanes],
+  lowest: Scores = [1.0; lanes],
+  flagged_rows: [u64; lanes] = [0; lanes],
+}
+
+inline fn Tally.slab(self, half: Half) -> Slab {
+  var slab: Slab = [0; window_side]
+  for k in 0..window_side { slab[k] = @flagged_rows[half * window_side + k] }
+  slab
+}
+
+// A strip is two slabs.
+type Half = Int where 0 <= it < 2
 
 // Holds the scores of the strip that was scored last, by row.
 type Scorer { history: History = [Sums {}; window_side], scores: [Scores; 64] = [[0.0; lanes]; 64] }
@@ -55,9 +81,55 @@ simd fn Scorer.score_padded(edit self, padded: Padded, wanted: u64, area: Area) 
 
 // Gives a perfect score to the lanes from `count` on, which are past the image's right edge.
 inline fn Scorer.drop_lanes(edit self, count: Int, wanted: u64) {
+  require 0 < count < lanes
+
   rows.each_in(wanted, y => {
+    var row = @scores[y]
     for k in 0..lanes {
-      @scores[y][k] = if k < count { @scores[y][k] } else { 1.0 }
+      row[k] = if i32(k) < i32(count) { row[k] } else { 1.0 }
+    }
+
+    @scores[y] = row
+  })
+}
+
+inline fn Scorer.tally(self, wanted: u64, cutoff: F32) -> Tally {
+  var tally = Tally {}
+  rows.each_in(wanted, y => {
+    row = @scores[y]
+    for k in 0..lanes { tally.shortfalls[k] += F64(1.0 - row[k]) }
+    for k in 0..lanes { tally.lowest[k] = lower(row[k], tally.lowest[k]) }
+    for k in 0..lanes {
+      tally.flagged_rows[k] |= if row[k] < cutoff { rows.only(y) } else { 0 }
     }
   })
+
+  tally
+}
+
+// The lowest score in these rows of a slab.
+inline fn Scorer.lowest_in(self, tally: Tally, half: Half, set: u64) -> F32 {
+  var flagged_rows: u64 = 0, lowest = tally.lowest
+  for column in tally.slab(half) { flagged_rows |= column }
+  if set != flagged_rows {
+    lowest = [1.0; lanes]
+    rows.each_in(set, y => {
+      for k in 0..lanes { lowest[k] = lower(@scores[y][k], lowest[k]) }
+    })
+  }
+
+  lower_of_pairs(lower_of_pairs(lower_of_pairs(lowest, 1), 2), 4)[half * window_side]
+}
+
+inline fn lower_of_pairs(row: Scores, step: Int) -> Scores {
+  require 0 < step < lanes
+
+  var lowest: Scores = [0.0; lanes]
+  for k in 0..lanes { lowest[k] = lower(row[k], row[k ^ step]) }
+  lowest
+}
+
+// Unlike `min`, this is one instruction, since no score is NaN.
+inline fn lower(a: F32, b: F32) -> F32 {
+  if a < b { a } else { b }
 }

@@ -1,117 +1,195 @@
-// Finds the windows that fall below a threshold, and merges those that overlap or touch into boxes.
+// Finds which flagged windows overlap or touch, first inside each band and then between bands.
+//
+// Two windows do if they're at most 8 apart both across and down. So in a slab, which is 8 columns
+// of a band's windows, only the rows matter: its flagged windows fall into pieces, with 8 or more
+// clear rows between them. Columns only matter in deciding whether a piece reaches the next slab.
 
-import graph { UnionFind }
-import ./image { Grid, Rect, window_side }
+import ./groups { Group, Groups }
+import ./image { Band, Grid, window_side }
+import ./rows
 
-// A place where the picture changed noticeably.
-pub data Region {
-  // The smallest rectangle around a connected group of windows that fell below the threshold.
-  box: Rect,
-  // The score of the worst window in the group.
-  lowest_score: F64,
-}
+pub type Region = groups.Region
 
-// Grows the region to take in another.
-fn Region.absorb(edit self, other: Region) {
-  left = min(@box.left, other.box.left)
-  top = min(@box.top, other.box.top)
-  right = max(@box.right(), other.box.right())
-  bottom = max(@box.bottom(), other.box.bottom())
-  @box = Rect { left, top, width: right - left, height: bottom - top }
-  @lowest_score = min(@lowest_score, other.lowest_score)
-}
+// For each column of a slab, the rows whose windows are flagged.
+pub type Slab = [u64; window_side]
 
-// Collects flagged windows, a row at a time.
+// The flagged windows of one band.
 pub type Flagged {
-  grid: Grid,
-  // The least F32 that isn't below the threshold, so that a score is compared with it exactly.
-  cutoff: F32,
-  // A run is a group of connected windows from one row. Together they fill its box.
-  runs: List<Region> = [],
+  band: Band,
+  groups: Groups = Groups.new(),
+  // The flagged windows in the band's first and last 8 rows, from the left.
+  top_edge: List<Cell> = [],
+  bottom_edge: List<Cell> = [],
 }
 
-pub fn Flagged.new(grid: Grid, threshold: F64) -> Flagged {
-  nearest = F32(threshold)
-  cutoff = if F64(nearest) < threshold { nearest.nextafter(F32.infinity()) } else { nearest }
-  Flagged { grid, cutoff }
+// 8x8 windows, with a byte for each column and a bit in it for each row. Those that are flagged are
+// all in one group.
+type Cell { left: Size, flags: u64, group: Size }
+
+pub fn Flagged.new(band: Band) -> Flagged { Flagged { band } }
+
+// What has to be remembered of a slab, to connect the next one to it.
+pub type LastSlab {
+  right: Size = 0,
+  // For each column of the next slab, the `reach` of the windows here that are near enough to it.
+  reaches: Slab = [0; window_side],
+  pieces: [Piece; max_pieces] = [Piece { reach: 0, group: 0 }; max_pieces],
+  piece_count: Int where 0 <= it <= max_pieces = 0,
 }
 
-// Flags the low scores in a row of windows, of which the first is at left, top. Rows may come in
-// any order, but the parts of one row have to come from left to right.
-pub simd fn Flagged.add_row(edit self, scores: [F32], left: Size, top: Size) {
-  require scores.size % window_side == 0
+pub inline fn LastSlab.new() -> LastSlab { LastSlab {} }
 
-  // Any two of eight neighboring windows overlap, so those that are flagged among them are one run.
-  cutoff = @cutoff
-  for block in 0..scores.size / window_side {
-    at = block * window_side
-    var flags: u32 = 0
-    for k in 0..window_side {
-      flags |= if scores[at + k] < cutoff { u32(1) << k } else { 0 }
+type Piece { reach: u64, group: Size }
+
+// Pieces start at least 9 rows apart.
+const max_pieces = 7
+
+// Adds the 8 rows below each one. Two rows are at most 8 apart just if their reaches overlap.
+inline fn reach(set: u64) -> u64 { rows.spread_down(set) | set <<% 8 }
+
+// Adds a slab whose first column is `left`. Slabs have to come from left to right, and any that has
+// nothing flagged may be left out. `lowest_in` is asked for the lowest score in some of its rows.
+pub inline fn Flagged.add_slab(
+  edit self,
+  edit last: LastSlab,
+  left: Size,
+  slab: Slab,
+  lowest_in: fn(u64) -> F32,
+) {
+  onward = from_each_column_on(slab)
+  if onward[0] == 0 { return }
+
+  var touching: u64 = 0
+  for k in 0..window_side { touching |= last.reaches[k] & reach(slab[k]) }
+  if last.right != left { touching = 0 }
+
+  earlier = last.pieces
+  earlier_count = last.piece_count
+  last.right = left + window_side
+  last.piece_count = 0
+  for k in 0..window_side { last.reaches[k] = reach(onward[k]) }
+
+  var covered = rows.spread_down(onward[0])
+  while covered != 0 {
+    run = rows.first_run(covered)
+    covered ^= run
+    flagged_rows = onward[0] & run
+    piece = bounds(slab, flagged_rows, left, @band.top, lowest_in(flagged_rows))
+    piece_reach = run | run <<% 1
+
+    var found: Size? = none
+    for other in earlier[..earlier_count] {
+      if touching & piece_reach & other.reach == 0 { continue }
+      if found is some(joined) {
+        @groups.join(joined, other.group)
+      } else {
+        found = @groups.grow(other.group, piece)
+      }
     }
 
-    if flags == 0 { continue }
+    group = found else @groups.add(piece)
+    last.pieces[last.piece_count] = Piece { reach: piece_reach, group }
+    last.piece_count += 1
 
-    var lowest = cutoff
-    for k in 0..window_side {
-      if scores[at + k] < lowest { lowest = scores[at + k] }
+    if flagged_rows & 0xff != 0 { @top_edge.push(Cell { left, flags: cell(slab, 0), group }) }
+
+    // Only the last band can be shorter than 8 rows, and nothing is below that one.
+    edge = @band.rows - window_side
+    if edge >= 0 and flagged_rows >> edge != 0 {
+      @bottom_edge.push(Cell { left, flags: cell(slab, edge), group })
     }
-
-    @add_run(left + at + flags.trailing_zeros(), left + at + flags.bit_width() - 1, top, lowest)
   }
 }
 
-// Adds the windows from the column `first` to the column `last`, to the row's last run if they
-// touch it.
-inline fn Flagged.add_run(edit self, first: Size, last: Size, top: Size, lowest: F32) {
-  right = last + @grid.window_width
-  if edit @runs.last() is some(run) and run.box.top == top and first <= run.box.right() {
-    run.box.width = right - run.box.left
-    run.lowest_score = min(run.lowest_score, F64(lowest))
-  } else {
-    box = Rect { left: first, top, width: right - first, height: @grid.window_height }
-    @runs.push(Region { box, lowest_score: F64(lowest) })
+// Gives each column the flags of those to its right as well.
+inline fn from_each_column_on(slab: Slab) -> Slab {
+  with_column(with_column(with_column(slab, 1), 2), 4)
+}
+
+inline fn with_column(slab: Slab, step: Int) -> Slab {
+  require 0 < step < window_side
+
+  var joined: Slab = [0; window_side]
+  for k in 0..window_side {
+    joined[k] = slab[k] | (if k + step < window_side { slab[k + step] } else { 0 })
+  }
+
+  joined
+}
+
+// The group of the slab's windows in these rows, each of which has one.
+inline fn bounds(slab: Slab, flagged_rows: u64, left: Size, top: Size, lowest_score: F32) -> Group {
+  first_row = rows.first(flagged_rows)
+  columns = columns_with(slab, flagged_rows)
+  Group {
+    left: left + columns.trailing_zeros(),
+    top: top + first_row,
+    right: left + columns.bit_width() - 1,
+    bottom: top + rows.last(flagged_rows),
+    first: left + columns_with(slab, rows.only(first_row)).trailing_zeros(),
+    lowest_score,
   }
 }
 
-// Returns a region for each connected group of runs, in the reading order of their first windows.
-pub fn Flagged.into_regions(take self) -> List<Region> {
-  @runs.sort_by_int(run => run.box.top)
+// Returns a bit for each column that's flagged in any of these rows.
+inline fn columns_with(slab: Slab, set: u64) -> u32 {
+  var columns: u32 = 0
+  for k in 0..window_side {
+    columns |= if slab[k] & set != 0 { u32(1) << k } else { 0 }
+  }
 
-  var regions = List<Region>(), places = List<Size>.filled(@runs.size, 0)
-  for i, first in first_of_groups(@runs) {
-    if first == i {
-      places[i] = regions.size
-      regions.push(@runs[i])
-    } else {
-      regions[places[first]].absorb(@runs[i])
+  columns
+}
+
+// The flags of the slab's 8 rows from `top` down.
+inline fn cell(slab: Slab, top: rows.Row) -> u64 {
+  var bytes = [u8(0); window_side]
+  for k in 0..window_side { bytes[k] = u8.wrap(slab[k] >> top) }
+  bytes.load_le64(0)
+}
+
+// Collects the bands' flagged windows.
+pub type Regions { groups: Groups = Groups.new(), bottom_edge: List<Cell> = [] }
+
+pub fn Regions.new() -> Regions { Regions {} }
+
+// Adds the next band down.
+pub fn Regions.add_band(edit self, take flagged: Flagged) {
+  offset = @groups.append(flagged.groups)
+  var start = 0
+  for below in flagged.top_edge {
+    while start < @bottom_edge.size and @bottom_edge[start].left < below.left - window_side {
+      start += 1
+    }
+
+    for above in @bottom_edge[start..] {
+      if above.left > below.left + window_side { break }
+      if above.touches(below) { @groups.join(above.group, below.group + offset) }
     }
   }
 
-  regions
+  @bottom_edge = take flagged.bottom_edge
+  for edit above in @bottom_edge { above.group += offset }
 }
 
-// Groups the runs that overlap or touch, even at a corner, and returns for each run the index of
-// the first in its group. The runs are in reading order.
-fn first_of_groups(runs: [Region]) -> List<Size> {
-  var width = 0
-  for run in runs { width = max(width, run.box.right()) }
-
-  // It's enough to know the latest run in each column. If a new run reaches an earlier one there,
-  // the latest reached that one too, and the two are already in one group.
-  var groups = UnionFind.new(), latest = List<u32>.filled(width + 1, no_run)
-  for i, run in runs {
-    var seen = no_run
-    for other in latest[max(run.box.left - 1, 0)..run.box.right() + 1] {
-      if other == seen { continue }
-      seen = other
-      if other != no_run and runs[other].box.bottom() >= run.box.top { _ = groups.union(other, i) }
-    }
-
-    latest[run.box.left..run.box.right()].fill(u32(i))
+// Whether any flagged window touches one in a cell that's just below this one, or diagonally below.
+inline fn Cell.touches(self, below: Cell) -> Bool {
+  // A window reaches the rows of the cell below as far as its own row in this one. The same goes
+  // for the columns of a cell to the right, and the reverse for one to the left.
+  var reached = @flags
+  reached |= (reached >> 1) & 0x7f7f_7f7f_7f7f_7f7f
+  reached |= (reached >> 2) & 0x3f3f_3f3f_3f3f_3f3f
+  reached |= (reached >> 4) & 0x0f0f_0f0f_0f0f_0f0f
+  if below.left >= @left {
+    for step in [8, 16, 32] { reached |= reached >> step }
   }
 
-  groups.labels(runs.size)
+  if below.left <= @left {
+    for step in [8, 16, 32] { reached |= reached <<% step }
+  }
+
+  reached & below.flags != 0
 }
 
-const no_run = u32.max_value()
+// Returns a region for each connected group, in the reading order of their first windows.
+pub fn Regions.list(self, grid: Grid) -> List<Region> { @groups.regions(grid) }

@@ -1,15 +1,40 @@
 import random
 import /tests/plain { ScoredWindow }
+import ./image { Rect }
+
+// The regions of the windows that score less than 0.75.
+fn regions_of(grid: Grid, score_at: fn(Int, Int) -> F32) -> List<Region> {
+  var found = Regions.new()
+  for number in 0..grid.band_count() {
+    band = grid.band(number)
+    var flagged = Flagged.new(band), last = LastSlab.new()
+    for left in 0..grid.across by 8 {
+      var slab: Slab = [0; 8], lowest = [F32(1); 64]
+      for y in 0..band.rows {
+        for x in left..min(left + 8, grid.across) {
+          score = score_at(x, band.top + y)
+          if score < 0.75 { slab[x - left] |= rows.only(y) }
+          lowest[y] = min(lowest[y], score)
+        }
+      }
+
+      flagged.add_slab(edit last, left, slab, set => {
+        var least = F32(1)
+        rows.each_in(set, y => { least = min(least, lowest[y]) })
+        least
+      })
+    }
+
+    found.add_band(flagged)
+  }
+
+  found.list(grid)
+}
 
 // The regions of a 100x100 image in which just the windows at these places are flagged.
 fn boxes_of(places: [(Int, Int)]) -> List<Rect> {
-  var flagged = Flagged.new(Grid.new(100, 100), 0.5)
-  for top in 0..93 {
-    scores = List.filled_by(96, left => if places.has((left, top)) { F32(0) } else { F32(1) })
-    flagged.add_row(scores, 0, top)
-  }
-
-  flagged.into_regions().map(region => region.box)
+  found = regions_of(Grid.new(100, 100), (x, y) => if places.has((x, y)) { 0.0 } else { 1.0 })
+  found.map(region => region.box)
 }
 
 test "windows that touch, even at a corner, share a box" {
@@ -21,6 +46,18 @@ test "windows that touch, even at a corner, share a box" {
 
 test "windows with a pixel between them don't" {
   expect boxes_of([(20, 20), each((29, 20), (20, 29), (29, 28), (11, 28), (28, 29))]).size == 2
+}
+
+test "windows on either side of the seam between two bands share a box just if they touch" {
+  grid = Grid.new(32, 100)
+  seam = grid.band(1).top
+  above = (each(8, 11, 15), seam - each(1, 4, 8))
+  below = (above.0 + each(-9, -8, 0, 8, 9), above.1 + each(8, 9))
+  if below.0 < 0 { return }
+
+  found = regions_of(grid, (x, y) => if (x, y) == above or (x, y) == below { 0.0 } else { 1.0 })
+  is_touching = (below.0 - above.0).abs() <= 8 and below.1 - above.1 <= 8
+  expect found.size == if is_touching { 1 } else { 2 }
 }
 
 test "the arms of a U are joined by its base" {
@@ -48,12 +85,6 @@ test "regions are the plain version's" (width: Length, height: Length, rarity: R
   })
 
   grid = Grid.new(width, height)
-  var flagged = Flagged.new(grid, 0.75)
-  for top in 0..grid.down {
-    var scores = scored[top * grid.across..][..grid.across].map(each => F32(each.score))
-    scores.grow_to(grid.across.round_up(8), 1.0)
-    flagged.add_row(scores, 0, top)
-  }
-
-  expect flagged.into_regions() == plain.regions(scored, 0.75)
+  found = regions_of(grid, (x, y) => F32(scored[y * grid.across + x].score))
+  expect found == plain.regions(scored, 0.75)
 }

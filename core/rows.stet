@@ -34,6 +34,16 @@ pub inline fn spread_up(set: u64) -> u64 {
   fours | fours >> 4
 }
 
+// Adds the 7 rows below each one. From rows of windows, that gives the rows of their pixels.
+pub inline fn spread_down(set: u64) -> u64 {
+  twos = set | set <<% 1
+  fours = twos | twos <<% 2
+  fours | fours <<% 4
+}
+
+// The set's first row, and those that follow it without a gap.
+pub inline fn first_run(set: u64) -> u64 { set & ~(set +% (set & (0 -% set))) }
+
 // Visits the rows in a set, from the top.
 pub inline fn each_in(set: u64, visit: fn(Row)) {
   var rest = set

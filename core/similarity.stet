@@ -40,3 +40,9 @@ pub inline fn scores(row: Sums, area: Area) -> Scores {
 
   found
 }
+
+// The least F32 that isn't below the threshold, so that a score is compared with it exactly.
+pub fn cutoff(threshold: F64) -> F32 {
+  nearest = F32(threshold)
+  if F64(nearest) < threshold { nearest.nextafter(F32.infinity()) } else { nearest }
+}
