@@ -2,6 +2,7 @@
 
 pub module
 
+import parallel
 import ./core/bands
 import ./core/image { Grid }
 import ./core/regions { Regions }
@@ -85,9 +86,12 @@ pub fn compare(before: Image, after: Image, threshold: F64 = default_threshold) 
 
   grid = Grid.new(before.width, before.height)
   cutoff = similarity.cutoff(threshold)
+  scored_bands = parallel.filled_by(grid.band_count(), number => {
+    bands.score(before, after, grid.band(number), cutoff)
+  })
+
   var shortfall = 0.0, found = Regions.new()
-  for number in 0..grid.band_count() {
-    scored = bands.score(before, after, grid.band(number), cutoff)
+  for scored in take scored_bands {
     shortfall += scored.shortfall
     found.add_band(take scored.flagged)
   }
