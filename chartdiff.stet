@@ -81,8 +81,8 @@ pub fn compare(before: Image, after: Image, threshold: F64 = default_threshold) 
     })
   }
 
-  // This is the commonest case, and it takes in empty images, which have no windows.
-  if before.pixels == after.pixels { return Comparison { score: 1.0, regions: [] } }
+  // An empty image has no windows.
+  if before.pixels.is_empty() { return Comparison { score: 1.0, regions: [] } }
 
   grid = Grid.new(before.width, before.height)
   cutoff = similarity.cutoff(threshold)
