@@ -131,6 +131,19 @@ test "scattered changes get the plain version's score and boxes" (
   expect agreement.holds(before, after, F64(percent) / 100.0)
 }
 
+test "so do bars and lines, whose rows and columns repeat" (
+  size: (Length, Length),
+  texture: Texture,
+  counts: (Count, Count),
+  percent: Percent,
+  seed: u16,
+) {
+  background = samples.textured(size.0, size.1, texture, seed)
+  before = samples.with_rectangles(background, counts.0, Int(seed) + 1)
+  after = samples.with_rectangles(before, counts.1, Int(seed) + 2)
+  expect agreement.holds(before, after, F64(percent) / 100.0)
+}
+
 test "so does a change on either side of the seam between two bands" {
   blank = samples.flat(20, 80, 255)
   y = Grid.new(20, 80).band(1).top + each(-2..10)

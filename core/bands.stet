@@ -1,7 +1,7 @@
 // Scores the windows of one band, a strip at a time.
 
 import hint
-import ./changes { Changes }
+import ./changes { Changes, Plan }
 import ./image { Band, Grid, Image, lanes, window_side }
 import ./regions { Flagged, LastSlab, Slab }
 import ./rows
@@ -23,11 +23,9 @@ pub simd fn score(before: Image, after: Image, band: Band, cutoff: F32) -> Score
   var scorer = Scorer {}, shortfalls = [0.0; lanes]
   var flagged = Flagged.new(band), last_slab = LastSlab.new()
   for number in 0..grid.strip_count() {
-    windows = changed.windows(number)
-    if windows == 0 { continue }
-
+    plan = changed.plan(number) else continue
     left = number * lanes
-    wanted = rows.span(windows)
+    wanted = plan.fresh
     if Strip.in_place(before, after, band, left) is some(strip) {
       scorer.score(strip, wanted, window_side * window_side)
     } else {
@@ -36,11 +34,11 @@ pub simd fn score(before: Image, after: Image, band: Band, cutoff: F32) -> Score
     }
 
     if grid.across - left < lanes { scorer.drop_lanes(grid.across - left, wanted) }
-    tally = scorer.tally(wanted, cutoff)
+    tally = scorer.tally(plan, cutoff)
     for k in 0..lanes { shortfalls[k] += tally.shortfalls[k] }
     for half in 0..2 {
       flagged.add_slab(edit last_slab, left + half * window_side, tally.slab(half), set => {
-        scorer.lowest_in(tally, half, set)
+        scorer.lowest_in(tally, half, set, plan)
       })
     }
   }
@@ -93,27 +91,31 @@ inline fn Scorer.drop_lanes(edit self, count: Int, wanted: u64) {
   })
 }
 
-inline fn Scorer.tally(self, wanted: u64, cutoff: F32) -> Tally {
+inline fn Scorer.tally(self, plan: Plan, cutoff: F32) -> Tally {
   var tally = Tally {}
-  rows.each_in(wanted, y => {
-    row = @scores[y]
-    for k in 0..lanes { tally.shortfalls[k] += F64(1.0 - row[k]) }
+  plan.each_fresh((y, end) => {
+    (row, count, alike) = (@scores[y], as_float[end - y], rows.only(end) - rows.only(y))
+    for k in 0..lanes { tally.shortfalls[k] += F64(1.0 - row[k]) * count }
     for k in 0..lanes { tally.lowest[k] = lower(row[k], tally.lowest[k]) }
     for k in 0..lanes {
-      tally.flagged_rows[k] |= if row[k] < cutoff { rows.only(y) } else { 0 }
+      flagged_rows = tally.flagged_rows[k]
+      tally.flagged_rows[k] = if row[k] < cutoff { flagged_rows | alike } else { flagged_rows }
     }
   })
 
   tally
 }
 
+// Loading a number into every lane is quicker than converting it.
+const as_float: List<F64> = List.filled_by(64, i => F64(i))
+
 // The lowest score in these rows of a slab.
-inline fn Scorer.lowest_in(self, tally: Tally, half: Half, set: u64) -> F32 {
+inline fn Scorer.lowest_in(self, tally: Tally, half: Half, set: u64, plan: Plan) -> F32 {
   var flagged_rows: u64 = 0, lowest = tally.lowest
   for column in tally.slab(half) { flagged_rows |= column }
   if set != flagged_rows {
     lowest = [1.0; lanes]
-    rows.each_in(set, y => {
+    rows.each_in(set & plan.fresh, y => {
       for k in 0..lanes { lowest[k] = lower(@scores[y][k], lowest[k]) }
     })
   }

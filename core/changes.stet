@@ -1,9 +1,10 @@
-// Finds the parts of two images that are worth scoring. A window whose pixels are all unchanged
-// scores exactly 1, and in two renderings of a chart that's nearly all of them.
+// Finds the windows that are worth scoring, which in two renderings of a chart are few. A window
+// whose pixels are all unchanged scores exactly 1. One that holds the same pixels as the window
+// above it, as inside a bar or along an upright line, has the same score.
 
 import hint
 import ./image { Band, Grid, Image, lanes }
-import ./rows
+import ./rows { Row }
 
 // Pixels are compared in words of 8, and a vector's worth of words at a time.
 const word_size = 8
@@ -12,38 +13,94 @@ const block_size = block_words * word_size
 
 type Words = [u64; block_words]
 
-// For each column of words in a band, the rows in which the two images differ.
-pub type Changes { band: Band, columns: List<u64> }
+// Two sets of a band's rows for each column of words.
+pub type Changes {
+  band: Band,
+  // Where the two images differ.
+  changed: List<u64>,
+  // Where either image differs from the row above.
+  fresh: List<u64>,
+}
 
 pub simd fn Changes.new(before: Image, after: Image, band: Band) -> Changes {
   require before.width == after.width, before.height == after.height
 
-  grid = Grid.new(before.width, before.height)
+  height = Grid.new(before.width, before.height).pixel_rows(band)
   blocks = before.width.ceil_div(block_size)
-  var columns = List<u64>.filled(blocks * block_words + 1, 0)
+  var changed = List<u64>.filled(blocks * block_words + 1, 0)
+  var fresh = List<u64>.filled(blocks * block_words + 1, 0)
   for block in 0..blocks {
-    start = band.top * before.width + block * block_size
-    var changed: Words = [0; block_words]
-    for y in 0..grid.pixel_rows(band) {
-      a = load_words(before.pixels, start + y * before.width)
-      b = load_words(after.pixels, start + y * before.width)
-      for k in 0..block_words {
-        changed[k] |= if a[k] != b[k] { rows.only(y) } else { 0 }
-      }
+    var search = Search {}, at = band.top * before.width + block * block_size
+    for _ in 0..height {
+      // The processor doesn't foresee a walk down the rows, so this asks for the next block's end.
+      before.pixels.prefetch(at + 2 * block_size - 1)
+      after.pixels.prefetch(at + 2 * block_size - 1)
+      search.add_row(load_words(before.pixels, at), load_words(after.pixels, at))
+      at += before.width
     }
 
-    edit stored = columns.chunk(block, block_words)
-    for k in 0..block_words { stored[k] = changed[k] }
+    changed.chunk(block, block_words).copy_from(search.changed)
+    fresh.chunk(block, block_words).copy_from(search.fresh)
   }
 
-  Changes { band, columns }
+  Changes { band, changed, fresh }
 }
 
-// Returns a strip's rows of windows that hold a changed pixel. It may add rows for a change that's
-// just to their right, or at the start of the next row.
-pub inline fn Changes.windows(self, strip: Size) -> u64 {
+// What has been found in a block of columns so far, on the way down a band.
+type Search {
+  changed: Words = [0; block_words],
+  fresh: Words = [0; block_words],
+  // The next row's bit, in every lane.
+  row: Words = [1; block_words],
+  above_before: Words = [0; block_words],
+  above_after: Words = [0; block_words],
+}
+
+inline fn Search.add_row(edit self, before: Words, after: Words) {
+  for k in 0..block_words {
+    is_fresh = ((before[k] ^ @above_before[k]) | (after[k] ^ @above_after[k])) != 0
+    @changed[k] = if before[k] != after[k] { @changed[k] | @row[k] } else { @changed[k] }
+    @fresh[k] = if is_fresh { @fresh[k] | @row[k] } else { @fresh[k] }
+    @row[k] = @row[k] <<% 1
+  }
+
+  (@above_before, @above_after) = (before, after)
+}
+
+// The rows of a strip's windows that are worth scoring.
+pub data Plan {
+  // From the first row that holds a changed pixel to the last.
+  span: u64,
+  // The span's first row, and those whose pixels, with the row above them, aren't all alike. Each
+  // other row of the span repeats the fresh one above it.
+  fresh: u64,
+}
+
+// Visits each fresh row from the top, with the first row after it that doesn't repeat it.
+pub inline fn Plan.each_fresh(self, visit: fn(Row, Row)) {
+  var rest = @fresh
+  end = rows.only(rows.last(@span) + 1)
+  while rest != 0 {
+    row = rows.first(rest)
+    rest &= rest - 1
+    visit(row, rows.first(rest | end))
+  }
+}
+
+// Returns none if nothing has changed under the strip's windows. A change that's just to their
+// right, or at the start of the next row, may count too.
+pub inline fn Changes.plan(self, strip: Size) -> Plan? {
+  changed = windows_over(@changed, strip) & rows.through(@band.rows - 1)
+  if changed == 0 { return none }
+
+  span = rows.span(changed)
+  Plan { span, fresh: (windows_over(@fresh, strip) & span) | rows.only(rows.first(span)) }
+}
+
+// The strip's rows of windows that hold any of the marked words.
+inline fn windows_over(columns: [u64], strip: Size) -> u64 {
   at = strip * (lanes / word_size)
-  rows.spread_up(@columns[at] | @columns[at + 1] | @columns[at + 2]) & rows.through(@band.rows - 1)
+  rows.spread_up(columns[at] | columns[at + 1] | columns[at + 2])
 }
 
 // Past the end of the image, it gives zeros.

@@ -9,7 +9,7 @@ fn changed_windows(before: Image, after: Image) -> List<List<u64>> {
   grid = Grid.new(before.width, before.height)
   List.filled_by(grid.band_count(), number => {
     changes = Changes.new(before, after, grid.band(number))
-    List.filled_by(grid.strip_count(), strip => changes.windows(strip))
+    List.filled_by(grid.strip_count(), strip => changes.plan(strip)?.span else 0)
   })
 }
 
@@ -30,4 +30,11 @@ test "only the surroundings of a change are scored" {
   expect changed_windows(blank, blank) == [[0, 0, 0, 0], [0, 0, 0, 0]]
   expect changed_windows(blank, samples.with_pixel(blank, 36, 20, 254))
     == [[0, 0xff << 13, 0xff << 13, 0], [0, 0, 0, 0]]
+}
+
+test "only the ends of a tall change are scored" {
+  blank = samples.flat(23, 60, 255)
+  bar = samples.from_pixels(23, 60, (x, y) => if x > 9 and 10 <= y < 40 { 0 } else { 255 })
+  plan = Changes.new(blank, bar, Grid.new(23, 60).band(0)).plan(0)
+  expect plan == Plan { span: rows.through(39) - rows.through(2), fresh: 0xff << 3 | 0x7f << 33 }
 }

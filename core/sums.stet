@@ -74,7 +74,9 @@ pub inline fn Padded.strip(self) -> Strip {
 // The running totals as they were at each of the last eight rows. It's only scratch space.
 pub type History = [Sums; window_side]
 
-// Visits the rows of windows in `wanted`, from the top. The set can't have gaps.
+// Visits the rows of windows in `wanted`, from the top. A row can only be left out between two
+// others if its pixels, and the row above them, are all alike, since then the last eight rows that
+// were added stay the same.
 pub inline fn Strip.each_row(self, wanted: u64, edit history: History, visit: fn(Row, Sums)) {
   require wanted != 0
 

@@ -42,3 +42,26 @@ pub fn speckled(picture: Image, count: Size, seed: Int) -> Image {
   for _ in 0..count { pixels[rng.below(pixels.size)] = u8(rng.below(256)) }
   Image.new(picture.width, picture.height, pixels) catch _ { panic("the size hasn't changed") }
 }
+
+// Paints `count` rectangles on the picture, so that many rows and columns repeat as a chart's do.
+// About half of them are thin lines.
+pub fn with_rectangles(picture: Image, count: Size, seed: Int) -> Image {
+  var rng = random.new(seed), pixels = picture.pixels
+  for _ in 0..count {
+    (left, right) = any_span(edit rng, picture.width)
+    (top, bottom) = any_span(edit rng, picture.height)
+    level = u8(rng.below(256))
+    for y in top..bottom { pixels[y * picture.width..][left..right].fill(level) }
+  }
+
+  Image.new(picture.width, picture.height, pixels) catch _ { panic("the size hasn't changed") }
+}
+
+fn any_span(edit rng: random.Rng, size: Size) -> (Int, Int) {
+  start = rng.below(size)
+  match rng.below(4) {
+    0 => (0, size)
+    1 => (start, start + 1)
+    else => (start, start + 1 + rng.below(size - start))
+  }
+}
