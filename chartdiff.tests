@@ -144,6 +144,14 @@ test "so do bars and lines, whose rows and columns repeat" (
   expect agreement.holds(before, after, F64(percent) / 100.0)
 }
 
+test "so does faint noise, whether or not any of it is flagged" {
+  blank = samples.flat(45, 70, 253)
+  expect agreement.holds(blank, samples.textured(45, 70, :faint_noise, 1), each(0.5, 0.935))
+
+  speckled = samples.speckled(samples.flat(45, 70, 255), 2, 1)
+  expect agreement.holds(samples.flat(45, 70, 254), speckled, default_threshold)
+}
+
 test "so does a change on either side of the seam between two bands" {
   blank = samples.flat(20, 80, 255)
   y = Grid.new(20, 80).band(1).top + each(-2..10)

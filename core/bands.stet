@@ -33,11 +33,18 @@ pub simd fn score(before: Image, after: Image, band: Band, cutoff: F32) -> Score
       scorer.score_padded(Padded.new(before, after, band, left), wanted, area)
     }
 
-    if grid.across - left < lanes { scorer.drop_lanes(grid.across - left, wanted) }
+    count = grid.across - left
+    if count < lanes {
+      scorer.drop_lanes(count, wanted)
+    } else if plan.fresh == plan.span and scorer.is_faint(cutoff) {
+      for k in 0..lanes { shortfalls[k] += F64(scorer.shortfalls[k]) }
+      continue
+    }
+
     tally = scorer.tally(plan, cutoff)
     for k in 0..lanes { shortfalls[k] += tally.shortfalls[k] }
     for half in 0..2 {
-      flagged.add_slab(edit last_slab, left + half * window_side, tally.slab(half), set => {
+      flagged.add_slab(edit last_slab, left + half * window_side, tally.slabs[half], set => {
         scorer.lowest_in(tally, half, set, plan)
       })
     }
@@ -49,26 +56,41 @@ pub simd fn score(before: Image, after: Image, band: Band, cutoff: F32) -> Score
 }
 
 // What was found in each of a strip's columns.
-type Tally {
-  shortfalls: [F64; lanes] = [0.0; lanes],
-  lowest: Scores = [1.0; lanes],
-  flagged_rows: [u64; lanes] = [0; lanes],
-}
-
-inline fn Tally.slab(self, half: Half) -> Slab {
-  var slab: Slab = [0; window_side]
-  for k in 0..window_side { slab[k] = @flagged_rows[half * window_side + k] }
-  slab
-}
+type Tally { shortfalls: [F64; lanes] = [0.0; lanes], slabs: [Slab; 2] = [[0; window_side]; 2] }
 
 // A strip is two slabs.
 type Half = Int where 0 <= it < 2
 
 // Holds the scores of the strip that was scored last, by row.
-type Scorer { history: History = [Sums {}; window_side], scores: [Scores; 64] = [[0.0; lanes]; 64] }
+type Scorer {
+  history: History = [Sums {}; window_side],
+  scores: [Scores; 64] = [[0.0; lanes]; 64],
+  // For each column, the total of how far the scored rows fall short of 1, and their lowest score.
+  shortfalls: Scores = [0.0; lanes],
+  lowest: Scores = [1.0; lanes],
+}
 
 inline fn Scorer.score(edit self, strip: Strip, wanted: u64, area: Area) {
-  strip.each_row(wanted, edit @history, (y, row) => { @scores[y] = similarity.scores(row, area) })
+  var shortfalls: Scores = [0.0; lanes], lowest: Scores = [1.0; lanes]
+  strip.each_row(wanted, edit @history, (y, sums_row) => {
+    row = similarity.scores(sums_row, area)
+    @scores[y] = row
+    for k in 0..lanes { shortfalls[k] += 1.0 - row[k] }
+    for k in 0..lanes { lowest[k] = lower(row[k], lowest[k]) }
+  })
+
+  (@shortfalls, @lowest) = (shortfalls, lowest)
+}
+
+// Whether nothing is flagged, and the F32 totals are exact. Each shortfall is a multiple of 2^-24,
+// so they are while they're under 1.
+inline fn Scorer.is_faint(self, cutoff: F32) -> Bool {
+  var others: u32 = 0
+  for k in 0..lanes {
+    others |= if (@lowest[k] < cutoff) | (@shortfalls[k] >= 1.0) { u32(1) << k } else { 0 }
+  }
+
+  others == 0
 }
 
 // This is a second copy of the loop, so that the usual one has its area as a constant.
@@ -81,25 +103,33 @@ simd fn Scorer.score_padded(edit self, padded: Padded, wanted: u64, area: Area) 
 inline fn Scorer.drop_lanes(edit self, count: Int, wanted: u64) {
   require 0 < count < lanes
 
-  rows.each_in(wanted, y => {
-    var row = @scores[y]
-    for k in 0..lanes {
-      row[k] = if i32(k) < i32(count) { row[k] } else { 1.0 }
-    }
+  @lowest = only_first(@lowest, count)
+  rows.each_in(wanted, y => { @scores[y] = only_first(@scores[y], count) })
+}
 
-    @scores[y] = row
-  })
+inline fn only_first(row: Scores, count: Int) -> Scores {
+  var kept = row
+  for k in 0..lanes {
+    kept[k] = if i32(k) < i32(count) { row[k] } else { 1.0 }
+  }
+
+  kept
 }
 
 inline fn Scorer.tally(self, plan: Plan, cutoff: F32) -> Tally {
   var tally = Tally {}
   plan.each_fresh((y, end) => {
     (row, count, alike) = (@scores[y], as_float[end - y], rows.only(end) - rows.only(y))
-    for k in 0..lanes { tally.shortfalls[k] += F64(1.0 - row[k]) * count }
-    for k in 0..lanes { tally.lowest[k] = lower(row[k], tally.lowest[k]) }
     for k in 0..lanes {
-      flagged_rows = tally.flagged_rows[k]
-      tally.flagged_rows[k] = if row[k] < cutoff { flagged_rows | alike } else { flagged_rows }
+      tally.shortfalls[k] = F64(1.0 - row[k]).mul_add(count, tally.shortfalls[k])
+    }
+
+    for half in 0..2 {
+      for k in 0..window_side {
+        flagged_rows = tally.slabs[half][k]
+        is_low = @scores[y][half * window_side + k] < cutoff
+        tally.slabs[half][k] = if is_low { flagged_rows | alike } else { flagged_rows }
+      }
     }
   })
 
@@ -111,8 +141,8 @@ const as_float: List<F64> = List.filled_by(64, i => F64(i))
 
 // The lowest score in these rows of a slab.
 inline fn Scorer.lowest_in(self, tally: Tally, half: Half, set: u64, plan: Plan) -> F32 {
-  var flagged_rows: u64 = 0, lowest = tally.lowest
-  for column in tally.slab(half) { flagged_rows |= column }
+  var flagged_rows: u64 = 0, lowest = @lowest
+  for column in tally.slabs[half] { flagged_rows |= column }
   if set != flagged_rows {
     lowest = [1.0; lanes]
     rows.each_in(set & plan.fresh, y => {

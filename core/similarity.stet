@@ -5,7 +5,7 @@
 //     (mean_a^2 + mean_b^2 + c1) (variance_a + variance_b + c2)
 
 import ./image { lanes, window_side }
-import ./sums { Sums, dot_halves }
+import ./sums { Sums }
 
 // The standard constants, which keep the formula steady in dark and in flat areas.
 const c1 = (0.01 * 255.0) * (0.01 * 255.0)
@@ -24,17 +24,16 @@ pub inline fn scores(row: Sums, area: Area) -> Scores {
   scaled_c1 = F32(c1 * F64(area * area))
   scaled_c2 = F32(c2 * F64(area * area))
 
+  mean_products = sums.add_half_dots([0; lanes], row.levels, sums.twice_after_sums(row.levels))
+  mean_squares = sums.add_half_dots([0; lanes], row.levels, row.levels)
   var found: Scores = [0.0; lanes]
   for k in 0..lanes {
-    levels = row.levels[k]
-    mean_products = dot_halves(levels, i32.wrap(u32.wrap(levels).rotate_left(16)))
-    mean_squares = dot_halves(levels, levels)
-    covariances = 2 * area *% row.products[k] -% mean_products
-    variances = area *% row.squares[k] -% mean_squares
+    covariances = 2 * area *% row.products[k] -% mean_products[k]
+    variances = area *% row.squares[k] -% mean_squares[k]
 
     // Equal windows make these two the same number, so their score is exactly 1.
-    numerator = (F32(mean_products) + scaled_c1) * (F32(covariances) + scaled_c2)
-    denominator = (F32(mean_squares) + scaled_c1) * (F32(variances) + scaled_c2)
+    numerator = (F32(mean_products[k]) + scaled_c1) * (F32(covariances) + scaled_c2)
+    denominator = (F32(mean_squares[k]) + scaled_c1) * (F32(variances) + scaled_c2)
     found[k] = numerator / denominator
   }
 

@@ -29,9 +29,36 @@ pub inline fn before_sum(levels: i32) -> i32 { i16.wrap(levels) }
 
 pub inline fn after_sum(levels: i32) -> i32 { levels >> 16 }
 
-// Multiplies the two lanes' low halves and their high halves, and adds the products.
-pub inline fn dot_halves(x: i32, y: i32) -> i32 {
-  i32(i16.wrap(x)) * i32(i16.wrap(y)) +% (x >> 16) * (y >> 16)
+// The before sum leaves the top bit of its half clear, so this is one shift.
+pub inline fn twice_after_sums(levels: Lanes) -> Lanes {
+  var twice: Lanes = [0; lanes]
+  for k in 0..lanes { twice[k] = levels[k] >> 15 }
+  twice
+}
+
+// Adds to each lane the products of its two 16-bit halves of x and of y.
+pub inline fn add_half_dots(totals: Lanes, x: Lanes, y: Lanes) -> Lanes {
+  (a, b) = (halves(x), halves(y))
+  var sums: Lanes = [0; lanes]
+  for k in 0..lanes {
+    sums[k] = totals[k] +% (i32(a[2 * k]) * i32(b[2 * k]) +% i32(a[2 * k + 1]) * i32(b[2 * k + 1]))
+  }
+
+  sums
+}
+
+// Where the other factor's high half is zero, this one's could be too, but that costs an
+// instruction.
+inline fn in_both_halves(factor: i16) -> i32 { i32(factor) * 0x1_0001 }
+
+inline fn halves(row: Lanes) -> [i16; 2 * lanes] {
+  var split = [i16(0); 2 * lanes]
+  for k in 0..lanes {
+    split[2 * k] = i16.wrap(row[k])
+    split[2 * k + 1] = i16.wrap(row[k] >> 16)
+  }
+
+  split
 }
 
 // A row of a strip's windows covers 23 pixels, which are loaded as this many.
@@ -105,25 +132,29 @@ inline fn Sums.add_row(edit self, strip: Strip, y: Size) {
   (a, next_a) = (fours(before, 0), fours(before, 4))
   (b, next_b) = (fours(after, 0), fours(after, 4))
 
-  ones = [i8(1); 4 * lanes]
-  after_levels = add_dots(add_dots([0; lanes], b, ones), next_b, ones)
-  for k in 0..lanes { @levels[k] = @levels[k] +% (after_levels[k] <<% 16) }
+  // The after pixels go in the high half of the levels. A half can't hold 2^16 to multiply them by,
+  // so that's done as 4 * 2^14.
+  (ones, times_four) = ([i8(1); 4 * lanes], [i8(4); 4 * lanes])
+  after_levels = add_dots(add_dots([0; lanes], b, times_four), next_b, times_four)
+  @levels = add_half_dots(@levels, after_levels, [in_both_halves(1 << 14); lanes])
   @levels = add_dots(add_dots(@levels, a, ones), next_a, ones)
   @squares = add_dots(add_dots(@squares, a, less_128(a)), next_a, less_128(next_a))
   @squares = add_dots(add_dots(@squares, b, less_128(b)), next_b, less_128(next_b))
-  @products = add_dots(add_dots(@products, a, less_128(b)), next_a, less_128(next_b))
+  @products = add_dots(add_dots(@products, b, less_128(a)), next_b, less_128(next_a))
 }
 
 // Returns the true sums of the rows that were added since the totals were `earlier`.
 inline fn Sums.since(self, earlier: Sums) -> Sums {
   var sums = Sums {}
   for k in 0..lanes {
-    levels = @levels[k] -% earlier.levels[k]
-    sums.levels[k] = levels
-    sums.squares[k] = @squares[k] -% earlier.squares[k] +% dot_halves(levels, 128 * 0x1_0001)
-    sums.products[k] = @products[k] -% earlier.products[k] +% dot_halves(levels, 128)
+    sums.levels[k] = @levels[k] -% earlier.levels[k]
+    sums.squares[k] = @squares[k] -% earlier.squares[k]
+    sums.products[k] = @products[k] -% earlier.products[k]
   }
 
+  sums.squares = add_half_dots(sums.squares, sums.levels, [in_both_halves(128); lanes])
+  twice_after = twice_after_sums(sums.levels)
+  sums.products = add_half_dots(sums.products, twice_after, [in_both_halves(64); lanes])
   sums
 }
 
