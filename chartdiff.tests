@@ -144,6 +144,19 @@ test "so do bars and lines, whose rows and columns repeat" (
   expect agreement.holds(before, after, F64(percent) / 100.0)
 }
 
+test "so do patterns that repeat in every strip, across the seam between two bands" {
+  (period, gap) = (each(1, 8, 16), each(0, 8, 9, 15, 16))
+  seam = Grid.new(90, 80).band(1).top
+  blank = samples.flat(90, 80, 255)
+  dotted = samples.from_pixels(90, 80, (x, y) => {
+    is_upper = y == seam - 2 and x % period == 0
+    is_lower = y == seam - 2 + gap and x % period == 0 and x > 40
+    if is_upper or is_lower { 0 } else { 255 }
+  })
+
+  expect agreement.holds(blank, dotted, default_threshold)
+}
+
 test "so does faint noise, whether or not any of it is flagged" {
   blank = samples.flat(45, 70, 253)
   expect agreement.holds(blank, samples.textured(45, 70, :faint_noise, 1), each(0.5, 0.935))

@@ -21,31 +21,48 @@ pub simd fn score(before: Image, after: Image, band: Band, cutoff: F32) -> Score
   grid = Grid.new(before.width, before.height)
   changed = Changes.new(before, after, band)
   var scorer = Scorer {}, shortfalls = [0.0; lanes]
-  var flagged = Flagged.new(band), last_slab = LastSlab.new()
-  for number in 0..grid.strip_count() {
-    plan = changed.plan(number) else continue
-    left = number * lanes
-    wanted = plan.fresh
-    if Strip.in_place(before, after, band, left) is some(strip) {
-      scorer.score(strip, wanted, window_side * window_side)
-    } else {
-      area = i32(grid.window_width * grid.window_height)
-      scorer.score_padded(Padded.new(before, after, band, left), wanted, area)
+  var flagged = Flagged.new(band), last_slab = LastSlab.new(), number = 0
+  while number < grid.strip_count() {
+    plan = changed.plan(number) else {
+      number += 1
+      continue
     }
 
-    count = grid.across - left
-    if count < lanes {
-      scorer.drop_lanes(count, wanted)
+    // Along a level line or across a wide bar, a strip's scores do for those after it too.
+    left = number * lanes
+    var copies = 1
+    if Strip.in_place(before, after, band, left) is some(strip) {
+      while left + (copies + 1) * lanes <= grid.across and changed.plan(number + copies) == plan {
+        next = Strip.in_place(before, after, band, left + copies * lanes) else break
+        if not strip.is_like(next, plan.fresh_pixels) { break }
+        copies += 1
+      }
+
+      scorer.score(strip, plan, window_side * window_side)
+    } else {
+      area = i32(grid.window_width * grid.window_height)
+      scorer.score_padded(Padded.new(before, after, band, left), plan, area)
+    }
+
+    number += copies
+    if left + lanes > grid.across {
+      scorer.drop_lanes(grid.across - left, plan)
     } else if plan.fresh == plan.span and scorer.is_faint(cutoff) {
-      for k in 0..lanes { shortfalls[k] += F64(scorer.shortfalls[k]) }
+      for k in 0..lanes { shortfalls[k] += F64(scorer.shortfalls[k]) * F64(copies) }
       continue
     }
 
     tally = scorer.tally(plan, cutoff)
-    for k in 0..lanes { shortfalls[k] += tally.shortfalls[k] }
-    for half in 0..2 {
-      flagged.add_slab(edit last_slab, left + half * window_side, tally.slabs[half], set => {
-        scorer.lowest_in(tally, half, set, plan)
+    for k in 0..lanes { shortfalls[k] += tally.shortfalls[k] * F64(copies) }
+
+    // If the strip's two slabs have the same flags, they're added together with all their copies.
+    is_even = tally.is_even()
+    (slab_count, repeats) = if is_even { (1, 2 * copies) } else { (2 * copies, 1) }
+    for i in 0..slab_count {
+      slab = tally.slabs[i % 2]
+      flagged.add_slab(edit last_slab, left + i * window_side, slab, repeats, set => {
+        (in_left, in_right) = scorer.lowest_in(slab, set, plan)
+        if is_even { lower(in_left, in_right) } else if i % 2 == 0 { in_left } else { in_right }
       })
     }
   }
@@ -58,8 +75,15 @@ pub simd fn score(before: Image, after: Image, band: Band, cutoff: F32) -> Score
 // What was found in each of a strip's columns.
 type Tally { shortfalls: [F64; lanes] = [0.0; lanes], slabs: [Slab; 2] = [[0; window_side]; 2] }
 
-// A strip is two slabs.
-type Half = Int where 0 <= it < 2
+// Whether the strip's two slabs have the same flags.
+inline fn Tally.is_even(self) -> Bool {
+  var differences: u32 = 0
+  for k in 0..window_side {
+    differences |= if @slabs[0][k] != @slabs[1][k] { u32(1) << k } else { 0 }
+  }
+
+  differences == 0
+}
 
 // Holds the scores of the strip that was scored last, by row.
 type Scorer {
@@ -70,9 +94,9 @@ type Scorer {
   lowest: Scores = [1.0; lanes],
 }
 
-inline fn Scorer.score(edit self, strip: Strip, wanted: u64, area: Area) {
+inline fn Scorer.score(edit self, strip: Strip, plan: Plan, area: Area) {
   var shortfalls: Scores = [0.0; lanes], lowest: Scores = [1.0; lanes]
-  strip.each_row(wanted, edit @history, (y, sums_row) => {
+  strip.each_row(plan.fresh, edit @history, (y, sums_row) => {
     row = similarity.scores(sums_row, area)
     @scores[y] = row
     for k in 0..lanes { shortfalls[k] += 1.0 - row[k] }
@@ -94,17 +118,17 @@ inline fn Scorer.is_faint(self, cutoff: F32) -> Bool {
 }
 
 // This is a second copy of the loop, so that the usual one has its area as a constant.
-simd fn Scorer.score_padded(edit self, padded: Padded, wanted: u64, area: Area) {
+simd fn Scorer.score_padded(edit self, padded: Padded, plan: Plan, area: Area) {
   hint.no_inline()
-  @score(padded.strip(), wanted, area)
+  @score(padded.strip(), plan, area)
 }
 
 // Gives a perfect score to the lanes from `count` on, which are past the image's right edge.
-inline fn Scorer.drop_lanes(edit self, count: Int, wanted: u64) {
+inline fn Scorer.drop_lanes(edit self, count: Int, plan: Plan) {
   require 0 < count < lanes
 
   @lowest = only_first(@lowest, count)
-  rows.each_in(wanted, y => { @scores[y] = only_first(@scores[y], count) })
+  rows.each_in(plan.fresh, y => { @scores[y] = only_first(@scores[y], count) })
 }
 
 inline fn only_first(row: Scores, count: Int) -> Scores {
@@ -139,10 +163,11 @@ inline fn Scorer.tally(self, plan: Plan, cutoff: F32) -> Tally {
 // Loading a number into every lane is quicker than converting it.
 const as_float: List<F64> = List.filled_by(64, i => F64(i))
 
-// The lowest score in these rows of a slab.
-inline fn Scorer.lowest_in(self, tally: Tally, half: Half, set: u64, plan: Plan) -> F32 {
+// Returns the lowest score in these rows of the left slab and of the right. If they're all the
+// flagged rows of `slab`, it counts the other rows too, which can't lower that slab's.
+inline fn Scorer.lowest_in(self, slab: Slab, set: u64, plan: Plan) -> (F32, F32) {
   var flagged_rows: u64 = 0, lowest = @lowest
-  for column in tally.slabs[half] { flagged_rows |= column }
+  for column in slab { flagged_rows |= column }
   if set != flagged_rows {
     lowest = [1.0; lanes]
     rows.each_in(set & plan.fresh, y => {
@@ -150,7 +175,8 @@ inline fn Scorer.lowest_in(self, tally: Tally, half: Half, set: u64, plan: Plan)
     })
   }
 
-  lower_of_pairs(lower_of_pairs(lower_of_pairs(lowest, 1), 2), 4)[half * window_side]
+  lowest = lower_of_pairs(lower_of_pairs(lower_of_pairs(lowest, 1), 2), 4)
+  (lowest[0], lowest[window_side])
 }
 
 inline fn lower_of_pairs(row: Scores, step: Int) -> Scores {

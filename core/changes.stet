@@ -74,6 +74,8 @@ pub data Plan {
   // The span's first row, and those whose pixels, with the row above them, aren't all alike. Each
   // other row of the span repeats the fresh one above it.
   fresh: u64,
+  // The rows of pixels under the span that aren't copies of the row above, and the first of them.
+  fresh_pixels: u64,
 }
 
 // Visits each fresh row from the top, with the first row after it that doesn't repeat it.
@@ -90,17 +92,18 @@ pub inline fn Plan.each_fresh(self, visit: fn(Row, Row)) {
 // Returns none if nothing has changed under the strip's windows. A change that's just to their
 // right, or at the start of the next row, may count too.
 pub inline fn Changes.plan(self, strip: Size) -> Plan? {
-  changed = windows_over(@changed, strip) & rows.through(@band.rows - 1)
+  changed = rows.spread_up(in_strip(@changed, strip)) & rows.through(@band.rows - 1)
   if changed == 0 { return none }
 
   span = rows.span(changed)
-  Plan { span, fresh: (windows_over(@fresh, strip) & span) | rows.only(rows.first(span)) }
+  fresh_pixels = (in_strip(@fresh, strip) & rows.spread_down(span)) | rows.only(rows.first(span))
+  Plan { span, fresh: rows.spread_up(fresh_pixels) & span, fresh_pixels }
 }
 
-// The strip's rows of windows that hold any of the marked words.
-inline fn windows_over(columns: [u64], strip: Size) -> u64 {
+// The rows that are marked in any of the words under a strip's windows.
+inline fn in_strip(columns: [u64], strip: Size) -> u64 {
   at = strip * (lanes / word_size)
-  rows.spread_up(columns[at] | columns[at + 1] | columns[at + 2])
+  columns[at] | columns[at + 1] | columns[at + 2]
 }
 
 // Past the end of the image, it gives zeros.

@@ -36,5 +36,9 @@ test "only the ends of a tall change are scored" {
   blank = samples.flat(23, 60, 255)
   bar = samples.from_pixels(23, 60, (x, y) => if x > 9 and 10 <= y < 40 { 0 } else { 255 })
   plan = Changes.new(blank, bar, Grid.new(23, 60).band(0)).plan(0)
-  expect plan == Plan { span: rows.through(39) - rows.through(2), fresh: 0xff << 3 | 0x7f << 33 }
+  expect plan == Plan {
+    span: rows.through(39) - rows.through(2),
+    fresh: 0xff << 3 | 0x7f << 33,
+    fresh_pixels: rows.only(3) | rows.only(10) | rows.only(40),
+  }
 }

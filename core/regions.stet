@@ -23,8 +23,8 @@ pub type Flagged {
 }
 
 // 8x8 windows, with a byte for each column and a bit in it for each row. Those that are flagged are
-// all in one group.
-type Cell { left: Size, flags: u64, group: Size }
+// all in one group. It stands for a copy every 8 columns, from `left` to `last_left`.
+type Cell { left: Size, last_left: Size, flags: u64, group: Size }
 
 pub fn Flagged.new(band: Band) -> Flagged { Flagged { band } }
 
@@ -47,13 +47,15 @@ const max_pieces = 7
 // Adds the 8 rows below each one. Two rows are at most 8 apart just if their reaches overlap.
 inline fn reach(set: u64) -> u64 { rows.spread_down(set) | set <<% 8 }
 
-// Adds a slab whose first column is `left`. Slabs have to come from left to right, and any that has
-// nothing flagged may be left out. `lowest_in` is asked for the lowest score in some of its rows.
+// Adds some copies of a slab side by side, from the column `left` on. Slabs have to come from left
+// to right, and any that has nothing flagged may be left out. `lowest_in` is asked for the lowest
+// score in some of its rows.
 pub inline fn Flagged.add_slab(
   edit self,
   edit last: LastSlab,
   left: Size,
   slab: Slab,
+  copies: Size,
   lowest_in: fn(u64) -> F32,
 ) {
   onward = from_each_column_on(slab)
@@ -65,7 +67,8 @@ pub inline fn Flagged.add_slab(
 
   earlier = last.pieces
   earlier_count = last.piece_count
-  last.right = left + window_side
+  last_left = left + (copies - 1) * window_side
+  last.right = last_left + window_side
   last.piece_count = 0
   for k in 0..window_side { last.reaches[k] = reach(onward[k]) }
 
@@ -74,7 +77,10 @@ pub inline fn Flagged.add_slab(
     run = rows.first_run(covered)
     covered ^= run
     flagged_rows = onward[0] & run
-    piece = bounds(slab, flagged_rows, left, @band.top, lowest_in(flagged_rows))
+
+    // A piece touches its copy in the next slab, and no other piece there.
+    var piece = bounds(slab, flagged_rows, left, @band.top, lowest_in(flagged_rows))
+    piece.right += last_left - left
     piece_reach = run | run <<% 1
 
     var found: Size? = none
@@ -91,12 +97,14 @@ pub inline fn Flagged.add_slab(
     last.pieces[last.piece_count] = Piece { reach: piece_reach, group }
     last.piece_count += 1
 
-    if flagged_rows & 0xff != 0 { @top_edge.push(Cell { left, flags: cell(slab, 0), group }) }
+    if flagged_rows & 0xff != 0 {
+      @top_edge.push(Cell { left, last_left, flags: cell(slab, 0), group })
+    }
 
     // Only the last band can be shorter than 8 rows, and nothing is below that one.
     edge = @band.rows - window_side
     if edge >= 0 and flagged_rows >> edge != 0 {
-      @bottom_edge.push(Cell { left, flags: cell(slab, edge), group })
+      @bottom_edge.push(Cell { left, last_left, flags: cell(slab, edge), group })
     }
   }
 }
@@ -158,12 +166,12 @@ pub fn Regions.add_band(edit self, take flagged: Flagged) {
   offset = @groups.append(flagged.groups)
   var start = 0
   for below in flagged.top_edge {
-    while start < @bottom_edge.size and @bottom_edge[start].left < below.left - window_side {
+    while start < @bottom_edge.size and @bottom_edge[start].last_left < below.left - window_side {
       start += 1
     }
 
     for above in @bottom_edge[start..] {
-      if above.left > below.left + window_side { break }
+      if above.left > below.last_left + window_side { break }
       if above.touches(below) { @groups.join(above.group, below.group + offset) }
     }
   }
@@ -180,11 +188,11 @@ inline fn Cell.touches(self, below: Cell) -> Bool {
   reached |= (reached >> 1) & 0x7f7f_7f7f_7f7f_7f7f
   reached |= (reached >> 2) & 0x3f3f_3f3f_3f3f_3f3f
   reached |= (reached >> 4) & 0x0f0f_0f0f_0f0f_0f0f
-  if below.left >= @left {
+  if below.last_left >= @left {
     for step in [8, 16, 32] { reached |= reached >> step }
   }
 
-  if below.left <= @left {
+  if below.left <= @last_left {
     for step in [8, 16, 32] { reached |= reached <<% step }
   }
 

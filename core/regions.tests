@@ -18,7 +18,7 @@ fn regions_of(grid: Grid, score_at: fn(Int, Int) -> F32) -> List<Region> {
         }
       }
 
-      flagged.add_slab(edit last, left, slab, set => {
+      flagged.add_slab(edit last, left, slab, 1, set => {
         var least = F32(1)
         rows.each_in(set, y => { least = min(least, lowest[y]) })
         least

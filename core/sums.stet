@@ -79,6 +79,25 @@ pub inline fn Strip.in_place(before: Image, after: Image, band: Band, left: Size
   Strip { before: before.pixels[start..end], after: after.pixels[start..end], stride: before.width }
 }
 
+// Whether the two strips' windows have the same pixels in these rows.
+pub inline fn Strip.is_like(self, other: Strip, set: u64) -> Bool {
+  var rest = set
+  while rest != 0 {
+    y = rows.first(rest)
+    rest &= rest - 1
+    (a, other_a) = (load(@before, y * @stride), load(other.before, y * other.stride))
+    (b, other_b) = (load(@after, y * @stride), load(other.after, y * other.stride))
+    var differences: u32 = 0
+    for k in 0..load_size {
+      differences |= if ((a[k] ^ other_a[k]) | (b[k] ^ other_b[k])) != 0 { u32(1) << k } else { 0 }
+    }
+
+    if differences & ((1 << (lanes + window_side - 1)) - 1) != 0 { return false }
+  }
+
+  true
+}
+
 // A copy of a strip with zeros beyond the images' edges. They add nothing to any sum, so a window
 // that has shrunk to fit can be summed as a full one.
 pub type Padded { before: [u8; 64 * load_size], after: [u8; 64 * load_size] }
