@@ -91,7 +91,8 @@ pub fn compare(before: Image, after: Image, threshold: F64 = default_threshold) 
   })
 
   var shortfall = 0.0, found = Regions.new()
-  for scored in take scored_bands {
+  for band in take scored_bands {
+    scored = take band else continue
     shortfall += scored.shortfall
     found.add_band(take scored.flagged)
   }

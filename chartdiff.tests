@@ -144,6 +144,13 @@ test "so do bars and lines, whose rows and columns repeat" (
   expect agreement.holds(before, after, F64(percent) / 100.0)
 }
 
+test "so do changes on either side of a band that has none" {
+  (blank, grid) = (samples.flat(10, 140, 255), Grid.new(10, 140))
+  above = samples.with_pixel(blank, 5, grid.band(1).top - 1, 0)
+  both = samples.with_pixel(above, 5, grid.band(2).top + 7, 0)
+  expect agreement.holds(blank, both, default_threshold)
+}
+
 test "so do patterns that repeat in every strip, across the seam between two bands" {
   (period, gap) = (each(1, 8, 16), each(0, 8, 9, 15, 16))
   seam = Grid.new(90, 80).band(1).top

@@ -15,7 +15,17 @@ pub data Scored {
   flagged: Flagged,
 }
 
-pub simd fn score(before: Image, after: Image, band: Band, cutoff: F32) -> Scored {
+// Returns none if none of the band's pixels has changed, which is the commonest case.
+pub fn score(before: Image, after: Image, band: Band, cutoff: F32) -> Scored? {
+  require before.width == after.width, before.height == after.height
+
+  start = band.top * before.width
+  end = start + Grid.new(before.width, before.height).pixel_rows(band) * before.width
+  if changes.are_same(before.pixels[start..end], after.pixels[start..end]) { return none }
+  score_strips(before, after, band, cutoff)
+}
+
+simd fn score_strips(before: Image, after: Image, band: Band, cutoff: F32) -> Scored {
   require before.width == after.width, before.height == after.height
 
   grid = Grid.new(before.width, before.height)

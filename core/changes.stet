@@ -3,6 +3,7 @@
 // above it, as inside a bar or along an upright line, has the same score.
 
 import hint
+import masks
 import ./image { Band, Grid, Image, lanes }
 import ./rows { Row }
 
@@ -12,6 +13,31 @@ const block_words = 8
 const block_size = block_words * word_size
 
 type Words = [u64; block_words]
+
+// Memory is read fastest at several places at once.
+const streams = 8
+
+// This is `==`, but quicker for pixels that aren't in the cache.
+pub simd fn are_same(before: [u8], after: [u8]) -> Bool {
+  require before.size == after.size
+
+  tested claim result == (before == after)
+
+  stream_size = before.size / (streams * block_size) * block_size
+  for at in 0..stream_size by block_size {
+    var differences = [u8(0); block_size]
+    for stream in 0..streams {
+      start = stream * stream_size + at
+      before.prefetch(start + 4 * block_size)
+      after.prefetch(start + 4 * block_size)
+      for k in 0..block_size { differences[k] |= before[start + k] ^ after[start + k] }
+    }
+
+    if masks.bitmask_x64(k => differences[k] != 0) != 0 { return false }
+  }
+
+  before[streams * stream_size..] == after[streams * stream_size..]
+}
 
 // Two sets of a band's rows for each column of words.
 pub type Changes {

@@ -42,3 +42,13 @@ test "only the ends of a tall change are scored" {
     fresh_pixels: rows.only(3) | rows.only(10) | rows.only(40),
   }
 }
+
+test "a difference at any place makes pixels not the same" {
+  blank = List.filled(1100, u8(7))
+  expect are_same(blank, blank)
+  for at in 0..blank.size {
+    var changed = copy blank
+    changed[at] = 6
+    expect not are_same(blank, changed)
+  }
+}

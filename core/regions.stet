@@ -157,12 +157,15 @@ inline fn cell(slab: Slab, top: rows.Row) -> u64 {
 }
 
 // Collects the bands' flagged windows.
-pub type Regions { groups: Groups = Groups.new(), bottom_edge: List<Cell> = [] }
+pub type Regions { groups: Groups = Groups.new(), bottom: Size = 0, bottom_edge: List<Cell> = [] }
 
 pub fn Regions.new() -> Regions { Regions {} }
 
-// Adds the next band down.
+// Adds a band. They have to come from the top, and any that has nothing flagged may be left out.
 pub fn Regions.add_band(edit self, take flagged: Flagged) {
+  if flagged.band.top != @bottom { @bottom_edge.clear() }
+  @bottom = flagged.band.top + flagged.band.rows
+
   offset = @groups.append(flagged.groups)
   var start = 0
   for below in flagged.top_edge {
