@@ -134,13 +134,20 @@ pub inline fn Strip.each_row(self, wanted: u64, edit history: History, visit: fn
   }
 
   history[window_side - 1] = totals
-  rows.each_in(wanted, top => {
-    totals.add_row(self, top + window_side - 1)
+  totals.add_row(self, first + window_side - 1)
+
+  // Each pass adds the next row before it visits its own, so the visit has nothing to wait for.
+  var top = first
+  rows.each_in(wanted & (wanted - 1), next => {
     window = totals.since(history[oldest])
     history[oldest] = totals
     oldest = (oldest + 1) % window_side
+    totals.add_row(self, next + window_side - 1)
     visit(top, window)
+    top = next
   })
+
+  visit(top, totals.since(history[oldest]))
 }
 
 // The instruction multiplies an unsigned byte by a signed one, so the running totals of squares and
