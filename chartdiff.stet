@@ -66,7 +66,7 @@ pub fn compare(before: Image, after: Image, threshold: F64 = default_threshold) 
   spec is_same_size = before.width == after.width and before.height == after.height
 
   claim succeeds == (is_same_size and -1.0 <= threshold <= 1.0)
-  tested claim if succeeds and before.pixels == after.pixels {
+  claim if succeeds and before.pixels == after.pixels {
     result.score == 1.0 and result.regions.is_empty()
   }
 
@@ -89,6 +89,9 @@ pub fn compare(before: Image, after: Image, threshold: F64 = default_threshold) 
   scored_bands = parallel.filled_by(grid.band_count(), number => {
     bands.score(before, after, grid.band(number), cutoff)
   })
+
+  // No pixel has changed.
+  if scored_bands.all(band => band is none) { return Comparison { score: 1.0, regions: [] } }
 
   var shortfall = 0.0, found = Regions.new()
   for band in take scored_bands {

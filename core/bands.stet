@@ -19,6 +19,8 @@ pub data Scored {
 pub fn score(before: Image, after: Image, band: Band, cutoff: F32) -> Scored? {
   require before.width == after.width, before.height == after.height
 
+  claim if before.pixels == after.pixels { result is none }
+
   start = band.top * before.width
   end = start + Grid.new(before.width, before.height).pixel_rows(band) * before.width
   if changes.are_same(before.pixels[start..end], after.pixels[start..end]) { return none }

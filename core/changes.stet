@@ -21,6 +21,7 @@ const streams = 8
 pub simd fn are_same(before: [u8], after: [u8]) -> Bool {
   require before.size == after.size
 
+  claim if before == after { result }
   tested claim result == (before == after)
 
   stream_size = before.size / (streams * block_size) * block_size
