@@ -37,7 +37,7 @@ pub fn pair(number: Size) -> Pair {
   }
 }
 
-fn changed_pixels(take plot: Plot, change: Change, seed: Int) -> List<u8> {
+pub fn changed_pixels(take plot: Plot, change: Change, seed: Int) -> List<u8> {
   var rng = random.new(seed)
   match change {
     :nothing | :noisy => {}
