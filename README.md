@@ -56,17 +56,30 @@ demo/main.stet edits a made-up bar chart in a few ways, and prints the report on
 
 ## Speed
 
-Areas where no pixel changed are skipped. In the rest, running integer sums give the means, variances
-and covariances of 16 neighboring windows at a time, with vector instructions. This is what a hundred
-pairs of 1250x800 charts took on one core of an AMD EPYC:
+`compare` cuts the images into bands, and shares those among the cores. Set `STET_CORES=1` to keep it
+on one. The answers are the same on any number.
 
-| The change | AVX-512 | AVX2 |
-|-|-:|-:|
-| One bar and the labels | 0.03 s | 0.02 s |
-| Faint noise on every pixel | 0.09 s | 0.15 s |
-| Every window flagged | 0.19 s | 0.23 s |
+Areas where no pixel changed are skipped, and rows or columns that repeat, as along a grid line or
+inside a bar, are scored once. In the rest, running integer sums give the means, variances and
+covariances of 16 neighboring windows at a time, with vector instructions.
+
+bench/main.stet compares a hundred pairs of bar, line and scatter charts, of a million pixels each, 50
+times over. These are its median times for one pair on a busy, shared Intel Xeon. When that machine
+was quiet, they were up to 40% less.
+
+| The change | Four cores | One core | Four cores, without AVX-512 |
+|-|-:|-:|-:|
+| None | 0.07 ms | 0.20 ms | 0.07 ms |
+| One bar or a few labels | 0.07 ms | 0.21 ms | 0.08 ms |
+| Redrawn from other data | 0.20 ms | 0.55 ms | 0.26 ms |
+| Everything moved by a fraction of a pixel | 0.24 ms | 0.65 ms | 0.33 ms |
+| Faint noise on every pixel | 0.39 ms | 1.3 ms | 0.60 ms |
+| All 5,000 comparisons | 0.75 s | 2.2 s | 0.98 s |
 
     stet build bench/main.stet -o tmp/bench && tmp/bench
+
+That program peaks at 200 MB, of which 195 MB is its images. bench/unusual.stet times heavier changes,
+and tiny and very thin images.
 
 ## What's proved, and what's tested
 
@@ -75,7 +88,7 @@ Proved, of every call that returns:
 - `compare` fails exactly when the sizes differ or the threshold isn't from -1 to 1, and `Image.new`
   exactly when the pixel count is wrong.
 - The grid of windows covers every pixel, and stays inside the image. That each of its windows with a
-  changed pixel then gets scored is only tested.
+  changed pixel is then found and scored is only tested.
 
 Tested against a plain version that visits one window at a time (tests/plain.stet), on generated
 images and on the built code at a million pixels:
@@ -83,5 +96,6 @@ images and on the built code at a million pixels:
 - Each score is within 0.000001.
 - The boxes are exactly the same, unless a window's score is within that much of the threshold.
 
-What the default threshold lets through is only tested too. Indexes and sizes that aren't proved safe
-are checked at run time.
+That comparisons which run at once get the same answers is tested on the benchmark's charts. What the
+default threshold lets through is only tested too. Indexes and sizes that aren't proved safe are
+checked at run time.
