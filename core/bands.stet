@@ -1,6 +1,5 @@
 // Scores the windows of one band, a strip at a time.
 
-import hint
 import ./changes { Changes, Plan }
 import ./image { Band, Grid, Image, lanes, window_side }
 import ./regions { Flagged, LastSlab, Slab }
@@ -131,7 +130,6 @@ inline fn Scorer.is_faint(self, cutoff: F32) -> Bool {
 
 // This is a second copy of the loop, so that the usual one has its area as a constant.
 simd fn Scorer.score_padded(edit self, padded: Padded, plan: Plan, area: Area) {
-  hint.no_inline()
   @score(padded.strip(), plan, area)
 }
 

@@ -2,7 +2,6 @@
 // whose pixels are all unchanged scores exactly 1. One that holds the same pixels as the window
 // above it, as inside a bar or along an upright line, has the same score.
 
-import hint
 import masks
 import ./image { Band, Grid, Image, lanes }
 import ./rows { Row }
@@ -140,7 +139,6 @@ inline fn load_words(pixels: [u8], at: Size) -> Words {
     source = pixels[at..at + block_size]
     for k in 0..block_words { words[k] = source.load_le64(k * word_size) }
   } else {
-    hint.cold_path()
     words = last_words(pixels[at..])
   }
 
