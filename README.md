@@ -96,6 +96,17 @@ images and on the built code at a million pixels:
 - Each score is within 0.000001.
 - The boxes are exactly the same, unless a window's score is within that much of the threshold.
 
+`stet test --scripts` runs those checks on each of these versions of the vector code:
+
+| Version | Run by | When |
+|-|-|-|
+| A lane at a time, with no vector instructions | Every test and Stet script | Always |
+| The processor's best, such as AVX-512 | test/vector_code.sh | Always |
+| Its best without AVX-512, which is AVX-VNNI or AVX2 | test/vector_code.sh | Always |
+| AVX2 without VNNI, on test/full_size.stet alone | test/avx2_only.sh | If valgrind is there |
+
+The SSE version is only run on a processor that has no AVX2. Neither it nor arm64's has been tried.
+
 That comparisons which run at once get the same answers is tested on the benchmark's charts. What the
 default threshold lets through is only tested too. Indexes and sizes that aren't proved safe are
 checked at run time.

@@ -1,6 +1,5 @@
-// Compares the package with the plain version on images of a million pixels. A script is built with
-// optimization, so this runs the real vector instructions, where the other tests go a lane at a
-// time.
+// Compares the package with the plain version on images of a million pixels. vector_code.sh and
+// avx2_only.sh run it again on the real vector instructions.
 
 import chartdiff { Rect }
 import /demo/charts { Chart }
