@@ -20,23 +20,61 @@ const streams = 8
 pub simd fn are_same(before: [u8], after: [u8]) -> Bool {
   require before.size == after.size
 
-  claim if before == after { result }
-  tested claim result == (before == after)
+  claim result == (before == after)
 
-  stream_size = before.size / (streams * block_size) * block_size
-  for at in 0..stream_size by block_size {
-    var differences = [u8(0); block_size]
-    for stream in 0..streams {
-      start = stream * stream_size + at
-      before.prefetch(start + 4 * block_size)
-      after.prefetch(start + 4 * block_size)
-      for k in 0..block_size { differences[k] |= before[start + k] ^ after[start + k] }
+  blocks = before.size / (streams * block_size)
+  stream_size = blocks * block_size
+  for block in 0..blocks {
+    invariant every stream in 0..streams {
+      agree(before, after, stream * stream_size, block * block_size)
     }
 
-    if masks.bitmask_x64(k => differences[k] != 0) != 0 { return false }
+    if not are_same_blocks(before, after, stream_size, block * block_size) { return false }
   }
 
+  prove every stream in 0..streams + 1 { agree(before, after, 0, stream * stream_size) }
   before[streams * stream_size..] == after[streams * stream_size..]
+}
+
+// Compares one block of each stream.
+inline fn are_same_blocks(before: [u8], after: [u8], stream_size: Size, at: Size) -> Bool {
+  require before.size == after.size
+  require at + block_size <= stream_size, streams * stream_size <= before.size
+
+  claim result
+    == every stream in 0..streams { agree(before, after, stream * stream_size + at, block_size) }
+
+  var differences = [u8(0); block_size]
+  for stream in 0..streams {
+    invariant is_zero(differences)
+      == every done in 0..stream { agree(before, after, done * stream_size + at, block_size) }
+
+    start = stream * stream_size + at
+    before.prefetch(start + 4 * block_size)
+    after.prefetch(start + 4 * block_size)
+    add_differences(edit differences, before, after, start)
+  }
+
+  masks.bitmask_x64(k => differences[k] != 0) == 0
+}
+
+inline fn add_differences(edit differences: [u8; block_size], before: [u8], after: [u8], at: Size) {
+  require before.size == after.size, at + block_size <= before.size
+
+  claim is_zero(differences) == (is_zero(old differences) and agree(before, after, at, block_size))
+
+  for k in 0..block_size { differences[k] |= before[at + k] ^ after[at + k] }
+  prove every k in 0..block_size {
+    (differences[k] == 0) == ((old differences)[k] == 0 and before[at + k] == after[at + k])
+  }
+}
+
+spec fn is_zero(block: [u8; block_size]) -> Bool {
+  every k in 0..block_size { block[k] == 0 }
+}
+
+spec fn agree(before: [u8], after: [u8], start: Int, count: Int) -> Bool {
+  every i in start..start + count { before.get(i) == after.get(i) }
 }
 
 // Two sets of a band's rows for each column of words.
