@@ -66,9 +66,10 @@ pub fn compare(before: Image, after: Image, threshold: F64 = default_threshold) 
   spec is_same_size = before.width == after.width and before.height == after.height
 
   claim succeeds == (is_same_size and -1.0 <= threshold <= 1.0)
-  claim if succeeds and before.pixels == after.pixels {
-    result.score == 1.0 and result.regions.is_empty()
-  }
+
+  // Identical images get a perfect score and no regions, and no others get that score.
+  claim if succeeds { (result.score == 1.0) == (before.pixels == after.pixels) }
+  claim if succeeds and before.pixels == after.pixels { result.regions.is_empty() }
 
   // This refuses NaN too, which no score is below, so that every test would pass.
   if not (-1.0 <= threshold <= 1.0) { fail :bad_threshold(threshold) }
@@ -91,7 +92,10 @@ pub fn compare(before: Image, after: Image, threshold: F64 = default_threshold) 
   })
 
   // No pixel has changed.
-  if scored_bands.all(band => band is none) { return Comparison { score: 1.0, regions: [] } }
+  if scored_bands.all(band => band is none) {
+    proof bands.cover_every_pixel(before, after)
+    return Comparison { score: 1.0, regions: [] }
+  }
 
   var shortfall = 0.0, found = Regions.new()
   for band in take scored_bands {
@@ -100,6 +104,12 @@ pub fn compare(before: Image, after: Image, threshold: F64 = default_threshold) 
     found.add_band(take scored.flagged)
   }
 
-  score = 1.0 - shortfall / F64(grid.across * grid.down)
-  Comparison { score, regions: found.list(grid) }
+  Comparison { score: mean_score(shortfall, grid.across * grid.down), regions: found.list(grid) }
+}
+
+// The score of two images that differ. Over billions of windows, the mean could round up to 1.
+fn mean_score(shortfall: F64, window_count: Int) -> F64 {
+  claim result != 1.0
+
+  min(1.0 - shortfall / F64(window_count), 1.0 - F64.epsilon() / 2.0)
 }

@@ -80,6 +80,12 @@ test "a threshold of 1 flags the least difference, even in the busiest window" {
   expect compare(samples.flat(8, 8, 255), samples.flat(8, 8, 254), 1.0).has_changed()
 }
 
+test "the least difference doesn't score 1, even in an image of billions of pixels" {
+  checks = samples.checks(8, 8)
+  shortfall = 1.0 - compare(checks, samples.with_pixel(checks, 0, 0, 254)).score
+  expect mean_score(shortfall, 200_000 * 100_000) < 1.0
+}
+
 test "by default, a lone pixel may move by 8 levels on a flat background of any level" {
   for level in 0..=247 {
     dark = samples.flat(8, 8, u8(level))

@@ -18,12 +18,39 @@ pub data Scored {
 pub fn score(before: Image, after: Image, band: Band, cutoff: F32) -> Scored? {
   require before.width == after.width, before.height == after.height
 
-  claim if before.pixels == after.pixels { result is none }
+  claim (result is none) == is_unchanged(before, after, band)
 
   start = band.top * before.width
   end = start + Grid.new(before.width, before.height).pixel_rows(band) * before.width
   if changes.are_same(before.pixels[start..end], after.pixels[start..end]) { return none }
   score_strips(before, after, band, cutoff)
+}
+
+// Whether the rows of pixels under the band's windows are the same in both images.
+pub spec fn is_unchanged(before: Image, after: Image, band: Band) -> Bool {
+  bottom = band.top + band.rows + min(before.height, window_side) - 1
+  every i in band.top * before.width..bottom * before.width {
+    before.pixels.get(i) == after.pixels.get(i)
+  }
+}
+
+pub proof fn cover_every_pixel(before: Image, after: Image) {
+  require before.width == after.width > 0, before.height == after.height > 0
+
+  spec grid = Grid.new(before.width, before.height)
+
+  require every number in 0..grid.band_count() { is_unchanged(before, after, grid.band(number)) }
+
+  claim before.pixels == after.pixels
+
+  prove every i in 0..before.pixels.size { before.pixels[i] == after.pixels[i] } by {
+    y = i / before.width
+    prove y < before.height
+    band = grid.band(min(y, grid.down - 1) / image.max_band_rows)
+    prove is_unchanged(before, after, band)
+    mul_monotonic(band.top, y, before.width)
+    mul_monotonic(y + 1, band.top + grid.pixel_rows(band), before.width)
+  }
 }
 
 simd fn score_strips(before: Image, after: Image, band: Band, cutoff: F32) -> Scored {
