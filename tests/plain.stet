@@ -2,9 +2,14 @@
 // it shares no arithmetic with the package.
 
 import /core/image { Image, Rect }
+import /core/model { Pair, Totals }
 import /core/regions { Region }
 
 pub data Sums { before: Int = 0, after: Int = 0, squares: Int = 0, products: Int = 0 }
+
+pub spec fn Sums.totals(self) -> Totals {
+  Totals { before: @before, after: @after, squares: @squares, products: @products }
+}
 
 // Every window of an image of this size, in reading order.
 pub fn windows(width: Size, height: Size) -> List<Rect> {
@@ -20,9 +25,23 @@ pub fn windows(width: Size, height: Size) -> List<Rect> {
 }
 
 pub fn sums(before: Image, after: Image, window: Rect) -> Sums {
+  require before.width == after.width, before.height == after.height
+  require window.right() <= before.width, window.bottom() <= before.height
+
+  spec pair = Pair { before, after }
+
+  // These are the sums that the package's claims are about.
+  claim result.totals() == pair.totals(window.left, window.top, window.width, window.height)
+
   var total = Sums {}
   for y in window.top..window.top + window.height {
+    spec above = pair.totals(window.left, window.top, window.width, y - window.top)
+
+    invariant total.totals() == above
+
     for x in window.left..window.left + window.width {
+      invariant total.totals() == above.plus(pair.row_totals(window.left, y, x - window.left))
+
       a = Int(before.pixels[y * before.width + x])
       b = Int(after.pixels[y * after.width + x])
       total.before += a
