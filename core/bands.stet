@@ -5,7 +5,7 @@ import ./image { Band, Grid, Image, lanes, window_side }
 import ./regions { Flagged, LastSlab, Slab }
 import ./rows
 import ./similarity { Area, Scores }
-import ./sums { History, Padded, Strip, Sums }
+import ./sums { History, Padded, Strip, Sums, Walk }
 
 pub data Scored {
   // How far the band's scores fall short of 1 in total.
@@ -134,14 +134,28 @@ type Scorer {
 
 inline fn Scorer.score(edit self, strip: Strip, plan: Plan, area: Area) {
   var shortfalls: Scores = [0.0; lanes], lowest: Scores = [1.0; lanes]
-  strip.each_row(plan.fresh, edit @history, (y, sums_row) => {
+  var walk = Walk.new(strip, rows.first(plan.fresh), edit @history)
+  var rest = rows.without_first(plan.fresh)
+
+  // Each pass adds the next row before it scores its own, so the scoring has nothing to wait for.
+  while rest != 0 {
+    (y, sums_row) = (walk.top, walk.sums(strip, @history))
+    walk.move_to(rows.first(rest), strip, edit @history)
+    rest = rows.without_first(rest)
     row = similarity.scores(sums_row, area)
     @scores[y] = row
-    for k in 0..lanes { shortfalls[k] += 1.0 - row[k] }
-    for k in 0..lanes { lowest[k] = lower(row[k], lowest[k]) }
-  })
+    add_scores(edit shortfalls, edit lowest, row)
+  }
 
+  row = similarity.scores(walk.sums(strip, @history), area)
+  @scores[walk.top] = row
+  add_scores(edit shortfalls, edit lowest, row)
   (@shortfalls, @lowest) = (shortfalls, lowest)
+}
+
+inline fn add_scores(edit shortfalls: Scores, edit lowest: Scores, row: Scores) {
+  for k in 0..lanes { shortfalls[k] += 1.0 - row[k] }
+  for k in 0..lanes { lowest[k] = lower(row[k], lowest[k]) }
 }
 
 // Whether nothing is flagged, and the F32 totals are exact. Each shortfall is a multiple of 2^-24,

@@ -3,6 +3,8 @@
 
 import ./image { Image }
 
+part proofs/model
+
 pub spec data Pair { before: Image, after: Image }
 
 // The gray level at x, y. It's 0 outside the image.
@@ -21,6 +23,12 @@ pub spec fn Pair.is_same_size(self) -> Bool {
 
 pub spec fn Pair.is_changed(self, x: Int, y: Int) -> Bool {
   level(@before, x, y) != level(@after, x, y)
+}
+
+// Whether two places have the same level before, and the same level after.
+pub spec fn Pair.is_like(self, x: Int, y: Int, other_x: Int, other_y: Int) -> Bool {
+  level(@before, x, y) == level(@before, other_x, other_y)
+    and level(@after, x, y) == level(@after, other_x, other_y)
 }
 
 // Windows are 8x8, unless the images are smaller.
@@ -50,6 +58,13 @@ pub spec fn Totals.plus(self, more: Totals) -> Totals {
   }
 }
 
+// The limits on the sums of this many pixels.
+pub spec fn Totals.could_be_of(self, count: Int) -> Bool {
+  0 <= @before <= 255 * count
+    and 0 <= @after <= 255 * count
+    and 0 <= 2 * @products <= @squares <= 255 * (@before + @after)
+}
+
 pub spec fn Pair.pixel_totals(self, x: Int, y: Int) -> Totals {
   (a, b) = (level(@before, x, y), level(@after, x, y))
   Totals { before: a, after: b, squares: a * a + b * b, products: a * b }
@@ -67,4 +82,48 @@ pub spec fn Pair.totals(self, left: Int, top: Int, width: Int, height: Int) -> T
 
 pub spec fn Pair.window_totals(self, left: Int, top: Int) -> Totals {
   @totals(left, top, @window_width(), @window_height())
+}
+
+// Where a strip is: some rows of 16 windows, whose first is at left, top. Its lanes and its columns
+// of pixels count from the left, and its rows from the top.
+pub spec data Place { pair: Pair, left: Int, top: Int, rows: Int }
+
+pub spec fn Place.is_valid(self) -> Bool {
+  @pair.is_same_size()
+    and 1 <= @rows <= 57
+    and @pair.has_window(@left, @top)
+    and @pair.has_window(@left, @top + @rows - 1)
+}
+
+// A lane that's past the images' right edge has no windows.
+pub spec fn Place.has_lane(self, k: Int) -> Bool {
+  0 <= k < 16 and @pair.has_window(@left + k, @top)
+}
+
+// Whether any lane adds up this column.
+pub spec fn Place.has_column(self, x: Int) -> Bool {
+  0 <= x < 23 and @left + x < max(@pair.before.width, 8)
+}
+
+pub spec fn Place.are_alike(self, y: Int, other_y: Int) -> Bool {
+  opaque
+
+  every x in 0..23 {
+    if @has_column(x) {
+      @pair.is_like(@left + x, @top + y, @left + x, @top + other_y)
+    }
+  }
+}
+
+// Whether row y has the same pixels here as in another strip.
+pub spec fn Place.is_like(self, other: Place, y: Int) -> Bool {
+  opaque
+
+  every x in 0..23 {
+    @pair.is_like(@left + x, @top + y, other.left + x, other.top + y)
+  }
+}
+
+pub spec fn Place.window_totals(self, k: Int, y: Int) -> Totals {
+  @pair.window_totals(@left + k, @top + y)
 }

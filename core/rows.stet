@@ -2,6 +2,13 @@
 
 pub type Row = Int where 0 <= it < 64
 
+// Whether every row in the set comes before this one.
+pub spec fn are_above(set: u64, end: Int) -> Bool {
+  every y in 0..64 {
+    if has_bit(set, y) { y < end }
+  }
+}
+
 pub inline fn only(row: Row) -> u64 { u64(1) << row }
 
 // The rows from the top down to `last`.
@@ -17,7 +24,20 @@ pub inline fn span(set: u64) -> u64 {
 pub inline fn first(set: u64) -> Row {
   require set != 0
 
+  claim has_bit(set, result) and every y in 0..64 {
+    if y < result { not has_bit(set, y) }
+  }
+
   set.trailing_zeros()
+}
+
+pub inline fn without_first(set: u64) -> u64 {
+  require set != 0
+
+  claim every y in 0..64 { has_bit(result, y) == (has_bit(set, y) and y != first(set)) }
+  claim result < set
+
+  set & (set - 1)
 }
 
 pub inline fn last(set: u64) -> Row {

@@ -9,8 +9,12 @@
 // A window's largest sum is 2 * 64 * 255^2, which is under 2^23. Only the running total of the
 // levels can wrap, and its differences are still exact.
 
+import masks
 import ./image { Grid, Image, Band, lanes, window_side }
+import ./model { Pair, Place, Totals }
 import ./rows { Row }
+
+part proofs/sums
 
 pub type Lanes = [i32; lanes]
 
@@ -25,12 +29,32 @@ pub data Sums {
   products: Lanes = [0; lanes],
 }
 
+// Whether lane k holds exactly these sums.
+pub spec fn Sums.has_lane(self, k: Int, totals: Totals) -> Bool {
+  require 0 <= k < lanes
+
+  @levels[k] == totals.before + 0x1_0000 * totals.after
+    and @squares[k] == totals.squares
+    and @products[k] == totals.products
+}
+
+// Whether these are exactly the sums of the strip's windows in row y.
+pub spec fn Sums.are_exact(self, place: Place, y: Int) -> Bool {
+  opaque
+
+  every k in 0..lanes {
+    if place.has_lane(k) { @has_lane(k, place.window_totals(k, y)) }
+  }
+}
+
 pub inline fn before_sum(levels: i32) -> i32 { i16.wrap(levels) }
 
 pub inline fn after_sum(levels: i32) -> i32 { levels >> 16 }
 
 // The before sum leaves the top bit of its half clear, so this is one shift.
 pub inline fn twice_after_sums(levels: Lanes) -> Lanes {
+  claim every k in 0..lanes { result[k] == levels[k] >> 15 }
+
   var twice: Lanes = [0; lanes]
   for k in 0..lanes { twice[k] = levels[k] >> 15 }
   twice
@@ -38,6 +62,8 @@ pub inline fn twice_after_sums(levels: Lanes) -> Lanes {
 
 // Adds to each lane the products of its two 16-bit halves of x and of y.
 pub inline fn add_half_dots(totals: Lanes, x: Lanes, y: Lanes) -> Lanes {
+  claim every k in 0..lanes { is_gain(result[k], totals[k], half_dot(x[k], y[k])) }
+
   (a, b) = (halves(x), halves(y))
   var sums: Lanes = [0; lanes]
   for k in 0..lanes {
@@ -47,11 +73,19 @@ pub inline fn add_half_dots(totals: Lanes, x: Lanes, y: Lanes) -> Lanes {
   sums
 }
 
+pub spec fn half_dot(x: i32, y: i32) -> Int {
+  Int(i16.wrap(x)) * i16.wrap(y) + Int(i16.wrap(x >> 16)) * i16.wrap(y >> 16)
+}
+
 // Where the other factor's high half is zero, this one's could be too, but that costs an
 // instruction.
 inline fn in_both_halves(factor: i16) -> i32 { i32(factor) * 0x1_0001 }
 
 inline fn halves(row: Lanes) -> [i16; 2 * lanes] {
+  claim every k in 0..lanes {
+    result[2 * k] == i16.wrap(row[k]) and result[2 * k + 1] == i16.wrap(row[k] >> 16)
+  }
+
   var split = [i16(0); 2 * lanes]
   for k in 0..lanes {
     split[2 * k] = i16.wrap(row[k])
@@ -64,97 +98,301 @@ inline fn halves(row: Lanes) -> [i16; 2 * lanes] {
 // A row of a strip's windows covers 23 pixels, which are loaded as this many.
 const load_size = 32
 
+type Loaded = [u8; load_size]
+
 // The pixels of both images, from a strip's top left corner on. Each row is `stride` after the
 // last.
-pub data Strip { before: [u8], after: [u8], stride: Size } where after.size == before.size
+pub type Strip { before: [u8], after: [u8], stride: Size, pub readonly place: ProofOnly<Place> }
+  where after.size == before.size
+  claim @place.is_valid()
+  claim shows(@before, @stride, @place.pair.before, @place)
+  claim shows(@after, @stride, @place.pair.after, @place)
+
+// Whether these are the picture's pixels under the strip, with room to load each row.
+spec fn shows(pixels: [u8], stride: Int, picture: Image, place: Place) -> Bool {
+  opaque
+
+  every y in 0..place.rows + window_side - 1 {
+    0 <= y * stride <= pixels.size - load_size and every x in 0..load_size {
+      if place.has_column(x) {
+        pixels[y * stride + x] == model.level(picture, place.left + x, place.top + y)
+      }
+    }
+  }
+}
 
 // Returns the strip where it lies in the images, unless loading its rows would run past their end,
 // or its windows aren't full size. Lanes past the right edge get pixels from the next row.
 pub inline fn Strip.in_place(before: Image, after: Image, band: Band, left: Size) -> Strip? {
+  spec place = Place { pair: Pair { before, after }, left, top: band.top, rows: band.rows }
+
+  proved require place.is_valid()
   require before.width == after.width, before.height == after.height
+
+  claim if result is some(strip) {
+    identical(strip.place, place) and before.width >= window_side and before.height >= window_side
+  }
 
   start = band.top * before.width + left
   end = start + (band.rows + window_side - 2) * before.width + load_size
   if before.width < window_side or end > before.pixels.size { return none }
-  Strip { before: before.pixels[start..end], after: after.pixels[start..end], stride: before.width }
+
+  proof shows_in_place(before, place)
+  proof shows_in_place(after, place)
+  Strip {
+    before: before.pixels[start..end],
+    after: after.pixels[start..end],
+    stride: before.width,
+    place: proof_only(place),
+  }
 }
 
 // Whether the two strips' windows have the same pixels in these rows.
 pub inline fn Strip.is_like(self, other: Strip, set: u64) -> Bool {
+  proved require @place.rows == other.place.rows, identical(@place.pair, other.place.pair)
+  proved require rows.are_above(set, @place.rows + window_side - 1)
+
+  claim if result and @place.has_lane(lanes - 1) and other.place.has_lane(lanes - 1) {
+    every y in 0..64 {
+      if has_bit(set, y) { @place.is_like(other.place, y) }
+    }
+  }
+
   var rest = set
   while rest != 0 {
-    y = rows.first(rest)
-    rest &= rest - 1
-    (a, other_a) = (load(@before, y * @stride), load(other.before, y * other.stride))
-    (b, other_b) = (load(@after, y * @stride), load(other.after, y * other.stride))
-    var differences: u32 = 0
-    for k in 0..load_size {
-      differences |= if ((a[k] ^ other_a[k]) | (b[k] ^ other_b[k])) != 0 { u32(1) << k } else { 0 }
+    invariant every y in 0..64 {
+      if has_bit(rest, y) { has_bit(set, y) }
     }
 
-    if differences & ((1 << (lanes + window_side - 1)) - 1) != 0 { return false }
+    invariant if @place.has_lane(lanes - 1) and other.place.has_lane(lanes - 1) {
+      every y in 0..64 {
+        if has_bit(set, y) and not has_bit(rest, y) { @place.is_like(other.place, y) }
+      }
+    }
+
+    y = rows.first(rest)
+    rest = rows.without_first(rest)
+    (a, b) = @row(y)
+    (other_a, other_b) = other.row(y)
+    if not are_alike(a, b, other_a, other_b) { return false }
   }
 
   true
 }
 
-// A copy of a strip with zeros beyond the images' edges. They add nothing to any sum, so a window
-// that has shrunk to fit can be summed as a full one.
-pub type Padded { before: [u8; 64 * load_size], after: [u8; 64 * load_size] }
+// Whether two rows have the same pixels under a strip's windows.
+inline fn are_alike(a: Loaded, b: Loaded, other_a: Loaded, other_b: Loaded) -> Bool {
+  claim result
+    == every x in 0..lanes + window_side - 1 { a[x] == other_a[x] and b[x] == other_b[x] }
 
-pub inline fn Padded.new(before: Image, after: Image, band: Band, left: Size) -> Padded {
-  var padded = Padded { before: [0; 64 * load_size], after: [0; 64 * load_size] }
-  count = min(load_size, before.width - left)
-  for y in 0..Grid.new(before.width, before.height).pixel_rows(band) {
-    padded.before[y * load_size..][..count].copy_from(before.row(band.top + y, left, count))
-    padded.after[y * load_size..][..count].copy_from(after.row(band.top + y, left, count))
+  differences = masks.bitmask_x32(k => ((a[k] ^ other_a[k]) | (b[k] ^ other_b[k])) != 0)
+  differences & ((1 << (lanes + window_side - 1)) - 1) == 0
+}
+
+// Returns row y's pixels before and after.
+inline fn Strip.row(self, y: Size) -> (Loaded, Loaded) {
+  proved require y < @place.rows + window_side - 1
+
+  claim every x in 0..load_size {
+    if @place.has_column(x) {
+      result.0[x] == model.level(@place.pair.before, @place.left + x, @place.top + y)
+        and result.1[x] == model.level(@place.pair.after, @place.left + x, @place.top + y)
+    }
   }
 
-  padded
+  proof unfold shows(@before, @stride, @place.pair.before, @place)
+  proof unfold shows(@after, @stride, @place.pair.after, @place)
+  (load(@before, y * @stride), load(@after, y * @stride))
+}
+
+// A copy of a strip with zeros beyond the images' edges. They add nothing to any sum, so a window
+// that has shrunk to fit can be summed as a full one.
+pub type Padded {
+  before: [u8; 64 * load_size],
+  after: [u8; 64 * load_size],
+  pub readonly place: ProofOnly<Place>,
+}
+  claim @place.is_valid()
+  claim shows(@before, load_size, @place.pair.before, @place)
+  claim shows(@after, load_size, @place.pair.after, @place)
+
+pub inline fn Padded.new(before: Image, after: Image, band: Band, left: Size) -> Padded {
+  spec place = Place { pair: Pair { before, after }, left, top: band.top, rows: band.rows }
+
+  proved require place.is_valid()
+
+  claim identical(result.place, place)
+
+  Padded {
+    before: pad(before, band, left, proof_only(place)),
+    after: pad(after, band, left, proof_only(place)),
+    place: proof_only(place),
+  }
+}
+
+inline fn pad(
+  picture: Image,
+  band: Band,
+  left: Size,
+  place: ProofOnly<Place>,
+) -> [u8; 64 * load_size] {
+  proved require place.is_valid(),
+    place.left == left,
+    place.top == band.top,
+    place.rows == band.rows
+  proved require picture.width == place.pair.before.width,
+    picture.height == place.pair.before.height
+
+  claim shows(result, load_size, picture, place)
+
+  var pixels = [u8(0); 64 * load_size]
+  count = min(load_size, picture.width - left)
+  for y in 0..Grid.new(picture.width, picture.height).pixel_rows(band) {
+    invariant every i in 0..64 * load_size {
+      pixels[i]
+        == if i < y * load_size {
+          model.level(picture, left + i % load_size, band.top + i / load_size)
+        } else {
+          0
+        }
+    }
+
+    row = picture.row(band.top + y, left, count)
+    prove every x in 0..load_size {
+      model.level(picture, left + x, band.top + y) == if x < count { row[x] } else { 0 }
+    }
+
+    pixels[y * load_size..][..count].copy_from(row)
+  }
+
+  pixels
 }
 
 pub inline fn Padded.strip(self) -> Strip {
-  Strip { before: @before, after: @after, stride: load_size }
+  claim identical(result.place, @place)
+
+  Strip { before: @before, after: @after, stride: load_size, place: @place }
 }
 
 // The running totals as they were at each of the last eight rows. It's only scratch space.
 pub type History = [Sums; window_side]
 
-// Visits the rows of windows in `wanted`, from the top. A row can only be left out between two
-// others if its pixels, and the row above them, are all alike, since then the last eight rows that
-// were added stay the same.
-pub inline fn Strip.each_row(self, wanted: u64, edit history: History, visit: fn(Row, Sums)) {
-  require wanted != 0
+// A walk down a strip's rows of windows. Its history is kept apart, since that's indexed by data
+// and so has to be in memory, while the totals stay in registers.
+pub type Walk { pub readonly top: Row, totals: Sums, oldest: Int where 0 <= it < window_side }
 
-  var totals = Sums {}, oldest = 0
-  first = rows.first(wanted)
-  for i in 0..window_side - 1 {
+// The totals have gained the top row's eight rows of pixels since the oldest entry, seven of those
+// since the next, and so on.
+pub spec fn Walk.is_in(self, place: Place, history: History) -> Bool {
+  opaque
+
+  @top < place.rows and every i in 0..window_side {
+    @totals.has_added(history[(@oldest + i) % window_side], place, @top + i, window_side - i)
+  }
+}
+
+pub inline fn Walk.new(strip: Strip, top: Row, edit history: History) -> Walk {
+  proved require top < strip.place.rows
+
+  claim result.top == top and result.is_in(strip.place, history)
+
+  var totals = Sums {}
+  for i in 0..window_side {
+    invariant every j in 0..i { totals.has_added(history[j], strip.place, top + j, i - j) }
+
+    spec last = totals
     history[i] = totals
-    totals.add_row(self, first + i)
+    totals.add_row(strip, top + i)
+    proof no_rows(last, strip.place, top + i)
+    prove every j in 0..i + 1 {
+      totals.has_added(history[j], strip.place, top + j, i + 1 - j)
+    } by {
+      one_more_row(totals, last, history[j], strip.place, top + j, i - j)
+    }
   }
 
-  history[window_side - 1] = totals
-  totals.add_row(self, first + window_side - 1)
+  Walk { top, totals, oldest: 0 }
+}
 
-  // Each pass adds the next row before it visits its own, so the visit has nothing to wait for.
-  var top = first
-  rows.each_in(wanted & (wanted - 1), next => {
-    window = totals.since(history[oldest])
-    history[oldest] = totals
-    oldest = (oldest + 1) % window_side
-    totals.add_row(self, next + window_side - 1)
-    visit(top, window)
-    top = next
-  })
+// Goes down to another row. Rows can only be left out if their pixels, and the row above them, are
+// all alike, since then the last eight rows that were added stay the same.
+pub inline fn Walk.move_to(edit self, next: Row, strip: Strip, edit history: History) {
+  proved require @is_in(strip.place, history), next < strip.place.rows
+  proved require every j in 0..window_side - 1 { strip.place.are_alike(@top + 1 + j, next + j) }
 
-  visit(top, totals.since(history[oldest]))
+  claim @top == next and @is_in(strip.place, history)
+
+  proof unfold @is_in(strip.place, history)
+  spec last = @totals
+  history[@oldest] = @totals
+  @totals.add_row(strip, next + window_side - 1)
+  proof no_rows(last, strip.place, next + window_side - 1)
+  prove every i in 0..window_side {
+    @totals.has_added(
+      history[(@oldest + 1 + i) % window_side],
+      strip.place,
+      next + i,
+      window_side - i,
+    )
+  } by {
+    earlier = history[(@oldest + 1 + i) % window_side]
+    if i < 7 {
+      prove last.has_added(earlier, strip.place, @top + (i + 1), window_side - (i + 1))
+      prove every j in 0..7 - i { strip.place.are_alike(@top + 1 + (i + j), next + (i + j)) }
+      alike_rows(last, earlier, strip.place, @top + 1 + i, next + i, 7 - i)
+    }
+
+    one_more_row(@totals, last, earlier, strip.place, next + i, 7 - i)
+  }
+
+  @oldest = (@oldest + 1) % window_side
+  @top = next
+}
+
+// The sums of the windows in the row that the walk has reached.
+pub inline fn Walk.sums(self, strip: Strip, history: History) -> Sums {
+  proved require @is_in(strip.place, history)
+
+  claim result.are_exact(strip.place, @top)
+
+  spec place = strip.place
+  proof unfold @is_in(place, history)
+  prove @totals.has_added(history[(@oldest + 0) % window_side], place, @top + 0, window_side - 0)
+  proof unfold @totals.has_added(history[@oldest], place, @top, window_side)
+  sums = @totals.since(history[@oldest])
+  prove every k in 0..lanes {
+    if place.has_lane(k) { sums.has_lane(k, place.window_totals(k, @top)) }
+  } by {
+    model.padding_adds_nothing(place.pair, place.left + k, place.top + @top)
+    model.totals_are_bounded(place.pair, place.left + k, place.top + @top, 8, 8)
+    since_is_exact(@totals, history[@oldest], k, place.window_totals(k, @top))
+  }
+
+  sums
+}
+
+inline fn Sums.add_row(edit self, strip: Strip, y: Size) {
+  proved require y < strip.place.rows + window_side - 1
+
+  claim @has_added_row(old self, strip.place, y)
+
+  spec place = strip.place
+  (before, after) = strip.row(y)
+  @add_pixels(before, after)
+  prove every k in 0..lanes {
+    if place.has_lane(k) {
+      eight_pixels(before, after, k) == place.pair.row_totals(place.left + k, place.top + y, 8)
+    }
+  } by {
+    loaded_row(before, after, place.pair, place.left, place.top + y, k)
+  }
 }
 
 // The instruction multiplies an unsigned byte by a signed one, so the running totals of squares and
 // products are kept with 128 taken off each second factor. `since` makes up for that.
-inline fn Sums.add_row(edit self, strip: Strip, y: Size) {
-  before = load(strip.before, y * strip.stride)
-  after = load(strip.after, y * strip.stride)
+inline fn Sums.add_pixels(edit self, before: Loaded, after: Loaded) {
+  claim every k in 0..lanes { @has_gained(old self, k, eight_pixels(before, after, k)) }
+
   (a, next_a) = (fours(before, 0), fours(before, 4))
   (b, next_b) = (fours(after, 0), fours(after, 4))
 
@@ -171,6 +409,17 @@ inline fn Sums.add_row(edit self, strip: Strip, y: Size) {
 
 // Returns the true sums of the rows that were added since the totals were `earlier`.
 inline fn Sums.since(self, earlier: Sums) -> Sums {
+  claim every k in 0..lanes {
+    spec levels = result.levels[k]
+    levels == @levels[k] -% earlier.levels[k]
+      and is_gain(result.squares[k], @squares[k] -% earlier.squares[k], half_dot(levels, 0x80_0080))
+      and is_gain(
+        result.products[k],
+        @products[k] -% earlier.products[k],
+        half_dot(levels >> 15, 0x40_0040),
+      )
+  }
+
   var sums = Sums {}
   for k in 0..lanes {
     sums.levels[k] = @levels[k] -% earlier.levels[k]
@@ -184,7 +433,9 @@ inline fn Sums.since(self, earlier: Sums) -> Sums {
   sums
 }
 
-inline fn load(pixels: [u8], at: Size) -> [u8; load_size] {
+inline fn load(pixels: [u8], at: Size) -> Loaded {
+  claim every k in 0..load_size { pixels.get(at + k) == result[k] }
+
   source = pixels[at..at + load_size]
   var row = [u8(0); load_size]
   for k in 0..load_size { row[k] = source[k] }
@@ -192,8 +443,10 @@ inline fn load(pixels: [u8], at: Size) -> [u8; load_size] {
 }
 
 // Gives lane k the four pixels that start at k + offset.
-inline fn fours(row: [u8; load_size], offset: Int) -> [u8; 4 * lanes] {
+inline fn fours(row: Loaded, offset: Int) -> [u8; 4 * lanes] {
   require 0 <= offset <= 4
+
+  claim every k in 0..4 * lanes { result[k] == row[offset + k / 4 + k % 4] }
 
   var bytes = [u8(0); 4 * lanes]
   for k in 0..4 * lanes { bytes[k] = row[offset + k / 4 + k % 4] }
@@ -201,6 +454,8 @@ inline fn fours(row: [u8; load_size], offset: Int) -> [u8; 4 * lanes] {
 }
 
 inline fn less_128(bytes: [u8; 4 * lanes]) -> [i8; 4 * lanes] {
+  claim every k in 0..4 * lanes { result[k] == Int(bytes[k]) - 128 }
+
   var signed = [i8(0); 4 * lanes]
   for k in 0..4 * lanes { signed[k] = i8.wrap(bytes[k] ^ 128) }
   signed
@@ -208,6 +463,8 @@ inline fn less_128(bytes: [u8; 4 * lanes]) -> [i8; 4 * lanes] {
 
 // Adds to each lane the products of its four bytes of x and of y.
 inline fn add_dots(totals: Lanes, x: [u8; 4 * lanes], y: [i8; 4 * lanes]) -> Lanes {
+  claim every k in 0..lanes { is_gain(result[k], totals[k], byte_dot(x, y, k)) }
+
   var sums: Lanes = [0; lanes]
   for k in 0..lanes {
     dot = i32(x[4 * k]) * i32(y[4 * k])

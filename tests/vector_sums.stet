@@ -2,7 +2,7 @@
 
 import /core/image { Grid, Image, Rect, lanes, window_side }
 import /core/rows
-import /core/sums { History, Padded, Strip, Sums }
+import /core/sums { History, Padded, Strip, Sums, Walk }
 import ./plain
 
 // Visits the windows that lie wholly inside the area, each with its row's sums and its lane there.
@@ -21,7 +21,10 @@ pub inline fn each_window(before: Image, after: Image, area: Rect, visit: fn(Rec
     for left in 0..grid.across by lanes {
       padded = Padded.new(before, after, band, left)
       strip = Strip.in_place(before, after, band, left) else padded.strip()
-      strip.each_row(wanted, edit history, (y, row) => {
+      var walk = Walk.new(strip, rows.first(wanted), edit history)
+      rows.each_in(wanted, y => {
+        if y != walk.top { walk.move_to(y, strip, edit history) }
+        row = walk.sums(strip, history)
         for lane in 0..lanes {
           window = grid.window(left + lane, band.top + y)
           if window.left >= area.left and window.right() <= area.right() {
