@@ -3,7 +3,7 @@
 
 import ./image { Image }
 
-part proofs/model
+part proofs/model, proofs/scores
 
 pub spec data Pair { before: Image, after: Image }
 
@@ -46,6 +46,10 @@ pub spec fn Pair.has_window(self, left: Int, top: Int) -> Bool {
     and top + @window_height() <= @before.height
 }
 
+pub spec fn Pair.window_has(self, left: Int, top: Int, x: Int, y: Int) -> Bool {
+  left <= x < left + @window_width() and top <= y < top + @window_height()
+}
+
 // The sums of a, of b, of a^2 + b^2 and of a * b, where a and b are a pixel's two levels.
 pub spec data Totals { before: Int = 0, after: Int = 0, squares: Int = 0, products: Int = 0 }
 
@@ -82,6 +86,57 @@ pub spec fn Pair.totals(self, left: Int, top: Int, width: Int, height: Int) -> T
 
 pub spec fn Pair.window_totals(self, left: Int, top: Int) -> Totals {
   @totals(left, top, @window_width(), @window_height())
+}
+
+// The parts of the structural similarity formula, each multiplied by `scale`, which is the square
+// of the window's area. That makes them integers.
+pub spec data Terms {
+  scale: Int,
+  // 2 mean_a mean_b, and mean_a^2 + mean_b^2.
+  mean_products: Int,
+  mean_squares: Int,
+  // 2 covariance, and variance_a + variance_b.
+  covariances: Int,
+  variances: Int,
+}
+
+pub spec fn Totals.terms(self, area: Int) -> Terms {
+  (mean_products, mean_squares) = (2 * @before * @after, @before * @before + @after * @after)
+  Terms {
+    scale: area * area,
+    mean_products,
+    mean_squares,
+    covariances: 2 * area * @products - mean_products,
+    variances: area * @squares - mean_squares,
+  }
+}
+
+pub spec fn Pair.window_terms(self, left: Int, top: Int) -> Terms {
+  @window_totals(left, top).terms(@window_area())
+}
+
+// The limits on any window's terms.
+pub spec fn Terms.are_possible(self) -> Bool {
+  1 <= @scale <= 64 * 64
+    and 0 <= @mean_products <= @mean_squares <= 130_050 * @scale
+    and -@variances <= @covariances <= @variances <= 32_513 * @scale
+}
+
+// The formula, with each step rounded to an F32.
+pub spec fn Terms.score(self) -> F32 {
+  opaque
+
+  if not @are_possible() { return 0.0 }
+  c1 = F32((0.01 * 255.0) * (0.01 * 255.0) * F64(@scale))
+  c2 = F32((0.03 * 255.0) * (0.03 * 255.0) * F64(@scale))
+  numerator = (F32(@mean_products) + c1) * (F32(@covariances) + c2)
+  numerator / ((F32(@mean_squares) + c1) * (F32(@variances) + c2))
+}
+
+pub spec fn Pair.window_score(self, left: Int, top: Int) -> F32 {
+  opaque
+
+  @window_terms(left, top).score()
 }
 
 // Where a strip is: some rows of 16 windows, whose first is at left, top. Its lanes and its columns
@@ -122,6 +177,10 @@ pub spec fn Place.is_like(self, other: Place, y: Int) -> Bool {
   every x in 0..23 {
     @pair.is_like(@left + x, @top + y, other.left + x, other.top + y)
   }
+}
+
+pub spec fn Place.window_score(self, k: Int, y: Int) -> F32 {
+  @pair.window_score(@left + k, @top + y)
 }
 
 pub spec fn Place.window_totals(self, k: Int, y: Int) -> Totals {

@@ -5,6 +5,7 @@
 //     (mean_a^2 + mean_b^2 + c1) (variance_a + variance_b + c2)
 
 import ./image { lanes, window_side }
+import ./model { Place, Totals }
 import ./sums { Sums }
 
 // The standard constants, which keep the formula steady in dark and in flat areas.
@@ -18,26 +19,93 @@ pub type Area = i32 where 1 <= it <= window_side * window_side
 
 // Scores a row of a strip's windows.
 pub inline fn scores(row: Sums, area: Area) -> Scores {
-  // Each term is multiplied by the square of the window's area, which makes the means, variances
-  // and covariance exact integers. They stay under 2 * (64 * 255)^2, which is under 2^29, so none
-  // wraps.
-  scaled_c1 = F32(c1 * F64(area * area))
-  scaled_c2 = F32(c2 * F64(area * area))
+  claim every k in 0..lanes { identical(result[k], lane_score(row, k, area)) }
 
   mean_products = sums.add_half_dots([0; lanes], row.levels, sums.twice_after_sums(row.levels))
   mean_squares = sums.add_half_dots([0; lanes], row.levels, row.levels)
   var found: Scores = [0.0; lanes]
   for k in 0..lanes {
-    covariances = 2 * area *% row.products[k] -% mean_products[k]
-    variances = area *% row.squares[k] -% mean_squares[k]
-
-    // Equal windows make these two the same number, so their score is exactly 1.
-    numerator = (F32(mean_products[k]) + scaled_c1) * (F32(covariances) + scaled_c2)
-    denominator = (F32(mean_squares[k]) + scaled_c1) * (F32(variances) + scaled_c2)
-    found[k] = numerator / denominator
+    found[k] = score(mean_products[k], mean_squares[k], row.products[k], row.squares[k], area)
   }
 
   found
+}
+
+// Each term is multiplied by the square of the window's area, which makes the means, variances and
+// covariance exact integers. Only a lane that has no window could wrap.
+inline fn score(
+  mean_products: i32,
+  mean_squares: i32,
+  products: i32,
+  squares: i32,
+  area: Area,
+) -> F32 {
+  scaled_c1 = F32(c1 * F64(area * area))
+  scaled_c2 = F32(c2 * F64(area * area))
+  covariances = 2 * area *% products -% mean_products
+  variances = area *% squares -% mean_squares
+
+  // Equal windows make these two the same number, so their score is exactly 1.
+  numerator = (F32(mean_products) + scaled_c1) * (F32(covariances) + scaled_c2)
+  denominator = (F32(mean_squares) + scaled_c1) * (F32(variances) + scaled_c2)
+  numerator / denominator
+}
+
+pub spec fn lane_score(row: Sums, k: Int, area: Area) -> F32 {
+  opaque
+
+  require 0 <= k < lanes
+
+  levels = row.levels[k]
+  mean_products = i32.wrap(sums.half_dot(levels, levels >> 15))
+  score(
+    mean_products,
+    i32.wrap(sums.half_dot(levels, levels)),
+    row.products[k],
+    row.squares[k],
+    area,
+  )
+}
+
+// Whether these are exactly the scores of the strip's windows in row y.
+pub spec fn are_exact(row: Scores, place: Place, y: Int) -> Bool {
+  every k in 0..lanes {
+    if place.has_lane(k) { identical(row[k], place.window_score(k, y)) }
+  }
+}
+
+pub proof fn exact_sums_give_exact_scores(row: Sums, area: Area, place: Place, y: Int) {
+  require place.is_valid(), 0 <= y < place.rows
+  require row.are_exact(place, y), area == place.pair.window_area()
+
+  claim are_exact(scores(row, area), place, y)
+
+  unfold row.are_exact(place, y)
+  prove every k in 0..lanes {
+    if place.has_lane(k) {
+      identical(lane_score(row, k, area), place.window_score(k, y))
+    }
+  } by {
+    model.terms_are_bounded(place.pair, place.left + k, place.top + y)
+    nothing_wraps(row, k, area, place.window_totals(k, y))
+    unfold place.pair.window_score(place.left + k, place.top + y)
+  }
+}
+
+proof fn nothing_wraps(row: Sums, k: Int, area: Area, totals: Totals) {
+  require 0 <= k < lanes, row.has_lane(k, totals)
+  require totals.could_be_of(area), totals.terms(area).are_possible()
+
+  claim identical(lane_score(row, k, area), totals.terms(area).score())
+
+  (levels, terms) = (row.levels[k], totals.terms(area))
+  sums.halves_are_sums(levels, totals.before, totals.after)
+  prove sums.half_dot(levels, levels >> 15) == terms.mean_products
+  prove sums.half_dot(levels, levels) == terms.mean_squares
+  prove 2 * area *% row.products[k] -% i32(terms.mean_products) == terms.covariances
+  prove area *% row.squares[k] -% i32(terms.mean_squares) == terms.variances
+  unfold lane_score(row, k, area)
+  unfold terms.score()
 }
 
 // The least F32 that isn't below the threshold, so that a score is compared with it exactly.
