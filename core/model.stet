@@ -3,7 +3,7 @@
 
 import ./image { Image }
 
-part proofs/model, proofs/scores
+part proofs/model, proofs/scores, proofs/thresholds
 
 pub spec data Pair { before: Image, after: Image }
 

@@ -1,0 +1,276 @@
+// Which windows fall below a threshold of 1, and below the default of 0.98.
+
+part of model
+
+// Returns the sums of a - b and of (a - b)^2.
+spec fn Totals.differences(self) -> (Int, Int) { (@before - @after, @squares - 2 * @products) }
+
+spec fn Terms.brightness_gap(self) -> Int { @mean_squares - @mean_products }
+
+spec fn Terms.structure_gap(self) -> Int { @variances - @covariances }
+
+proof fn gaps(totals: Totals, n: Int) {
+  spec (sum, squares) = (totals.differences().0, totals.differences().1)
+
+  claim totals.terms(n).brightness_gap() == sum * sum
+  claim totals.terms(n).structure_gap() == n * squares - sum * sum
+}
+
+proof fn lone_change_in_row(pair: Pair, left: Int, row: Int, width: Int, x: Int, y: Int) {
+  require every i in left..left + width { not pair.is_changed(i, row) or (i == x and row == y) }
+
+  spec step = if left <= x < left + width and row == y { pair.mix(-1, x, y) } else { 0 }
+
+  claim pair.row_totals(left, row, width).differences() == (step, step * step)
+
+  if width > 0 { lone_change_in_row(pair, left, row, width - 1, x, y) }
+}
+
+proof fn lone_change(pair: Pair, left: Int, top: Int, width: Int, height: Int, x: Int, y: Int) {
+  require every j in top..top + height {
+    every i in left..left + width { not pair.is_changed(i, j) or (i == x and j == y) }
+  }
+
+  spec step = if left <= x < left + width and top <= y < top + height {
+    pair.mix(-1, x, y)
+  } else {
+    0
+  }
+
+  claim pair.totals(left, top, width, height).differences() == (step, step * step)
+
+  if height > 0 {
+    lone_change(pair, left, top, width, height - 1, x, y)
+    lone_change_in_row(pair, left, top + height - 1, width, x, y)
+  }
+}
+
+pub proof fn unchanged_window_scores_1(pair: Pair, left: Int, top: Int) {
+  require pair.has_window(left, top)
+  require every y in top..top + pair.window_height() {
+    every x in left..left + pair.window_width() { not pair.is_changed(x, y) }
+  }
+
+  claim pair.window_score(left, top) == 1.0
+
+  terms_are_bounded(pair, left, top)
+  lone_change(pair, left, top, pair.window_width(), pair.window_height(), -1, -1)
+  gaps(pair.window_totals(left, top), pair.window_area())
+  no_gaps(pair.window_terms(left, top))
+  unfold pair.window_score(left, top)
+}
+
+proof fn no_gaps(terms: Terms) {
+  require terms.are_possible(), terms.brightness_gap() == 0, terms.structure_gap() == 0
+
+  claim terms.score() == 1.0
+
+  factors_are_near(terms)
+}
+
+pub proof fn changed_window_scores_below_1(pair: Pair, left: Int, top: Int, x: Int, y: Int) {
+  require pair.has_window(left, top), pair.window_has(left, top, x, y), pair.is_changed(x, y)
+
+  claim pair.window_score(left, top) < 1.0
+
+  (n, totals) = (pair.window_area(), pair.window_totals(left, top))
+  (sum, squares) = totals.differences()
+  terms_are_bounded(pair, left, top)
+  window_parabola(pair, left, top, -1, 1, 0, 0, x, y)
+  window_parabola(pair, left, top, -1, 1, sum.floor_div(n), sum.floor_div(n) + 1, x, y)
+  prove pair.mix(-1, x, y) * pair.mix(-1, x, y) >= 1
+  least_gap(n, sum, squares, sum.floor_div(n))
+  gaps(totals, n)
+  gap_outlasts_rounding(totals.terms(n))
+  unfold pair.window_score(left, top)
+}
+
+// Either every pixel has moved by the same step, or the differences have a variance of at least
+// that of one pixel that moved by 1.
+proof fn least_gap(n: Int, sum: Int, squares: Int, mean: Int) {
+  require 1 <= n <= 64, squares >= 1, 0 <= sum - n * mean < n
+  require squares - (2 * mean + 1) * sum + n * mean * (mean + 1) >= 0
+
+  claim sum * sum >= n * n or 4096 * (n * squares - sum * sum) >= 63 * (n * n)
+
+  rest = sum - n * mean
+  mul_nonnegative(n, squares - (2 * mean + 1) * sum + n * mean * (mean + 1))
+  prove n * squares - sum * sum >= rest * (n - rest)
+  mul_monotonic(n, 64, n)
+  if rest > 0 {
+    mul_nonnegative(rest - 1, n - rest - 1)
+  } else if mean == 0 {
+    mul_monotonic(1, squares, n)
+  } else {
+    prove mean * mean >= 1
+    mul_monotonic(1, mean * mean, n * n)
+  }
+}
+
+// The four factors of the formula, as F32s.
+spec data Factors { brightness: F32, best_brightness: F32, structure: F32, best_structure: F32 }
+
+spec fn Terms.factors(self) -> Factors {
+  opaque
+
+  require @are_possible()
+
+  c1 = F32((0.01 * 255.0) * (0.01 * 255.0) * F64(@scale))
+  c2 = F32((0.03 * 255.0) * (0.03 * 255.0) * F64(@scale))
+  Factors {
+    brightness: F32(@mean_products) + c1,
+    best_brightness: F32(@mean_squares) + c1,
+    structure: F32(@covariances) + c2,
+    best_structure: F32(@variances) + c2,
+  }
+}
+
+spec fn Factors.score(self) -> F32 {
+  (@brightness * @structure) / (@best_brightness * @best_structure)
+}
+
+spec fn Factors.are_possible(self) -> Bool {
+  6.0 <= @brightness <= @best_brightness <= 1e9
+    and 58.0 <= @best_structure <= 2e8
+    and -2e8 <= @structure <= @best_structure
+}
+
+proof fn factors_are_near(terms: Terms) {
+  require terms.are_possible()
+
+  spec factors = terms.factors()
+
+  claim identical(terms.score(), factors.score()), factors.are_possible()
+  claim if terms.brightness_gap() == 0 { factors.brightness == factors.best_brightness }
+  claim if terms.structure_gap() == 0 { factors.structure == factors.best_structure }
+
+  unfold terms.score()
+  unfold terms.factors()
+}
+
+proof fn gap_outlasts_rounding(terms: Terms) {
+  require terms.are_possible()
+  require terms.brightness_gap() >= terms.scale or 4096 * terms.structure_gap() >= 63 * terms.scale
+
+  claim terms.score() < 1.0
+
+  factors = terms.factors()
+  factors_are_near(terms)
+  prove F64(factors.brightness) <= F64(factors.best_brightness) * (1.0 - 2.2e-7)
+      or F64(factors.structure) <= F64(factors.best_structure) * (1.0 - 2.2e-7) by {
+    unfold terms.factors()
+    cases terms.brightness_gap() >= terms.scale
+  }
+
+  product_is_below(factors, 1.0 - 2.2e-7)
+}
+
+// If either ratio is at most `limit`, so is the score, but for three roundings.
+proof fn product_is_below(factors: Factors, limit: F64) {
+  require factors.are_possible(), 0.5 <= limit <= 1.0
+  require F64(factors.brightness) <= F64(factors.best_brightness) * limit
+    or F64(factors.structure) <= F64(factors.best_structure) * limit
+
+  claim F64(factors.score()) <= limit + 2e-7
+
+  cases factors.structure < 0.0, F64(factors.brightness) <= F64(factors.best_brightness) * limit
+}
+
+// That's so whatever else has changed in the window.
+pub proof fn flipped_pixel_is_noticed(pair: Pair, left: Int, top: Int, x: Int, y: Int) {
+  require pair.has_window(left, top), pair.window_has(left, top, x, y)
+  require (level(pair.before, x, y) - level(pair.after, x, y)).abs() == 255
+
+  claim F64(pair.window_score(left, top)) < 0.98
+
+  (n, totals) = (pair.window_area(), pair.window_totals(left, top))
+  (sum, squares) = totals.differences()
+  terms_are_bounded(pair, left, top)
+  gaps(totals, n)
+  if sum.abs() > 50 * n {
+    large_shift(n, max(totals.before, totals.after), min(totals.before, totals.after))
+  } else {
+    window_parabola(pair, left, top, -1, n, sum, sum, x, y)
+    large_outlier(n, n * pair.mix(-1, x, y) - sum, n * squares - sum * sum)
+  }
+
+  large_gap(totals.terms(n))
+  unfold pair.window_score(left, top)
+}
+
+proof fn large_shift(n: Int, high: Int, low: Int) {
+  require n >= 1, low >= 0, low + 50 * n < high <= 255 * n
+
+  claim (high - low) * (high - low) >= 2500 * (n * n)
+  claim high * high + low * low <= 107_050 * (n * n)
+
+  mul_nonnegative(high - low - 50 * n, high - low + 50 * n)
+  mul_nonnegative(255 * n - high, 255 * n + high)
+  mul_nonnegative(205 * n - low, 205 * n + low)
+}
+
+proof fn large_outlier(n: Int, distance: Int, gap: Int) {
+  require 1 <= n <= 64, distance.abs() >= 205 * n, n * gap >= distance * distance
+
+  claim gap >= 656 * (n * n)
+
+  mul_nonnegative(distance.abs() - 205 * n, distance.abs() + 205 * n)
+  if gap < 42_025 * n { mul_monotonic(gap + 1, 42_025 * n, n) }
+  mul_monotonic(n, 64, n)
+}
+
+proof fn large_gap(terms: Terms) {
+  require terms.are_possible()
+
+  spec is_shifted =
+    terms.brightness_gap() >= 2500 * terms.scale and terms.mean_squares <= 107_050 * terms.scale
+
+  require is_shifted or terms.structure_gap() >= 656 * terms.scale
+
+  claim F64(terms.score()) < 0.98
+
+  factors = terms.factors()
+  factors_are_near(terms)
+  unfold terms.factors()
+  if is_shifted {
+    prove F64(factors.brightness) <= F64(factors.best_brightness) * 0.9799
+  } else {
+    prove F64(factors.structure) <= F64(factors.best_structure) * 0.9799 by {
+      cases terms.covariances >= 0
+    }
+  }
+
+  product_is_below(factors, 0.9799)
+}
+
+pub proof fn faint_pixel_is_not_noticed(pair: Pair, left: Int, top: Int, x: Int, y: Int) {
+  require pair.has_window(left, top), pair.window_width() == 8, pair.window_height() == 8
+  require (level(pair.before, x, y) - level(pair.after, x, y)).abs() <= 8
+  require every j in top..top + 8 {
+    every i in left..left + 8 { not pair.is_changed(i, j) or (i == x and j == y) }
+  }
+
+  claim F64(pair.window_score(left, top)) >= 0.98
+
+  terms_are_bounded(pair, left, top)
+  lone_change(pair, left, top, 8, 8, x, y)
+  prove pair.mix(-1, x, y) * pair.mix(-1, x, y) <= 64
+  gaps(pair.window_totals(left, top), 64)
+  small_gaps(pair.window_terms(left, top))
+  unfold pair.window_score(left, top)
+}
+
+proof fn small_gaps(terms: Terms) {
+  require terms.are_possible(), terms.scale == 64 * 64
+  require terms.brightness_gap() <= 64, terms.structure_gap() <= 63 * 64
+
+  claim F64(terms.score()) >= 0.98
+
+  factors = terms.factors()
+  factors_are_near(terms)
+  prove F64(factors.brightness) >= F64(factors.best_brightness) * 0.9975 by {
+    unfold terms.factors()
+  }
+
+  prove F64(factors.structure) >= F64(factors.best_structure) * 0.983 by { unfold terms.factors() }
+}
