@@ -3,7 +3,7 @@
 
 import ./image { Image }
 
-part proofs/model, proofs/scores, proofs/thresholds
+part proofs/model, proofs/scores, proofs/thresholds, proofs/rounding
 
 pub spec data Pair { before: Image, after: Image }
 
@@ -122,7 +122,15 @@ pub spec fn Terms.are_possible(self) -> Bool {
     and -@variances <= @covariances <= @variances <= 32_513 * @scale
 }
 
-// The formula, with each step rounded to an F32.
+// The formula of Wang et al. (2004), in F64.
+pub spec fn Terms.similarity(self) -> F64 {
+  if not @are_possible() { return 0.0 }
+  (c1, c2) = (6.5025 * F64(@scale), 58.5225 * F64(@scale))
+  brightness = (F64(@mean_products) + c1) / (F64(@mean_squares) + c1)
+  brightness * ((F64(@covariances) + c2) / (F64(@variances) + c2))
+}
+
+// The same, with each step rounded to an F32. This is what the threshold is compared with.
 pub spec fn Terms.score(self) -> F32 {
   opaque
 

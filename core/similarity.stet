@@ -110,6 +110,20 @@ proof fn nothing_wraps(row: Sums, k: Int, area: Area, totals: Totals) {
 
 // The least F32 that isn't below the threshold, so that a score is compared with it exactly.
 pub fn cutoff(threshold: F64) -> F32 {
+  require -1.0 <= threshold <= 1.0
+
+  claim every score: F32 { (score < result) == (F64(score) < threshold) }
+  claim result <= 1.0
+
   nearest = F32(threshold)
-  if F64(nearest) < threshold { nearest.nextafter(F32.infinity()) } else { nearest }
+  if F64(nearest) < threshold { next_up(nearest) } else { nearest }
+}
+
+// This is `nextafter`, which a proof can't follow. Adding 0 turns -0 into 0.
+fn next_up(number: F32) -> F32 {
+  require -1.0 <= number < 1.0
+
+  claim number < result <= 1.0 and every other: F32 { not (number < other < result) }
+
+  F32.from_ordered_bits((number + 0.0).ordered_bits() + 1)
 }

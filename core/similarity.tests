@@ -39,3 +39,8 @@ test "equal windows score exactly 1" (width: Width, height: Height, texture: Tex
   picture = samples.textured(width, height, texture, seed)
   expect window_scores(picture, picture).all(score => score == 1.0)
 }
+
+test "the cutoff is the least F32 that isn't below the threshold" {
+  threshold = each(-1.0, -0.98, -1e-60, -0.0, 0.0, 1e-60, 0.5, 0.98, 0.99, 1.0 - 1e-12, 1.0)
+  expect F64(cutoff(threshold).nextafter(-2.0)) < threshold <= F64(cutoff(threshold))
+}

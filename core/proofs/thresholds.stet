@@ -65,7 +65,7 @@ proof fn no_gaps(terms: Terms) {
 
   claim terms.score() == 1.0
 
-  factors_are_near(terms)
+  factors_are_possible(terms)
 }
 
 pub proof fn changed_window_scores_below_1(pair: Pair, left: Int, top: Int, x: Int, y: Int) {
@@ -132,10 +132,10 @@ spec fn Factors.score(self) -> F32 {
 spec fn Factors.are_possible(self) -> Bool {
   6.0 <= @brightness <= @best_brightness <= 1e9
     and 58.0 <= @best_structure <= 2e8
-    and -2e8 <= @structure <= @best_structure
+    and -@best_structure <= @structure <= @best_structure
 }
 
-proof fn factors_are_near(terms: Terms) {
+proof fn factors_are_possible(terms: Terms) {
   require terms.are_possible()
 
   spec factors = terms.factors()
@@ -155,7 +155,7 @@ proof fn gap_outlasts_rounding(terms: Terms) {
   claim terms.score() < 1.0
 
   factors = terms.factors()
-  factors_are_near(terms)
+  factors_are_possible(terms)
   prove F64(factors.brightness) <= F64(factors.best_brightness) * (1.0 - 2.2e-7)
       or F64(factors.structure) <= F64(factors.best_structure) * (1.0 - 2.2e-7) by {
     unfold terms.factors()
@@ -230,7 +230,7 @@ proof fn large_gap(terms: Terms) {
   claim F64(terms.score()) < 0.98
 
   factors = terms.factors()
-  factors_are_near(terms)
+  factors_are_possible(terms)
   unfold terms.factors()
   if is_shifted {
     prove F64(factors.brightness) <= F64(factors.best_brightness) * 0.9799
@@ -267,7 +267,7 @@ proof fn small_gaps(terms: Terms) {
   claim F64(terms.score()) >= 0.98
 
   factors = terms.factors()
-  factors_are_near(terms)
+  factors_are_possible(terms)
   prove F64(factors.brightness) >= F64(factors.best_brightness) * 0.9975 by {
     unfold terms.factors()
   }

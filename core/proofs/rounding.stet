@@ -1,0 +1,84 @@
+// How far rounding to F32 can move a window's score.
+
+part of model
+
+pub proof fn score_is_near_the_formula(pair: Pair, left: Int, top: Int) {
+  require pair.has_window(left, top)
+
+  claim (F64(pair.window_score(left, top)) - pair.window_terms(left, top).similarity()).abs()
+    <= 1e-6
+
+  terms_are_bounded(pair, left, top)
+  rounding_is_small(pair.window_terms(left, top))
+  unfold pair.window_score(left, top)
+}
+
+proof fn rounding_is_small(terms: Terms) {
+  require terms.are_possible()
+
+  claim (F64(terms.score()) - terms.similarity()).abs() <= 1e-6
+
+  factors = terms.factors()
+  (c1, c2) = (6.5025 * F64(terms.scale), 58.5225 * F64(terms.scale))
+  (brightness, best_brightness) = (F64(terms.mean_products) + c1, F64(terms.mean_squares) + c1)
+  (structure, best_structure) = (F64(terms.covariances) + c2, F64(terms.variances) + c2)
+  factors_are_possible(terms)
+  rounded_factors(terms)
+  rounded_product(factors)
+  rounded_ratio(F64(factors.brightness), F64(factors.best_brightness), brightness, best_brightness)
+  rounded_ratio(F64(factors.structure), F64(factors.best_structure), structure, best_structure)
+  errors_add(
+    F64(factors.brightness) / F64(factors.best_brightness),
+    F64(factors.structure) / F64(factors.best_structure),
+    brightness / best_brightness,
+    structure / best_structure,
+  )
+}
+
+spec fn is_near(rounded: F64, exact: F64, size: F64) -> Bool {
+  (rounded - exact).abs() <= 1.3e-7 * size
+}
+
+proof fn rounded_factors(terms: Terms) {
+  require terms.are_possible()
+
+  spec factors = terms.factors()
+  spec (c1, c2) = (6.5025 * F64(terms.scale), 58.5225 * F64(terms.scale))
+  spec (best_brightness, best_structure) = (F64(terms.mean_squares) + c1, F64(terms.variances) + c2)
+
+  claim is_near(F64(factors.brightness), F64(terms.mean_products) + c1, best_brightness)
+  claim is_near(F64(factors.best_brightness), best_brightness, best_brightness)
+  claim is_near(F64(factors.structure), F64(terms.covariances) + c2, best_structure)
+  claim is_near(F64(factors.best_structure), best_structure, best_structure)
+
+  unfold terms.factors()
+  cases terms.covariances >= 0, factors.structure >= 0.0
+}
+
+proof fn rounded_product(factors: Factors) {
+  require factors.are_possible()
+
+  spec brightness = F64(factors.brightness) / F64(factors.best_brightness)
+  spec structure = F64(factors.structure) / F64(factors.best_structure)
+
+  claim (F64(factors.score()) - brightness * structure).abs() <= 2.5e-7
+
+  cases factors.structure >= 0.0
+}
+
+proof fn rounded_ratio(part: F64, whole: F64, exact_part: F64, exact_whole: F64) {
+  require 6.0 <= exact_whole <= 1e9, -exact_whole <= exact_part <= exact_whole
+  require is_near(part, exact_part, exact_whole), is_near(whole, exact_whole, exact_whole)
+
+  claim (part / whole - exact_part / exact_whole).abs() <= 3e-7
+  claim -1.0 <= exact_part / exact_whole <= 1.0
+
+  cases exact_part >= 0.0, part >= 0.0
+}
+
+proof fn errors_add(a: F64, b: F64, exact_a: F64, exact_b: F64) {
+  require 0.0 <= exact_a <= 1.0, -1.0 <= exact_b <= 1.0
+  require (a - exact_a).abs() <= 3e-7, (b - exact_b).abs() <= 3e-7
+
+  claim (a * b - exact_a * exact_b).abs() <= 7e-7
+}
