@@ -1,7 +1,7 @@
 // Says what a comparison means, one pixel and one window at a time. The claims are written in these
 // terms. None of it is built, and it shares no arithmetic with the code.
 
-import ./image { Image }
+import ./image { Band, Image }
 
 part proofs/model, proofs/scores, proofs/thresholds, proofs/rounding
 
@@ -12,6 +12,7 @@ pub spec fn level(picture: Image, x: Int, y: Int) -> Int {
   opaque
 
   claim 0 <= result <= 255
+  claim if x >= picture.width or y >= picture.height { result == 0 }
 
   is_inside = 0 <= x < picture.width and 0 <= y < picture.height
   if is_inside { Int(picture.pixels.get(y * picture.width + x) else 0) } else { 0 }
@@ -151,6 +152,10 @@ pub spec fn Pair.window_score(self, left: Int, top: Int) -> F32 {
 // of pixels count from the left, and its rows from the top.
 pub spec data Place { pair: Pair, left: Int, top: Int, rows: Int }
 
+pub spec fn Pair.place(self, band: Band, left: Int) -> Place {
+  Place { pair: self, left, top: band.top, rows: band.rows }
+}
+
 pub spec fn Place.is_valid(self) -> Bool {
   @pair.is_same_size()
     and 1 <= @rows <= 57
@@ -168,6 +173,12 @@ pub spec fn Place.has_column(self, x: Int) -> Bool {
   0 <= x < 23 and @left + x < max(@pair.before.width, 8)
 }
 
+pub spec fn Place.is_unchanged(self, y: Int) -> Bool {
+  opaque
+
+  every x in 0..23 { not @pair.is_changed(@left + x, @top + y) }
+}
+
 pub spec fn Place.are_alike(self, y: Int, other_y: Int) -> Bool {
   opaque
 
@@ -176,6 +187,16 @@ pub spec fn Place.are_alike(self, y: Int, other_y: Int) -> Bool {
       @pair.is_like(@left + x, @top + y, @left + x, @top + other_y)
     }
   }
+}
+
+// Whether the windows in row y hold no changed pixel.
+pub spec fn Place.has_no_changes(self, y: Int) -> Bool {
+  every j in 0..8 { @is_unchanged(y + j) }
+}
+
+// Whether the windows in row y hold the same pixels as those above them.
+pub spec fn Place.repeats(self, y: Int) -> Bool {
+  every j in 0..8 { @are_alike(y + j - 1, y + j) }
 }
 
 // Whether row y has the same pixels here as in another strip.

@@ -9,14 +9,26 @@ pub spec fn are_above(set: u64, end: Int) -> Bool {
   }
 }
 
-pub inline fn only(row: Row) -> u64 { u64(1) << row }
+pub inline fn only(row: Row) -> u64 {
+  claim every y in 0..64 { has_bit(result, y) == (y == row) }
+
+  u64(1) << row
+}
 
 // The rows from the top down to `last`.
-pub inline fn through(last: Row) -> u64 { u64.max_value() >> (63 - last) }
+pub inline fn through(last: Row) -> u64 {
+  claim every y in 0..64 { has_bit(result, y) == (y <= last) }
+
+  u64.max_value() >> (63 - last)
+}
 
 // The rows from the first in the set to the last, with no gaps.
 pub inline fn span(set: u64) -> u64 {
   require set != 0
+
+  claim result != 0
+  claim every y in 0..64 { has_bit(result, y) == (first(set) <= y <= last(set)) }
+  claim first(result) == first(set) and last(result) == last(set)
 
   through(last(set)) & (set | (0 -% set))
 }
@@ -43,12 +55,18 @@ pub inline fn without_first(set: u64) -> u64 {
 pub inline fn last(set: u64) -> Row {
   require set != 0
 
+  claim has_bit(set, result) and are_above(set, result + 1)
+
   63 - set.leading_zeros()
 }
 
 // Adds the 7 rows above each one. From rows of pixels, that gives the rows of windows that hold
 // them.
 pub inline fn spread_up(set: u64) -> u64 {
+  claim every y in 0..64 {
+    has_bit(result, y) == any j in 0..8 { has_bit(set, y + j) }
+  }
+
   twos = set | set >> 1
   fours = twos | twos >> 2
   fours | fours >> 4
@@ -56,6 +74,10 @@ pub inline fn spread_up(set: u64) -> u64 {
 
 // Adds the 7 rows below each one. From rows of windows, that gives the rows of their pixels.
 pub inline fn spread_down(set: u64) -> u64 {
+  claim every y in 0..64 {
+    has_bit(result, y) == any j in 0..8 { has_bit(set, y - j) }
+  }
+
   twos = set | set <<% 1
   fours = twos | twos <<% 2
   fours | fours <<% 4

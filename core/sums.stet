@@ -124,7 +124,7 @@ spec fn shows(pixels: [u8], stride: Int, picture: Image, place: Place) -> Bool {
 // Returns the strip where it lies in the images, unless loading its rows would run past their end,
 // or its windows aren't full size. Lanes past the right edge get pixels from the next row.
 pub inline fn Strip.in_place(before: Image, after: Image, band: Band, left: Size) -> Strip? {
-  spec place = Place { pair: Pair { before, after }, left, top: band.top, rows: band.rows }
+  spec place = Pair { before, after }.place(band, left)
 
   proved require place.is_valid()
   require before.width == after.width, before.height == after.height
@@ -217,7 +217,7 @@ pub type Padded {
   claim shows(@after, load_size, @place.pair.after, @place)
 
 pub inline fn Padded.new(before: Image, after: Image, band: Band, left: Size) -> Padded {
-  spec place = Place { pair: Pair { before, after }, left, top: band.top, rows: band.rows }
+  spec place = Pair { before, after }.place(band, left)
 
   proved require place.is_valid()
 
