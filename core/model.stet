@@ -1,7 +1,7 @@
 // Says what a comparison means, one pixel and one window at a time. The claims are written in these
 // terms. None of it is built, and it shares no arithmetic with the code.
 
-import ./image { Band, Image }
+import ./image { Band, Grid, Image, Rect }
 
 part proofs/model, proofs/scores, proofs/thresholds, proofs/rounding
 
@@ -20,6 +20,13 @@ pub spec fn level(picture: Image, x: Int, y: Int) -> Int {
 
 pub spec fn Pair.is_same_size(self) -> Bool {
   @before.width == @after.width and @before.height == @after.height
+}
+
+pub spec fn Pair.grid_is(self, grid: Grid) -> Bool {
+  grid.window_width == @window_width()
+    and grid.window_height == @window_height()
+    and grid.across == @before.width - @window_width() + 1
+    and grid.down == @before.height - @window_height() + 1
 }
 
 pub spec fn Pair.is_changed(self, x: Int, y: Int) -> Bool {
@@ -146,6 +153,48 @@ pub spec fn Pair.window_score(self, left: Int, top: Int) -> F32 {
   opaque
 
   @window_terms(left, top).score()
+}
+
+// Whether the whole of a window is inside the box.
+pub spec fn Pair.is_in_box(self, left: Int, top: Int, box: Rect) -> Bool {
+  box.left <= left
+    and box.top <= top
+    and left + @window_width() <= box.left + box.width
+    and top + @window_height() <= box.top + box.height
+}
+
+// Says which windows of a pair are flagged.
+pub spec data Verdicts { pair: Pair, threshold: F64 }
+
+pub spec fn Verdicts.is_flagged(self, left: Int, top: Int) -> Bool {
+  opaque
+
+  claim if result { @pair.has_window(left, top) }
+
+  @pair.has_window(left, top) and F64(@pair.window_score(left, top)) < @threshold
+}
+
+// Whether each side of this rectangle of windows has one that's flagged. The bounds are inclusive.
+pub spec fn Verdicts.reach_each_side(self, left: Int, top: Int, right: Int, bottom: Int) -> Bool {
+  opaque
+
+  claim if result {
+    left <= right
+      and top <= bottom
+      and @pair.has_window(left, top)
+      and @pair.has_window(right, bottom)
+  }
+
+  (any y in top..bottom + 1 { @is_flagged(left, y) })
+    and (any y in top..bottom + 1 { @is_flagged(right, y) })
+    and (any x in left..right + 1 { @is_flagged(x, top) })
+    and (any x in left..right + 1 { @is_flagged(x, bottom) })
+}
+
+// Whether the box is the smallest around the flagged windows inside it, of which there are some.
+pub spec fn Verdicts.fill(self, box: Rect) -> Bool {
+  right = box.left + box.width - @pair.window_width()
+  @reach_each_side(box.left, box.top, right, box.top + box.height - @pair.window_height())
 }
 
 // Where a strip is: some rows of 16 windows, whose first is at left, top. Its lanes and its columns
