@@ -104,7 +104,10 @@ pub fn compare(before: Image, after: Image, threshold: F64 = default_threshold) 
     found.add_band(take scored.flagged)
   }
 
-  Comparison { score: mean_score(shortfall, grid.across * grid.down), regions: found.list(grid) }
+  Comparison {
+    score: mean_score(shortfall, grid.across * grid.down),
+    regions: found.groups.regions(grid),
+  }
 }
 
 // The score of two images that differ. Over billions of windows, the mean could round up to 1.

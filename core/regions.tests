@@ -28,7 +28,7 @@ fn regions_of(grid: Grid, score_at: fn(Int, Int) -> F32) -> List<Region> {
     found.add_band(flagged)
   }
 
-  found.list(grid)
+  found.groups.regions(grid)
 }
 
 // The regions of a 100x100 image in which just the windows at these places are flagged.

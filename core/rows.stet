@@ -9,6 +9,12 @@ pub spec fn are_above(set: u64, end: Int) -> Bool {
   }
 }
 
+pub proof fn are_below_a_power(set: u64) {
+  require are_above(set, 57)
+
+  claim set < 1 << 57
+}
+
 pub inline fn only(row: Row) -> u64 {
   claim every y in 0..64 { has_bit(result, y) == (y == row) }
 
