@@ -86,7 +86,7 @@ pub fn compare(before: Image, after: Image, threshold: F64 = default_threshold) 
   if before.pixels.is_empty() { return Comparison { score: 1.0, regions: [] } }
 
   grid = Grid.new(before.width, before.height)
-  cutoff = similarity.cutoff(threshold)
+  cutoff = similarity.Cutoff.new(threshold)
   scored_bands = parallel.filled_by(grid.band_count(), number => {
     bands.score(before, after, grid.band(number), cutoff)
   })

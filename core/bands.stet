@@ -1,11 +1,15 @@
 // Scores the windows of one band, a strip at a time.
 
 import ./changes { Changes, Plan }
+import ./groups { Groups }
 import ./image { Band, Grid, Image, lanes, window_side }
+import ./model { Pair, Place, Verdicts }
 import ./regions { Flagged, LastSlab, Slab }
-import ./rows
-import ./similarity { Area, Scores }
+import ./rows { Row }
+import ./similarity { Area, Cutoff, Scores }
 import ./sums { History, Padded, Strip, Sums, Walk }
+
+part proofs/bands
 
 pub data Scored {
   // How far the band's scores fall short of 1 in total.
@@ -14,11 +18,21 @@ pub data Scored {
   flagged: Flagged,
 }
 
+// Whether its groups cover all the band's flagged windows, and have no needless room.
+pub spec fn Scored.is_right(self, verdicts: Verdicts, band: Band) -> Bool {
+  @flagged.groups.are_tight(verdicts)
+    and covers_columns(@flagged.groups, verdicts, band, 0, verdicts.pair.before.width)
+}
+
 // Returns none if none of the band's pixels has changed, which is the commonest case.
-pub fn score(before: Image, after: Image, band: Band, cutoff: F32) -> Scored? {
+pub fn score(before: Image, after: Image, band: Band, cutoff: Cutoff) -> Scored? {
+  spec pair = Pair { before, after }
+
   require before.width == after.width, before.height == after.height
+  proved require pair.place(band, 0).is_valid()
 
   claim (result is none) == is_unchanged(before, after, band)
+  claim if result is some(scored) { scored.is_right(cutoff.verdicts(pair), band) }
 
   start = band.top * before.width
   end = start + Grid.new(before.width, before.height).pixel_rows(band) * before.width
@@ -53,70 +67,173 @@ pub proof fn cover_every_pixel(before: Image, after: Image) {
   }
 }
 
-simd fn score_strips(before: Image, after: Image, band: Band, cutoff: F32) -> Scored {
-  require before.width == after.width, before.height == after.height
+simd fn score_strips(before: Image, after: Image, band: Band, cutoff: Cutoff) -> Scored {
+  spec pair = Pair { before, after }
+  spec verdicts = cutoff.verdicts(pair)
 
+  require before.width == after.width, before.height == after.height
+  proved require pair.place(band, 0).is_valid()
+
+  claim result.is_right(verdicts, band)
+
+  proof sides_fit(before)
   grid = Grid.new(before.width, before.height)
   changed = Changes.new(before, after, band)
   var scorer = Scorer {}, shortfalls = [0.0; lanes]
   var flagged = Flagged.new(band), last_slab = LastSlab.new(), number = 0
   while number < grid.strip_count() {
+    invariant 0 <= number <= grid.strip_count()
+    invariant flagged.band == band and last_slab.is_of(flagged.groups)
+    invariant flagged.groups.are_tight(verdicts)
+    invariant covers_columns(flagged.groups, verdicts, band, 0, number * lanes)
+
+    left = number * lanes
+    spec place = pair.place(band, left)
+    spec earlier = flagged.groups
     plan = changed.plan(number) else {
+      proof unchanged_rows_are_not_low(place, cutoff)
+      proof nothing_to_cover(earlier, pair, band, left, cutoff, 1)
+      proof more_columns(earlier, earlier, verdicts, band, 0, left, left + lanes)
       number += 1
       continue
     }
 
-    // Along a level line or across a wide bar, a strip's scores do for those after it too.
-    left = number * lanes
     var copies = 1
     if Strip.in_place(before, after, band, left) is some(strip) {
-      while left + (copies + 1) * lanes <= grid.across and changed.plan(number + copies) == plan {
-        next = Strip.in_place(before, after, band, left + copies * lanes) else break
-        if not strip.is_like(next, plan.fresh_pixels) { break }
-        copies += 1
-      }
-
+      copies = count_copies(strip, plan, changed, before, after, band, number)
       scorer.score(strip, plan, window_side * window_side)
     } else {
       area = i32(grid.window_width * grid.window_height)
       scorer.score_padded(Padded.new(before, after, band, left), plan, area)
     }
 
+    prove are_copies(place, cutoff, copies) and scorer.is_exact(plan, place)
     number += copies
     if left + lanes > grid.across {
-      scorer.drop_lanes(grid.across - left, plan)
-    } else if plan.fresh == plan.span and scorer.is_faint(cutoff) {
+      scorer.drop_lanes(grid.across - left, plan, proof_only(place))
+    } else if plan.fresh == plan.span and scorer.is_faint(cutoff.score) {
       for k in 0..lanes { shortfalls[k] += F64(scorer.shortfalls[k]) * F64(copies) }
+      proof faint_strip_is_not_low(scorer, plan, place, cutoff)
+      proof nothing_to_cover(earlier, pair, band, left, cutoff, copies)
+      proof more_columns(earlier, earlier, verdicts, band, 0, left, number * lanes)
       continue
     }
 
-    tally = scorer.tally(plan, cutoff)
+    tally = scorer.tally(plan, cutoff, proof_only(place))
     for k in 0..lanes { shortfalls[k] += tally.shortfalls[k] * F64(copies) }
-
-    // If the strip's two slabs have the same flags, they're added together with all their copies.
-    is_even = tally.is_even()
-    (slab_count, repeats) = if is_even { (1, 2 * copies) } else { (2 * copies, 1) }
-    for i in 0..slab_count {
-      slab = tally.slabs[i % 2]
-      flagged.add_slab(edit last_slab, left + i * window_side, slab, repeats, set => {
-        (in_left, in_right) = scorer.lowest_in(slab, set, plan)
-        if is_even { lower(in_left, in_right) } else if i % 2 == 0 { in_left } else { in_right }
-      })
-    }
+    scorer.flag(
+      edit flagged,
+      edit last_slab,
+      tally,
+      plan,
+      left,
+      copies,
+      proof_only(pair),
+      proof_only(cutoff),
+    )
+    proof more_columns(flagged.groups, earlier, verdicts, band, 0, left, number * lanes)
   }
 
+  proof unfold covers_columns(flagged.groups, verdicts, band, 0, number * lanes)
   var shortfall = 0.0
   for part in shortfalls { shortfall += part }
   Scored { shortfall, flagged }
 }
 
+// Along a level line or across a wide bar, a strip's scores do for those after it too. This counts
+// them, along with the strip itself.
+inline fn count_copies(
+  strip: Strip,
+  plan: Plan,
+  changed: Changes,
+  before: Image,
+  after: Image,
+  band: Band,
+  number: Size,
+) -> Size {
+  spec pair = Pair { before, after }
+  spec place = pair.place(band, number * lanes)
+
+  proved require identical(strip.place, place), identical(changed.place(number), place)
+  proved require plan.is_for(place), before.height >= window_side
+
+  claim result == 1 or (result > 1 and pair.has_window((number + result) * lanes - 1, band.top))
+  claim every cutoff: Cutoff { are_copies(place, cutoff, result) }
+
+  across = Grid.new(before.width, before.height).across
+  var copies = 1
+  while (number + copies + 1) * lanes <= across and changed.plan(number + copies) == plan {
+    invariant copies == 1 or (copies > 1 and (number + copies) * lanes <= across)
+    invariant every cutoff: Cutoff { are_copies(place, cutoff, copies) }
+
+    next = Strip.in_place(before, after, band, (number + copies) * lanes) else break
+    if not strip.is_like(next, plan.fresh_pixels) { break }
+    prove every cutoff: Cutoff { are_copies(place, cutoff, copies + 1) } by {
+      one_more_copy(plan, place, next.place, cutoff, copies)
+    }
+
+    copies += 1
+  }
+
+  copies
+}
+
 // What was found in each of a strip's columns.
 type Tally { shortfalls: [F64; lanes] = [0.0; lanes], slabs: [Slab; 2] = [[0; window_side]; 2] }
 
+spec fn Tally.column(self, k: Int) -> u64 {
+  require 0 <= k < lanes
+
+  @slabs[k / window_side][k % window_side]
+}
+
+// Whether the slabs mark just the strip's flagged windows.
+spec fn Tally.is_right(self, place: Place, cutoff: Cutoff) -> Bool {
+  opaque
+
+  every k in 0..lanes {
+    every y in 0..64 { has_bit(@column(k), y) == is_low(place, cutoff, k, y) }
+  }
+}
+
+// Adds the rows from y to `end`, which all have row y's scores.
+inline fn Tally.add_rows(edit self, scores: [Scores; 64], y: Row, end: Row, cutoff: F32) {
+  require y < end
+
+  claim every k in 0..lanes {
+    every row in 0..64 {
+      has_bit(@column(k), row)
+        == (has_bit((old self).column(k), row) or (y <= row < end and scores[y][k] < cutoff))
+    }
+  }
+
+  (row, count, alike) = (scores[y], as_float[end - y], rows.between(y, end))
+  for k in 0..lanes {
+    @shortfalls[k] = F64(1.0 - row[k]).mul_add(count, @shortfalls[k])
+  }
+
+  for half in 0..2 {
+    for k in 0..window_side {
+      flagged_rows = @slabs[half][k]
+      is_below = scores[y][half * window_side + k] < cutoff
+      @slabs[half][k] = if is_below { flagged_rows | alike } else { flagged_rows }
+    }
+  }
+
+  prove every k in 0..lanes {
+    @column(k)
+      == if scores[y][k] < cutoff { (old self).column(k) | alike } else { (old self).column(k) }
+  }
+}
+
 // Whether the strip's two slabs have the same flags.
 inline fn Tally.is_even(self) -> Bool {
+  claim result == (@slabs[0] == @slabs[1])
+
   var differences: u32 = 0
   for k in 0..window_side {
+    invariant (differences == 0) == every i in 0..k { @slabs[0][i] == @slabs[1][i] }
+
     differences |= if @slabs[0][k] != @slabs[1][k] { u32(1) << k } else { 0 }
   }
 
@@ -132,28 +249,83 @@ type Scorer {
   lowest: Scores = [1.0; lanes],
 }
 
+// Whether each fresh row has its windows' scores.
+spec fn Scorer.is_exact(self, plan: Plan, place: Place) -> Bool {
+  opaque
+
+  every y in 0..64 {
+    if has_bit(plan.fresh, y) { similarity.are_exact(@scores[y], place, y) }
+  }
+}
+
+spec fn Scorer.has_lowest(self, plan: Plan) -> Bool {
+  opaque
+
+  every y in 0..64 {
+    if has_bit(plan.fresh, y) { is_floor(@lowest, @scores[y]) }
+  }
+}
+
+spec fn is_floor(lowest: Scores, row: Scores) -> Bool {
+  every k in 0..lanes { lowest[k] <= 1.0 and not row[k] < lowest[k] }
+}
+
+// Whether the lanes that have no windows score 1 in each fresh row.
+spec fn Scorer.is_trimmed(self, plan: Plan, place: Place) -> Bool {
+  every y in 0..64 {
+    every k in 0..lanes {
+      if has_bit(plan.fresh, y) and not place.has_lane(k) { @scores[y][k] == 1.0 }
+    }
+  }
+}
+
 inline fn Scorer.score(edit self, strip: Strip, plan: Plan, area: Area) {
+  spec place = strip.place
+
+  proved require plan.is_for(place), area == place.pair.window_area()
+
+  claim @is_exact(plan, place) and @has_lowest(plan)
+
   var shortfalls: Scores = [0.0; lanes], lowest: Scores = [1.0; lanes]
   var walk = Walk.new(strip, rows.first(plan.fresh), edit @history)
   var rest = rows.without_first(plan.fresh)
 
   // Each pass adds the next row before it scores its own, so the scoring has nothing to wait for.
   while rest != 0 {
-    (y, sums_row) = (walk.top, walk.sums(strip, @history))
+    decreases rest
+    invariant has_bit(plan.fresh, walk.top) and walk.is_in(place, @history)
+    invariant every y in 0..64 {
+      has_bit(rest, y) == (has_bit(plan.fresh, y) and y > walk.top)
+    }
+
+    invariant every k in 0..lanes { lowest[k] <= 1.0 }
+    invariant every y in 0..walk.top {
+      if has_bit(plan.fresh, y) {
+        similarity.are_exact(@scores[y], place, y) and is_floor(lowest, @scores[y])
+      }
+    }
+
+    (top, sums_row) = (walk.top, walk.sums(strip, @history))
+    proof repeated_rows_can_be_skipped(place, top, rows.first(rest))
     walk.move_to(rows.first(rest), strip, edit @history)
     rest = rows.without_first(rest)
     row = similarity.scores(sums_row, area)
-    @scores[y] = row
+    proof similarity.exact_sums_give_exact_scores(sums_row, area, place, top)
+    @scores[top] = row
     add_scores(edit shortfalls, edit lowest, row)
   }
 
-  row = similarity.scores(walk.sums(strip, @history), area)
+  last_sums = walk.sums(strip, @history)
+  row = similarity.scores(last_sums, area)
+  proof similarity.exact_sums_give_exact_scores(last_sums, area, place, walk.top)
   @scores[walk.top] = row
   add_scores(edit shortfalls, edit lowest, row)
   (@shortfalls, @lowest) = (shortfalls, lowest)
 }
 
 inline fn add_scores(edit shortfalls: Scores, edit lowest: Scores, row: Scores) {
+  claim every k in 0..lanes { identical(lowest[k], lower(row[k], (old lowest)[k])) }
+
   for k in 0..lanes { shortfalls[k] += 1.0 - row[k] }
   for k in 0..lanes { lowest[k] = lower(row[k], lowest[k]) }
 }
@@ -161,8 +333,16 @@ inline fn add_scores(edit shortfalls: Scores, edit lowest: Scores, row: Scores) 
 // Whether nothing is flagged, and the F32 totals are exact. Each shortfall is a multiple of 2^-24,
 // so they are while they're under 1.
 inline fn Scorer.is_faint(self, cutoff: F32) -> Bool {
+  claim if result {
+    every k in 0..lanes { not @lowest[k] < cutoff }
+  }
+
   var others: u32 = 0
   for k in 0..lanes {
+    invariant if others == 0 {
+      every i in 0..k { not @lowest[i] < cutoff }
+    }
+
     others |= if (@lowest[k] < cutoff) | (@shortfalls[k] >= 1.0) { u32(1) << k } else { 0 }
   }
 
@@ -171,18 +351,45 @@ inline fn Scorer.is_faint(self, cutoff: F32) -> Bool {
 
 // This is a second copy of the loop, so that the usual one has its area as a constant.
 simd fn Scorer.score_padded(edit self, padded: Padded, plan: Plan, area: Area) {
+  proved require plan.is_for(padded.place), area == padded.place.pair.window_area()
+
+  claim @is_exact(plan, padded.place) and @has_lowest(plan)
+
   @score(padded.strip(), plan, area)
 }
 
 // Gives a perfect score to the lanes from `count` on, which are past the image's right edge.
-inline fn Scorer.drop_lanes(edit self, count: Int, plan: Plan) {
+inline fn Scorer.drop_lanes(edit self, count: Int, plan: Plan, place: ProofOnly<Place>) {
   require 0 < count < lanes
+  proved require @is_exact(plan, place), every k in 0..lanes { place.has_lane(k) == (k < count) }
 
+  claim @is_exact(plan, place) and @is_trimmed(plan, place)
+
+  proof unfold @is_exact(plan, place)
   @lowest = only_first(@lowest, count)
-  rows.each_in(plan.fresh, y => { @scores[y] = only_first(@scores[y], count) })
+  var rest = plan.fresh
+  while rest != 0 {
+    decreases rest
+    invariant every y in 0..64 {
+      if has_bit(plan.fresh, y) {
+        similarity.are_exact(@scores[y], place, y)
+          and (has_bit(rest, y) or every k in count..lanes { @scores[y][k] == 1.0 })
+      }
+    }
+
+    y = rows.first(rest)
+    @scores[y] = only_first(@scores[y], count)
+    rest = rows.without_first(rest)
+  }
 }
 
 inline fn only_first(row: Scores, count: Int) -> Scores {
+  require 0 < count < lanes
+
+  claim every k in 0..lanes {
+    identical(result[k], if k < count { row[k] } else { 1.0 })
+  }
+
   var kept = row
   for k in 0..lanes {
     kept[k] = if i32(k) < i32(count) { row[k] } else { 1.0 }
@@ -191,24 +398,106 @@ inline fn only_first(row: Scores, count: Int) -> Scores {
   kept
 }
 
-inline fn Scorer.tally(self, plan: Plan, cutoff: F32) -> Tally {
-  var tally = Tally {}
-  plan.each_fresh((y, end) => {
-    (row, count, alike) = (@scores[y], as_float[end - y], rows.only(end) - rows.only(y))
-    for k in 0..lanes {
-      tally.shortfalls[k] = F64(1.0 - row[k]).mul_add(count, tally.shortfalls[k])
-    }
+inline fn Scorer.tally(self, plan: Plan, cutoff: Cutoff, place: ProofOnly<Place>) -> Tally {
+  proved require place.is_valid(),
+    plan.is_for(place),
+    @is_exact(plan, place),
+    @is_trimmed(plan, place)
 
-    for half in 0..2 {
-      for k in 0..window_side {
-        flagged_rows = tally.slabs[half][k]
-        is_low = @scores[y][half * window_side + k] < cutoff
-        tally.slabs[half][k] = if is_low { flagged_rows | alike } else { flagged_rows }
+  claim result.is_right(place, cutoff)
+
+  proof unfold @is_exact(plan, place)
+  proof unchanged_rows_are_not_low(place, cutoff)
+  past = rows.last(plan.span) + 1
+  var tally = Tally {}, rest = plan.fresh
+  spec var done = rows.first(plan.span)
+  while rest != 0 {
+    decreases rest
+    invariant done == past or has_bit(plan.fresh, done)
+    invariant every y in 0..64 { has_bit(rest, y) == (has_bit(plan.fresh, y) and y >= done) }
+    invariant every k in 0..lanes {
+      every y in 0..64 {
+        has_bit(tally.column(k), y) == (y < done and is_low(place, cutoff, k, y))
       }
     }
-  })
 
+    top = rows.first(rest)
+    prove top == done
+    rest = rows.without_first(rest)
+    end = rows.first_or(rest, past)
+    proof repeated_rows_are_as_low(place, cutoff, top, end)
+    prove every k in 0..lanes {
+      (@scores[top][k] < cutoff.score) == is_low(place, cutoff, k, top)
+    } by {
+      exact_score_has_its_verdict(@scores[top], place, cutoff, k, top)
+    }
+
+    tally.add_rows(@scores, top, end, cutoff.score)
+    spec done = end
+  }
+
+  prove done == past
   tally
+}
+
+// Adds the flagged windows of some copies of the strip, from the column `left` on.
+inline fn Scorer.flag(
+  self,
+  edit flagged: Flagged,
+  edit last_slab: LastSlab,
+  tally: Tally,
+  plan: Plan,
+  left: Size,
+  copies: Size,
+  pair: ProofOnly<Pair>,
+  cutoff: ProofOnly<Cutoff>,
+) {
+  spec band = old flagged.band
+  spec place = pair.place(band, left)
+  spec verdicts = cutoff.verdicts(pair)
+
+  proved require copies >= 1, left + copies * lanes <= 1 << 49, band.top <= 1 << 49
+  proved require tally.is_right(place, cutoff), are_copies(place, cutoff, copies)
+  proved require last_slab.is_of(flagged.groups), flagged.groups.are_tight(verdicts)
+
+  claim flagged.band == band and last_slab.is_of(flagged.groups)
+  claim flagged.groups.keep(old flagged.groups) and flagged.groups.are_tight(verdicts)
+  claim covers_columns(flagged.groups, verdicts, band, left, left + copies * lanes)
+
+  // If the strip's two slabs have the same flags, they're added together with all their copies.
+  is_even = tally.is_even()
+  (slab_count, repeats) = if is_even { (1, 2 * copies) } else { (2 * copies, 1) }
+  for i in 0..slab_count {
+    spec right = left + window_side * if is_even and i > 0 { repeats } else { i }
+
+    invariant flagged.band == band and last_slab.is_of(flagged.groups)
+    invariant flagged.groups.keep(old flagged.groups) and flagged.groups.are_tight(verdicts)
+    invariant covers_columns(flagged.groups, verdicts, band, left, right)
+
+    (slab, slab_left) = (tally.slabs[i % 2], left + i * window_side)
+    spec earlier = flagged.groups
+    spec slab_right = slab_left + repeats * window_side
+    proof slab_is_right(tally, place, cutoff, copies, i, repeats)
+    prove every k in 0..window_side { rows.are_above(slab[k], band.rows) } by {
+      prove slab[k] == slab[(slab_left + k - slab_left) % window_side]
+    }
+
+    prove regions.are_flagged(slab, slab_left, repeats, band.top, verdicts)
+    flagged.add_slab(edit last_slab, slab_left, slab, repeats, set => {
+      (in_left, in_right) = @lowest_in(slab, set, plan)
+      if is_even { lower(in_left, in_right) } else if i % 2 == 0 { in_left } else { in_right }
+    })
+
+    prove every x in slab_left..slab_right {
+      every y in band.top..band.top + band.rows {
+        if verdicts.is_flagged(x, y) { flagged.groups.covers(x, y) }
+      }
+    } by {
+      prove has_bit(slab[(x - slab_left) % window_side], y - band.top)
+    }
+
+    proof more_columns(flagged.groups, earlier, verdicts, band, left, slab_left, slab_right)
+  }
 }
 
 // Loading a number into every lane is quicker than converting it.

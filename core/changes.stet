@@ -5,7 +5,7 @@
 import masks
 import ./image { Band, Grid, Image, RowCount, lanes }
 import ./model { Pair, Place }
-import ./rows { Row }
+import ./rows
 
 part proofs/changes
 
@@ -247,17 +247,6 @@ pub spec fn Plan.is_for(self, place: Place) -> Bool {
     and (every y in first..last + 1 { has_bit(@fresh, y) or place.repeats(y) })
     and (place.pair.before.height < 8
       or every y in first..last + 8 { has_bit(@fresh_pixels, y) or place.are_alike(y - 1, y) })
-}
-
-// Visits each fresh row from the top, with the first row after it that doesn't repeat it.
-pub inline fn Plan.each_fresh(self, visit: fn(Row, Row)) {
-  var rest = @fresh
-  end = rows.only(rows.last(@span) + 1)
-  while rest != 0 {
-    row = rows.first(rest)
-    rest &= rest - 1
-    visit(row, rows.first(rest | end))
-  }
 }
 
 // Returns none if nothing has changed under the strip's windows. A change that's just to their

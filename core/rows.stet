@@ -28,6 +28,15 @@ pub inline fn through(last: Row) -> u64 {
   u64.max_value() >> (63 - last)
 }
 
+// The rows from `top` down to the one before `end`.
+pub inline fn between(top: Row, end: Row) -> u64 {
+  require top <= end
+
+  claim every y in 0..64 { has_bit(result, y) == (top <= y < end) }
+
+  only(end) -% only(top)
+}
+
 // The rows from the first in the set to the last, with no gaps.
 pub inline fn span(set: u64) -> u64 {
   require set != 0
@@ -47,6 +56,16 @@ pub inline fn first(set: u64) -> Row {
   }
 
   set.trailing_zeros()
+}
+
+// The set's first row, or `end` if it has none before that.
+pub inline fn first_or(set: u64, end: Row) -> Row {
+  claim result <= end and (result == end or has_bit(set, result))
+  claim every y in 0..64 {
+    if y < result { not has_bit(set, y) }
+  }
+
+  first(set | only(end))
 }
 
 pub inline fn without_first(set: u64) -> u64 {

@@ -5,7 +5,7 @@
 //     (mean_a^2 + mean_b^2 + c1) (variance_a + variance_b + c2)
 
 import ./image { lanes, window_side }
-import ./model { Place, Totals }
+import ./model { Pair, Place, Totals, Verdicts }
 import ./sums { Sums }
 
 // The standard constants, which keep the formula steady in dark and in flat areas.
@@ -108,15 +108,23 @@ proof fn nothing_wraps(row: Sums, k: Int, area: Area, totals: Totals) {
   unfold terms.score()
 }
 
-// The least F32 that isn't below the threshold, so that a score is compared with it exactly.
-pub fn cutoff(threshold: F64) -> F32 {
+// A threshold, as the least F32 that isn't below it, so that a score is compared with it exactly.
+pub type Cutoff { pub readonly score: F32, pub readonly threshold: ProofOnly<F64> }
+  claim every other: F32 { (other < @score) == (F64(other) < @threshold) }
+  claim @score <= 1.0
+
+pub fn Cutoff.new(threshold: F64) -> Cutoff {
   require -1.0 <= threshold <= 1.0
 
-  claim every score: F32 { (score < result) == (F64(score) < threshold) }
-  claim result <= 1.0
+  claim identical(result.threshold, threshold)
 
   nearest = F32(threshold)
-  if F64(nearest) < threshold { next_up(nearest) } else { nearest }
+  score = if F64(nearest) < threshold { next_up(nearest) } else { nearest }
+  Cutoff { score, threshold: proof_only(threshold) }
+}
+
+pub spec fn Cutoff.verdicts(self, pair: Pair) -> Verdicts {
+  Verdicts { pair, threshold: @threshold }
 }
 
 // This is `nextafter`, which a proof can't follow. Adding 0 turns -0 into 0.

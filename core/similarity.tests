@@ -42,5 +42,6 @@ test "equal windows score exactly 1" (width: Width, height: Height, texture: Tex
 
 test "the cutoff is the least F32 that isn't below the threshold" {
   threshold = each(-1.0, -0.98, -1e-60, -0.0, 0.0, 1e-60, 0.5, 0.98, 0.99, 1.0 - 1e-12, 1.0)
-  expect F64(cutoff(threshold).nextafter(-2.0)) < threshold <= F64(cutoff(threshold))
+  cutoff = Cutoff.new(threshold).score
+  expect F64(cutoff.nextafter(-2.0)) < threshold <= F64(cutoff)
 }

@@ -1,29 +1,29 @@
 // Reads the vector code's sums out in the plain version's form, so that the two can be compared.
 
 import /core/image { Grid, Image, Rect, lanes, window_side }
-import /core/rows
 import /core/sums { History, Padded, Strip, Sums, Walk }
 import ./plain
 
 // Visits the windows that lie wholly inside the area, each with its row's sums and its lane there.
 pub inline fn each_window(before: Image, after: Image, area: Rect, visit: fn(Rect, Sums, Int)) {
+  require before.width == after.width > 0, before.height == after.height > 0
+
   grid = Grid.new(before.width, before.height)
   var history: History = [Sums {}; window_side]
   for number in 0..grid.band_count() {
     band = grid.band(number)
-    var wanted: u64 = 0
-    for y in 0..band.rows {
-      if area.top <= band.top + y <= area.bottom() - grid.window_height { wanted |= rows.only(y) }
-    }
-
-    if wanted == 0 { continue }
+    first = max(area.top - band.top, 0)
+    end = min(area.bottom() - grid.window_height + 1 - band.top, band.rows)
+    if first >= end { continue }
 
     for left in 0..grid.across by lanes {
       padded = Padded.new(before, after, band, left)
       strip = Strip.in_place(before, after, band, left) else padded.strip()
-      var walk = Walk.new(strip, rows.first(wanted), edit history)
-      rows.each_in(wanted, y => {
-        if y != walk.top { walk.move_to(y, strip, edit history) }
+      var walk = Walk.new(strip, first, edit history)
+      for y in first..end {
+        invariant walk.top == max(first, y - 1) and walk.is_in(strip.place, history)
+
+        if y > first { walk.move_to(y, strip, edit history) }
         row = walk.sums(strip, history)
         for lane in 0..lanes {
           window = grid.window(left + lane, band.top + y)
@@ -31,7 +31,7 @@ pub inline fn each_window(before: Image, after: Image, area: Rect, visit: fn(Rec
             visit(window, row, lane)
           }
         }
-      })
+      }
     }
   }
 }
