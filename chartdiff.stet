@@ -5,6 +5,7 @@ pub module
 import parallel
 import ./core/bands
 import ./core/image { Grid }
+import ./core/model { Pair, Verdicts }
 import ./core/regions { Regions }
 import ./core/similarity
 
@@ -64,12 +65,34 @@ Problem is Shown {
 pub fn compare(before: Image, after: Image, threshold: F64 = default_threshold) -> Comparison
     fails Problem {
   spec is_same_size = before.width == after.width and before.height == after.height
+  spec pair = Pair { before, after }
+  spec verdicts = Verdicts { pair, threshold }
 
   claim succeeds == (is_same_size and -1.0 <= threshold <= 1.0)
 
   // Identical images get a perfect score and no regions, and no others get that score.
   claim if succeeds { (result.score == 1.0) == (before.pixels == after.pixels) }
   claim if succeeds and before.pixels == after.pixels { result.regions.is_empty() }
+
+  // Every window that scores below the threshold is inside a box.
+  claim if succeeds {
+    every left in 0..before.width {
+      every top in 0..before.height {
+        if verdicts.is_flagged(left, top) {
+          any region in result.regions { pair.is_in_box(left, top, region.box) }
+        }
+      }
+    }
+  }
+
+  // Each box is the smallest around the flagged windows in it, and lies inside the image.
+  claim if succeeds {
+    every region in result.regions {
+      verdicts.fill(region.box)
+        and region.box.right() <= before.width
+        and region.box.bottom() <= before.height
+    }
+  }
 
   // This refuses NaN too, which no score is below, so that every test would pass.
   if not (-1.0 <= threshold <= 1.0) { fail :bad_threshold(threshold) }
@@ -94,20 +117,28 @@ pub fn compare(before: Image, after: Image, threshold: F64 = default_threshold) 
   // No pixel has changed.
   if scored_bands.all(band => band is none) {
     proof bands.cover_every_pixel(before, after)
+    proof bands.equal_images_have_no_flags(verdicts)
     return Comparison { score: 1.0, regions: [] }
   }
 
+  spec all_bands = scored_bands
   var shortfall = 0.0, found = Regions.new()
-  for band in take scored_bands {
-    scored = take band else continue
-    shortfall += scored.shortfall
-    found.add_band(take scored.flagged)
+  for number, band in take scored_bands {
+    invariant found.groups.are_tight(verdicts)
+    invariant bands.covers_rows(found.groups, verdicts, number * image.max_band_rows)
+
+    spec earlier = found.groups
+    if take band is some(scored) {
+      shortfall += scored.shortfall
+      found.add_band(take scored.flagged)
+    }
+
+    proof bands.one_more_band(found.groups, earlier, verdicts, grid.band(number), all_bands[number])
   }
 
-  Comparison {
-    score: mean_score(shortfall, grid.across * grid.down),
-    regions: found.groups.regions(grid),
-  }
+  proof unfold bands.covers_rows(found.groups, verdicts, grid.band_count() * image.max_band_rows)
+  score = mean_score(shortfall, grid.across * grid.down)
+  Comparison { score, regions: found.groups.regions(grid) }
 }
 
 // The score of two images that differ. Over billions of windows, the mean could round up to 1.

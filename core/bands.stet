@@ -48,25 +48,6 @@ pub spec fn is_unchanged(before: Image, after: Image, band: Band) -> Bool {
   }
 }
 
-pub proof fn cover_every_pixel(before: Image, after: Image) {
-  require before.width == after.width > 0, before.height == after.height > 0
-
-  spec grid = Grid.new(before.width, before.height)
-
-  require every number in 0..grid.band_count() { is_unchanged(before, after, grid.band(number)) }
-
-  claim before.pixels == after.pixels
-
-  prove every i in 0..before.pixels.size { before.pixels[i] == after.pixels[i] } by {
-    y = i / before.width
-    prove y < before.height
-    band = grid.band(min(y, grid.down - 1) / image.max_band_rows)
-    prove is_unchanged(before, after, band)
-    mul_monotonic(band.top, y, before.width)
-    mul_monotonic(y + 1, band.top + grid.pixel_rows(band), before.width)
-  }
-}
-
 simd fn score_strips(before: Image, after: Image, band: Band, cutoff: Cutoff) -> Scored {
   spec pair = Pair { before, after }
   spec verdicts = cutoff.verdicts(pair)

@@ -352,3 +352,106 @@ proof fn slab_is_right(
     prove is_low(place, cutoff, x - place.left, y) == is_low(place, cutoff, k, y)
   }
 }
+
+pub proof fn cover_every_pixel(before: Image, after: Image) {
+  require before.width == after.width > 0, before.height == after.height > 0
+
+  spec grid = Grid.new(before.width, before.height)
+
+  require every number in 0..grid.band_count() { is_unchanged(before, after, grid.band(number)) }
+
+  claim before.pixels == after.pixels
+
+  prove every i in 0..before.pixels.size { before.pixels[i] == after.pixels[i] } by {
+    y = i / before.width
+    prove y < before.height
+    band = grid.band(min(y, grid.down - 1) / image.max_band_rows)
+    prove is_unchanged(before, after, band)
+    mul_monotonic(band.top, y, before.width)
+    mul_monotonic(y + 1, band.top + grid.pixel_rows(band), before.width)
+  }
+}
+
+proof fn unchanged_band_has_no_flags(verdicts: Verdicts, band: Band, left: Int, top: Int) {
+  spec pair = verdicts.pair
+
+  require pair.is_same_size(),
+    verdicts.threshold <= 1.0,
+    is_unchanged(pair.before, pair.after, band)
+  require band.top <= top < band.top + band.rows
+
+  claim not verdicts.is_flagged(left, top)
+
+  if pair.has_window(left, top) {
+    width = pair.before.width
+    prove every y in top..top + pair.window_height() {
+      every x in left..left + pair.window_width() { not pair.is_changed(x, y) }
+    } by {
+      mul_monotonic(band.top, y, width)
+      mul_monotonic(y + 1, band.top + band.rows + pair.window_height() - 1, width)
+      prove pair.before.pixels.get(y * width + x) == pair.after.pixels.get(y * width + x)
+      unfold model.level(pair.before, x, y)
+      unfold model.level(pair.after, x, y)
+    }
+
+    model.unchanged_window_scores_1(pair, left, top)
+    unfold verdicts.is_flagged(left, top)
+  }
+}
+
+pub proof fn equal_images_have_no_flags(verdicts: Verdicts) {
+  spec pair = verdicts.pair
+
+  require pair.is_same_size(), pair.before.pixels == pair.after.pixels, verdicts.threshold <= 1.0
+
+  claim every left in 0..pair.before.width {
+    every top in 0..pair.before.height { not verdicts.is_flagged(left, top) }
+  } by {
+    unchanged_band_has_no_flags(verdicts, Band { top, rows: 1 }, left, top)
+  }
+}
+
+// Whether the groups cover the flagged windows above this row.
+pub spec fn covers_rows(forest: Groups, verdicts: Verdicts, bottom: Int) -> Bool {
+  opaque
+
+  every x in 0..verdicts.pair.before.width {
+    every y in 0..bottom {
+      if verdicts.is_flagged(x, y) { forest.covers(x, y) }
+    }
+  }
+}
+
+pub proof fn one_more_band(
+  now: Groups,
+  earlier: Groups,
+  verdicts: Verdicts,
+  band: Band,
+  found: Scored?,
+) {
+  spec pair = verdicts.pair
+
+  require pair.is_same_size(), verdicts.threshold <= 1.0
+  require band.rows == image.max_band_rows or not pair.has_window(0, band.top + band.rows)
+  require covers_rows(earlier, verdicts, band.top), now.keep(earlier)
+  require if found is some(scored) {
+    scored.is_right(verdicts, band) and now.keep(scored.flagged.groups)
+  } else {
+    is_unchanged(pair.before, pair.after, band)
+  }
+
+  claim covers_rows(now, verdicts, band.top + image.max_band_rows)
+
+  unfold covers_rows(earlier, verdicts, band.top)
+  prove every x in 0..pair.before.width {
+    every y in band.top..band.top + band.rows {
+      if verdicts.is_flagged(x, y) { now.covers(x, y) }
+    }
+  } by {
+    if found is some(scored) {
+      unfold covers_columns(scored.flagged.groups, verdicts, band, 0, pair.before.width)
+    } else {
+      unchanged_band_has_no_flags(verdicts, band, x, y)
+    }
+  }
+}
