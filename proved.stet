@@ -1,0 +1,103 @@
+// What `compare` is proved to do about changed pixels. These follow from its claims about windows,
+// but don't mention a score, so they'd catch a mistake that the code and the model both had.
+
+import ./chartdiff { Comparison, Image, compare }
+import ./core/model { Pair, Verdicts }
+
+spec fn pixel(picture: Image, x: Int, y: Int) -> Int {
+  Int(picture.pixels.get(y * picture.width + x) else 0)
+}
+
+// How many gray levels the pixel at x, y has moved by.
+spec fn change(before: Image, after: Image, x: Int, y: Int) -> Int {
+  (pixel(before, x, y) - pixel(after, x, y)).abs()
+}
+
+spec fn is_in_a_box(comparison: Comparison, x: Size, y: Size) -> Bool {
+  any region in comparison.regions { region.box.has(x, y) }
+}
+
+pub proof fn threshold_1_finds_every_change(before: Image, after: Image, x: Size, y: Size) {
+  require before.width == after.width, before.height == after.height
+  require x < before.width, y < before.height, change(before, after, x, y) > 0
+
+  claim is_in_a_box(compare(before, after, 1.0), x, y)
+
+  pair = Pair { before, after }
+  (left, top) = window_over(pair, x, y)
+  levels_are_pixels(pair, x, y)
+  model.changed_window_scores_below_1(pair, left, top, x, y)
+  prove Verdicts { pair, threshold: 1.0 }.is_flagged(left, top)
+}
+
+// That's so in an image of any size, and whatever else has changed.
+pub proof fn default_finds_a_flipped_pixel(before: Image, after: Image, x: Size, y: Size) {
+  require before.width == after.width, before.height == after.height
+  require x < before.width, y < before.height, change(before, after, x, y) == 255
+
+  claim is_in_a_box(compare(before, after), x, y)
+
+  pair = Pair { before, after }
+  (left, top) = window_over(pair, x, y)
+  levels_are_pixels(pair, x, y)
+  model.flipped_pixel_is_noticed(pair, left, top, x, y)
+  prove Verdicts { pair, threshold: chartdiff.default_threshold }.is_flagged(left, top)
+}
+
+pub proof fn default_passes_one_faint_pixel(before: Image, after: Image, x: Size, y: Size) {
+  require before.width == after.width >= 8, before.height == after.height >= 8
+  require x < before.width, y < before.height, change(before, after, x, y) <= 8
+  require every row in 0..before.height {
+    every column in 0..before.width {
+      (column == x and row == y) or change(before, after, column, row) == 0
+    }
+  }
+
+  claim not compare(before, after).has_changed()
+
+  pair = Pair { before, after }
+  verdicts = Verdicts { pair, threshold: chartdiff.default_threshold }
+  levels_are_pixels(pair, x, y)
+  prove every row in 0..before.height {
+    every column in 0..before.width {
+      (column == x and row == y) or not pair.is_changed(column, row)
+    }
+  } by {
+    levels_are_pixels(pair, column, row)
+  }
+
+  prove every left in 0..before.width - 7 {
+    every top in 0..before.height - 7 { not verdicts.is_flagged(left, top) }
+  } by {
+    model.faint_pixel_is_not_noticed(pair, left, top, x, y)
+  }
+
+  prove every region in compare(before, after).regions { not verdicts.fill(region.box) } by {
+    box = region.box
+    unfold verdicts.reach_each_side(
+      box.left,
+      box.top,
+      box.left + box.width - 8,
+      box.top + box.height - 8,
+    )
+  }
+}
+
+// Every pixel is in a window, and this is one of them.
+spec fn window_over(pair: Pair, x: Int, y: Int) -> (Int, Int) {
+  require 0 <= x < pair.before.width, 0 <= y < pair.before.height
+
+  claim pair.has_window(result.0, result.1) and pair.window_has(result.0, result.1, x, y)
+
+  (
+    min(x, pair.before.width - pair.window_width()),
+    min(y, pair.before.height - pair.window_height()),
+  )
+}
+
+proof fn levels_are_pixels(pair: Pair, x: Int, y: Int) {
+  require pair.is_same_size(), 0 <= x < pair.before.width, 0 <= y < pair.before.height
+
+  claim model.level(pair.before, x, y) == pixel(pair.before, x, y)
+  claim model.level(pair.after, x, y) == pixel(pair.after, x, y)
+}
