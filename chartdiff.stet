@@ -2,6 +2,9 @@
 
 pub module
 
+// A release has to prove every index, sum and `require`, here and in all that this calls.
+must not panic
+
 import parallel
 import ./core/bands
 import ./core/image { Grid }
@@ -68,6 +71,7 @@ pub fn compare(before: Image, after: Image, threshold: F64 = default_threshold) 
   spec pair = Pair { before, after }
   spec verdicts = Verdicts { pair, threshold }
 
+  claim terminates
   claim succeeds == (is_same_size and -1.0 <= threshold <= 1.0)
 
   // Identical images get a perfect score and no regions, and no others get that score.
@@ -137,6 +141,9 @@ pub fn compare(before: Image, after: Image, threshold: F64 = default_threshold) 
   }
 
   proof unfold bands.covers_rows(found.groups, verdicts, grid.band_count() * image.max_band_rows)
+  proof unfold found.groups.are_tight(verdicts)
+  proof mul_monotonic(grid.across, before.width, grid.down)
+  proof mul_monotonic(grid.down, before.height, before.width)
   score = mean_score(shortfall, grid.across * grid.down)
   Comparison { score, regions: found.groups.regions(grid) }
 }

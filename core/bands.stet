@@ -63,6 +63,7 @@ simd fn score_strips(before: Image, after: Image, band: Band, cutoff: Cutoff) ->
   var scorer = Scorer {}, shortfalls = [0.0; lanes]
   var flagged = Flagged.new(band), last_slab = LastSlab.new(), number = 0
   while number < grid.strip_count() {
+    decreases grid.strip_count() - number
     invariant 0 <= number <= grid.strip_count()
     invariant flagged.band == band and last_slab.is_of(flagged.groups)
     invariant flagged.groups.are_tight(verdicts)

@@ -315,6 +315,8 @@ inline fn in_strip(columns: [u64], strip: Size) -> u64 {
 
 // Past the end of the image, it gives zeros.
 inline fn load_words(pixels: [u8], at: Size) -> Words {
+  proved require at <= pixels.size
+
   claim every i in 0..block_size {
     if at + i < pixels.size {
       byte_of(result[i / word_size], i % word_size) == pixels[at + i]

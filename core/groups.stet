@@ -197,6 +197,13 @@ pub fn Groups.append(edit self, other: Groups) -> Size {
   offset
 }
 
+pub spec fn Groups.lie_in(self, grid: Grid) -> Bool {
+  every node in @nodes {
+    spec group = node.group
+    group.left <= group.first <= group.right < grid.across and group.top <= group.bottom < grid.down
+  }
+}
+
 pub spec fn is_in_box(x: Int, y: Int, grid: Grid, box: Rect) -> Bool {
   box.left <= x <= box.left + box.width - grid.window_width
     and box.top <= y <= box.top + box.height - grid.window_height
@@ -204,6 +211,8 @@ pub spec fn is_in_box(x: Int, y: Int, grid: Grid, box: Rect) -> Bool {
 
 // Returns a region for each group, in the reading order of their first windows.
 pub fn Groups.regions(self, grid: Grid) -> List<Region> {
+  proved require @lie_in(grid), grid.across * grid.down <= 1 << 48
+
   claim every verdicts: Verdicts {
     if @are_tight(verdicts) and verdicts.pair.grid_is(grid) {
       every region in result { verdicts.fill(region.box) }
@@ -218,28 +227,39 @@ pub fn Groups.regions(self, grid: Grid) -> List<Region> {
     }
   }
 
-  var roots = List<Group>()
+  // Each root's region, after the number of its first window.
+  var found = List<(Int, Region)>()
   for i, node in @nodes {
-    invariant every root in roots {
-      any other in @nodes { identical(root, other.group) }
+    invariant every entry in found {
+      any other in @nodes { entry.1.box == other.group.box(grid) }
     }
 
     invariant every done in 0..i {
-      any root in roots { root.contains(@nodes[done].group) }
+      any entry in found { is_around(entry.1.box, @nodes[done].group, grid) }
     }
 
-    if node.parent == i { roots.push(node.group) }
+    if node.parent != i { continue }
+    root = node.group
+    proof mul_monotonic(root.top + 1, grid.down, grid.across)
+    proof mul_monotonic(1, grid.down, grid.across)
+    proof mul_monotonic(1, grid.across, grid.down)
+    region = Region { box: root.box(grid), lowest_score: F64(root.lowest_score) }
+    found.push((root.top * grid.across + root.first, region))
   }
 
-  roots.sort_by_int(root => root.top * grid.across + root.first)
+  found.sort_by_int(entry => entry.0)
   prove every node in @nodes {
-    any root in roots { root.contains(node.group) }
+    any entry in found { is_around(entry.1.box, node.group, grid) }
   }
 
-  roots.map(root => {
-    width = root.right - root.left + grid.window_width
-    height = root.bottom - root.top + grid.window_height
-    box = Rect { left: root.left, top: root.top, width, height }
-    Region { box, lowest_score: F64(root.lowest_score) }
-  })
+  found.map(entry => entry.1)
+}
+
+spec fn is_around(box: Rect, group: Group, grid: Grid) -> Bool {
+  is_in_box(group.left, group.top, grid, box) and is_in_box(group.right, group.bottom, grid, box)
+}
+
+inline fn Group.box(self, grid: Grid) -> Rect {
+  width = @right - @left + grid.window_width
+  Rect { left: @left, top: @top, width, height: @bottom - @top + grid.window_height }
 }

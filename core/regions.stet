@@ -118,7 +118,7 @@ pub inline fn Flagged.add_slab(
   proof all_runs(onward[0])
   var covered = rows.spread_down(onward[0])
   while covered != 0 {
-    decreases covered
+    decreases max_pieces - last.piece_count
     invariant are_runs(covered, onward[0], last.piece_count)
     invariant @band == old @band and last.is_of(@groups) and @groups.keep(old @groups)
     invariant every x in left..left + copies * window_side {

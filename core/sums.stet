@@ -434,7 +434,9 @@ inline fn Sums.since(self, earlier: Sums) -> Sums {
 }
 
 inline fn load(pixels: [u8], at: Size) -> Loaded {
-  claim every k in 0..load_size { pixels.get(at + k) == result[k] }
+  proved require at + load_size <= pixels.size
+
+  claim every k in 0..load_size { result[k] == pixels[at + k] }
 
   source = pixels[at..at + load_size]
   var row = [u8(0); load_size]
