@@ -93,8 +93,8 @@ pub fn compare(before: Image, after: Image, threshold: F64 = default_threshold) 
   claim if succeeds {
     every region in result.regions {
       verdicts.fill(region.box)
-        and region.box.right() <= before.width
-        and region.box.bottom() <= before.height
+        and region.box.left + region.box.width <= before.width
+        and region.box.top + region.box.height <= before.height
     }
   }
 

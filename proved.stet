@@ -13,15 +13,19 @@ spec fn change(before: Image, after: Image, x: Int, y: Int) -> Int {
   (pixel(before, x, y) - pixel(after, x, y)).abs()
 }
 
-spec fn is_in_a_box(comparison: Comparison, x: Size, y: Size) -> Bool {
-  any region in comparison.regions { region.box.has(x, y) }
+// Whether the comparison fails a test, and has a box around the pixel.
+spec fn reports(comparison: Comparison, x: Int, y: Int) -> Bool {
+  comparison.has_changed() and any region in comparison.regions {
+    spec box = region.box
+    box.left <= x < box.left + box.width and box.top <= y < box.top + box.height
+  }
 }
 
 pub proof fn threshold_1_finds_every_change(before: Image, after: Image, x: Size, y: Size) {
   require before.width == after.width, before.height == after.height
   require x < before.width, y < before.height, change(before, after, x, y) > 0
 
-  claim is_in_a_box(compare(before, after, 1.0), x, y)
+  claim reports(compare(before, after, 1.0), x, y)
 
   pair = Pair { before, after }
   (left, top) = window_over(pair, x, y)
@@ -35,7 +39,7 @@ pub proof fn default_finds_a_flipped_pixel(before: Image, after: Image, x: Size,
   require before.width == after.width, before.height == after.height
   require x < before.width, y < before.height, change(before, after, x, y) == 255
 
-  claim is_in_a_box(compare(before, after), x, y)
+  claim reports(compare(before, after), x, y)
 
   pair = Pair { before, after }
   (left, top) = window_over(pair, x, y)
