@@ -178,6 +178,12 @@ test "so does faint noise, whether or not any of it is flagged" {
   expect agreement.holds(samples.flat(45, 70, 254), speckled, default_threshold)
 }
 
+test "so does a faint change that's alike in every strip, but not in any two rows" {
+  before = samples.from_pixels(100, 30, (_, y) => u8(200 + y % 5))
+  after = samples.from_pixels(100, 30, (_, y) => u8(200 + y % 5 + y % 2))
+  expect agreement.holds(before, after, 0.5)
+}
+
 test "so does a change on either side of the seam between two bands" {
   blank = samples.flat(20, 80, 255)
   y = Grid.new(20, 80).band(1).top + each(-2..10)

@@ -60,6 +60,40 @@ test "windows on either side of the seam between two bands share a box just if t
   expect found.size == if is_touching { 1 } else { 2 }
 }
 
+// Copies of a slab side by side, each with one flagged window.
+data Run { first_slab: Size, copies: Size, column: Size }
+
+fn Run.columns(self) -> List<Int> {
+  List.filled_by(@copies, i => (@first_slab + i) * 8 + @column)
+}
+
+fn Run.flagged(self, band: Band, row: Int) -> Flagged {
+  var flagged = Flagged.new(band), last = LastSlab.new(), slab: Slab = [0; 8]
+  slab[@column] = rows.only(row)
+  flagged.add_slab(edit last, @first_slab * 8, slab, @copies, _ => 0.0)
+  flagged
+}
+
+test "so do runs of copied slabs, wherever along each other they meet" {
+  grid = Grid.new(100, 100)
+  upper = Run { first_slab: 4, copies: each(1, 3), column: each(0, 3, 7) }
+  lower = Run { first_slab: each(0..9), copies: each(1, 3), column: each(0, 3, 7) }
+  var found = Regions.new()
+  found.add_band(upper.flagged(grid.band(0), grid.band(0).rows - 1))
+  found.add_band(lower.flagged(grid.band(1), 0))
+
+  is_touching = upper.columns().any(x => lower.columns().any(other => (x - other).abs() <= 8))
+  expect found.groups.regions(grid).size == if is_touching { 1 } else { 2 }
+}
+
+test "regions with the same top are listed by their leftmost window on that row" {
+  slope = List.filled_by(6, i => (40 - 8 * i, 8 * i))
+  expect boxes_of(slope + [(8, 0)]).map(box => box.left) == [8, 0]
+
+  cup = [(0, 0), (0, 8), (8, 16), (16, 16), (24, 16), (32, 8), (32, 0)]
+  expect boxes_of(cup + [(16, 0)]).map(box => box.left) == [0, 16]
+}
+
 test "the arms of a U are joined by its base" {
   expect boxes_of([(0, 0), (16, 0), (8, 8)]) == [Rect { left: 0, top: 0, width: 24, height: 16 }]
 }
