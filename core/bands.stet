@@ -381,10 +381,8 @@ inline fn only_first(row: Scores, count: Int) -> Scores {
 }
 
 inline fn Scorer.tally(self, plan: Plan, cutoff: Cutoff, place: ProofOnly<Place>) -> Tally {
-  proved require place.is_valid(),
-    plan.is_for(place),
-    @is_exact(plan, place),
-    @is_trimmed(plan, place)
+  proved require place.is_valid(), plan.is_for(place)
+  proved require @is_exact(plan, place), @is_trimmed(plan, place)
 
   claim result.is_right(place, cutoff)
 

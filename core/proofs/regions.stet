@@ -53,7 +53,7 @@ proof fn bits_of_xor(a: u64, b: u64) {
   claim every y in 0..64 { has_bit(a ^ b, y) == (has_bit(a, y) != has_bit(b, y)) }
 }
 
-// The corners are columns of the first copy and the last, and rows that some column has.
+// Its left side has a flagged window in the slab's first copy, and its right side in the last.
 proof fn piece_is_tight(
   piece: Group,
   slab: Slab,
