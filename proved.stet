@@ -29,7 +29,6 @@ pub proof fn threshold_1_finds_every_change(before: Image, after: Image, x: Size
 
   pair = Pair { before, after }
   (left, top) = window_over(pair, x, y)
-  levels_are_pixels(pair, x, y)
   model.changed_window_scores_below_1(pair, left, top, x, y)
   prove Verdicts { pair, threshold: 1.0 }.is_flagged(left, top)
 }
@@ -43,7 +42,6 @@ pub proof fn default_finds_a_flipped_pixel(before: Image, after: Image, x: Size,
 
   pair = Pair { before, after }
   (left, top) = window_over(pair, x, y)
-  levels_are_pixels(pair, x, y)
   model.flipped_pixel_is_noticed(pair, left, top, x, y)
   prove Verdicts { pair, threshold: chartdiff.default_threshold }.is_flagged(left, top)
 }
@@ -61,29 +59,11 @@ pub proof fn default_passes_one_faint_pixel(before: Image, after: Image, x: Size
 
   pair = Pair { before, after }
   verdicts = Verdicts { pair, threshold: chartdiff.default_threshold }
-  levels_are_pixels(pair, x, y)
-  prove every row in 0..before.height {
-    every column in 0..before.width {
-      (column == x and row == y) or not pair.is_changed(column, row)
-    }
-  } by {
-    levels_are_pixels(pair, column, row)
-  }
 
   prove every left in 0..before.width - 7 {
     every top in 0..before.height - 7 { not verdicts.is_flagged(left, top) }
   } by {
     model.faint_pixel_is_not_noticed(pair, left, top, x, y)
-  }
-
-  prove every region in compare(before, after).regions { not verdicts.fill(region.box) } by {
-    box = region.box
-    unfold verdicts.reach_each_side(
-      box.left,
-      box.top,
-      box.left + box.width - 8,
-      box.top + box.height - 8,
-    )
   }
 }
 
@@ -97,11 +77,4 @@ spec fn window_over(pair: Pair, x: Int, y: Int) -> (Int, Int) {
     min(x, pair.before.width - pair.window_width()),
     min(y, pair.before.height - pair.window_height()),
   )
-}
-
-proof fn levels_are_pixels(pair: Pair, x: Int, y: Int) {
-  require pair.is_same_size(), 0 <= x < pair.before.width, 0 <= y < pair.before.height
-
-  claim model.level(pair.before, x, y) == pixel(pair.before, x, y)
-  claim model.level(pair.after, x, y) == pixel(pair.after, x, y)
 }

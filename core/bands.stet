@@ -64,8 +64,6 @@ simd fn score_strips(before: Image, after: Image, band: Band, cutoff: Cutoff) ->
   var flagged = Flagged.new(band), last_slab = LastSlab.new(), number = 0
   while number < grid.strip_count() {
     decreases grid.strip_count() - number
-    invariant 0 <= number <= grid.strip_count()
-    invariant flagged.band == band and last_slab.is_of(flagged.groups)
     invariant flagged.groups.are_tight(verdicts)
     invariant covers_columns(flagged.groups, verdicts, band, 0, number * lanes)
 
@@ -75,7 +73,6 @@ simd fn score_strips(before: Image, after: Image, band: Band, cutoff: Cutoff) ->
     plan = changed.plan(number) else {
       proof unchanged_rows_are_not_low(place, cutoff)
       proof nothing_to_cover(earlier, pair, band, left, cutoff, 1)
-      proof more_columns(earlier, earlier, verdicts, band, 0, left, left + lanes)
       number += 1
       continue
     }
@@ -113,10 +110,8 @@ simd fn score_strips(before: Image, after: Image, band: Band, cutoff: Cutoff) ->
       proof_only(pair),
       proof_only(cutoff),
     )
-    proof more_columns(flagged.groups, earlier, verdicts, band, 0, left, number * lanes)
   }
 
-  proof unfold covers_columns(flagged.groups, verdicts, band, 0, number * lanes)
   var shortfall = 0.0
   for part in shortfalls { shortfall += part }
   Scored { shortfall, flagged }
@@ -145,9 +140,6 @@ inline fn count_copies(
   across = Grid.new(before.width, before.height).across
   var copies = 1
   while (number + copies + 1) * lanes <= across and changed.plan(number + copies) == plan {
-    invariant copies == 1 or (copies > 1 and (number + copies) * lanes <= across)
-    invariant every cutoff: Cutoff { are_copies(place, cutoff, copies) }
-
     next = Strip.in_place(before, after, band, (number + copies) * lanes) else break
     if not strip.is_like(next, plan.fresh_pixels) { break }
     prove every cutoff: Cutoff { are_copies(place, cutoff, copies + 1) } by {
@@ -201,11 +193,6 @@ inline fn Tally.add_rows(edit self, scores: [Scores; 64], y: Row, end: Row, cuto
       @slabs[half][k] = if is_below { flagged_rows | alike } else { flagged_rows }
     }
   }
-
-  prove every k in 0..lanes {
-    @column(k)
-      == if scores[y][k] < cutoff { (old self).column(k) | alike } else { (old self).column(k) }
-  }
 }
 
 // Whether the strip's two slabs have the same flags.
@@ -214,8 +201,6 @@ inline fn Tally.is_even(self) -> Bool {
 
   var differences: u32 = 0
   for k in 0..window_side {
-    invariant (differences == 0) == every i in 0..k { @slabs[0][i] == @slabs[1][i] }
-
     differences |= if @slabs[0][k] != @slabs[1][k] { u32(1) << k } else { 0 }
   }
 
@@ -321,10 +306,6 @@ inline fn Scorer.is_faint(self, cutoff: F32) -> Bool {
 
   var others: u32 = 0
   for k in 0..lanes {
-    invariant if others == 0 {
-      every i in 0..k { not @lowest[i] < cutoff }
-    }
-
     others |= if (@lowest[k] < cutoff) | (@shortfalls[k] >= 1.0) { u32(1) << k } else { 0 }
   }
 
@@ -347,7 +328,6 @@ inline fn Scorer.drop_lanes(edit self, count: Int, plan: Plan, place: ProofOnly<
 
   claim @is_exact(plan, place) and @is_trimmed(plan, place)
 
-  proof unfold @is_exact(plan, place)
   @lowest = only_first(@lowest, count)
   var rest = plan.fresh
   while rest != 0 {
@@ -450,13 +430,9 @@ inline fn Scorer.flag(
   for i in 0..slab_count {
     spec right = left + window_side * if is_even and i > 0 { repeats } else { i }
 
-    invariant flagged.band == band and last_slab.is_of(flagged.groups)
-    invariant flagged.groups.keep(old flagged.groups) and flagged.groups.are_tight(verdicts)
     invariant covers_columns(flagged.groups, verdicts, band, left, right)
 
     (slab, slab_left) = (tally.slabs[i % 2], left + i * window_side)
-    spec earlier = flagged.groups
-    spec slab_right = slab_left + repeats * window_side
     proof slab_is_right(tally, place, cutoff, copies, i, repeats)
     prove every k in 0..window_side { rows.are_above(slab[k], band.rows) } by {
       prove slab[k] == slab[(slab_left + k - slab_left) % window_side]
@@ -467,16 +443,6 @@ inline fn Scorer.flag(
       (in_left, in_right) = @lowest_in(slab, set, plan)
       if is_even { lower(in_left, in_right) } else if i % 2 == 0 { in_left } else { in_right }
     })
-
-    prove every x in slab_left..slab_right {
-      every y in band.top..band.top + band.rows {
-        if verdicts.is_flagged(x, y) { flagged.groups.covers(x, y) }
-      }
-    } by {
-      prove has_bit(slab[(x - slab_left) % window_side], y - band.top)
-    }
-
-    proof more_columns(flagged.groups, earlier, verdicts, band, left, slab_left, slab_right)
   }
 }
 

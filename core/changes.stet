@@ -35,7 +35,6 @@ pub simd fn are_same(before: [u8], after: [u8]) -> Bool {
     if not are_same_blocks(before, after, stream_size, block * block_size) { return false }
   }
 
-  prove every stream in 0..streams + 1 { agree(before, after, 0, stream * stream_size) }
   before[streams * stream_size..] == after[streams * stream_size..]
 }
 
@@ -115,17 +114,6 @@ pub simd fn Changes.new(before: Image, after: Image, band: Band) -> Changes {
     }
 
     search = Search.new(before, after, block * block_size, band.top, height)
-    prove every x in block * block_size..min((block + 1) * block_size, before.width) {
-      spec k = (x - block * block_size) / word_size
-      is_marked(
-        pair,
-        block * block_size + (x - block * block_size),
-        band.top,
-        height,
-        search.changed[k],
-        search.fresh[k],
-      )
-    }
 
     changed.chunk(block, block_words).copy_from(search.changed)
     fresh.chunk(block, block_words).copy_from(search.fresh)
@@ -163,13 +151,11 @@ inline fn Search.new(
     invariant y == 64 or every k in 0..block_words { search.row[k] == u64(1) << y }
     invariant y == 0 or holds_row(search.above_before, before, left, top + y - 1)
     invariant y == 0 or holds_row(search.above_after, after, left, top + y - 1)
-    invariant search.has_marked(pair, left, top, y)
 
     // The processor doesn't foresee a walk down the rows, so this asks for the next block's end.
     before.pixels.prefetch(at + 2 * block_size - 1)
     after.pixels.prefetch(at + 2 * block_size - 1)
     proof mul_monotonic(top + y + 1, before.height, before.width)
-    spec earlier = search
     search.add_row(load_words(before.pixels, at), load_words(after.pixels, at))
     prove holds_row(search.above_before, before, left, top + y)
     prove holds_row(search.above_after, after, left, top + y)
@@ -184,12 +170,6 @@ inline fn Search.new(
           search.fresh[i / word_size],
         )
       }
-    } by {
-      k = i / word_size
-      unfold is_marked(pair, left + i, top, y, earlier.changed[k], earlier.fresh[k])
-      unfold is_marked(pair, left + i, top, y + 1, search.changed[k], search.fresh[k])
-      set_bit_if(earlier.changed[k], y, true)
-      set_bit_if(earlier.fresh[k], y, true)
     }
 
     at += before.width

@@ -39,10 +39,6 @@ inline fn Group.absorb(edit self, other: Group) {
   claim @contains(old self) and @contains(other)
   claim every verdicts: Verdicts {
     if (old self).is_tight(verdicts) and other.is_tight(verdicts) { @is_tight(verdicts) }
-  } by {
-    unfold verdicts.reach_each_side(old @left, old @top, old @right, old @bottom)
-    unfold verdicts.reach_each_side(other.left, other.top, other.right, other.bottom)
-    unfold verdicts.reach_each_side(@left, @top, @right, @bottom)
   }
 
   is_earlier = (other.top < @top) | ((other.top == @top) & (other.first < @first))
@@ -120,7 +116,6 @@ pub inline fn Groups.add(edit self, group: Group) -> Size {
   claim result < @size() and @have_added(old self, group)
 
   @nodes.push(Node { parent: @nodes.size, group })
-  proof have_grown(self, old self, @nodes.size - 1, group)
   @nodes.size - 1
 }
 
@@ -132,7 +127,6 @@ pub inline fn Groups.grow(edit self, index: Size, more: Group) -> Size {
 
   root = @root(index)
   @nodes[root].group.absorb(more)
-  proof have_grown(self, old self, root, more)
   root
 }
 
@@ -193,7 +187,6 @@ pub fn Groups.append(edit self, other: Groups) -> Size {
   offset = @nodes.size
   @nodes.extend(other.nodes)
   for edit node in @nodes[offset..] { node.parent += offset }
-  prove every i, node in other.nodes { identical(@nodes[offset + i].group, node.group) }
   offset
 }
 
@@ -240,17 +233,11 @@ pub fn Groups.regions(self, grid: Grid) -> List<Region> {
 
     if node.parent != i { continue }
     root = node.group
-    proof mul_monotonic(root.top + 1, grid.down, grid.across)
-    proof mul_monotonic(1, grid.down, grid.across)
-    proof mul_monotonic(1, grid.across, grid.down)
     region = Region { box: root.box(grid), lowest_score: F64(root.lowest_score) }
     found.push((root.top * grid.across + root.first, region))
   }
 
   found.sort_by_int(entry => entry.0)
-  prove every node in @nodes {
-    any entry in found { is_around(entry.1.box, node.group, grid) }
-  }
 
   found.map(entry => entry.1)
 }

@@ -113,12 +113,13 @@ pub inline fn Flagged.add_slab(
   last.piece_count = 0
   for k in 0..window_side { last.reaches[k] = reach(onward[k]) }
 
-  prove rows.are_above(onward[0], image.max_band_rows)
   prove onward[0] < 1 << 57 by { rows.are_below_a_power(onward[0]) }
   proof all_runs(onward[0])
   var covered = rows.spread_down(onward[0])
   while covered != 0 {
     decreases max_pieces - last.piece_count
+
+    // What's left is whole runs, and starts at least 9 rows down for each piece so far.
     invariant are_runs(covered, onward[0], last.piece_count)
     invariant @band == old @band and last.is_of(@groups) and @groups.keep(old @groups)
     invariant every x in left..left + copies * window_side {
@@ -129,17 +130,8 @@ pub inline fn Flagged.add_slab(
       }
     }
 
-    invariant every verdicts: Verdicts {
-      if (old @groups).are_tight(verdicts)
-          and are_flagged(slab, left, copies, @band.top, verdicts) {
-        @groups.are_tight(verdicts)
-      }
-    }
-
     run = rows.first_run(covered)
     proof next_run(covered, onward[0], last.piece_count)
-    proof bits_of_xor(covered, run)
-    proof bits_of_and(onward[0], run)
     covered ^= run
     flagged_rows = onward[0] & run
 
@@ -276,17 +268,10 @@ inline fn columns_with(slab: Slab, set: u64) -> u32 {
       == (k < window_side and any y in 0..64 { has_bit(slab[k], y) and has_bit(set, y) })
   }
 
-  prove every k in 0..window_side {
-    (slab[k] & set != 0) == any y in 0..64 { has_bit(slab[k], y) and has_bit(set, y) }
-  } by {
-    bits_of_and(slab[k], set)
-  }
-
   var columns: u32 = 0
   for k in 0..window_side {
     invariant every i in 0..32 { has_bit32(columns, i) == (i < k and slab[i] & set != 0) }
 
-    proof set_bit_if32(columns, k, slab[k] & set != 0)
     columns |= if slab[k] & set != 0 { u32(1) << k } else { 0 }
   }
 
@@ -343,13 +328,9 @@ fn join_edges(edit forest: Groups, upper: [Cell], lower: [Cell], offset: Size) {
 
   var start = 0
   for below in lower {
-    invariant forest.are_regrouped(old forest)
-
     while start < upper.size and upper[start].last_left < below.left - window_side { start += 1 }
 
     for above in upper[start..] {
-      invariant forest.are_regrouped(old forest)
-
       if above.left > below.last_left + window_side { break }
       if above.touches(below) { forest.join(above.group, below.group + offset) }
     }

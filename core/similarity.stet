@@ -80,7 +80,6 @@ pub proof fn exact_sums_give_exact_scores(row: Sums, area: Area, place: Place, y
 
   claim are_exact(scores(row, area), place, y)
 
-  unfold row.are_exact(place, y)
   prove every k in 0..lanes {
     if place.has_lane(k) {
       identical(lane_score(row, k, area), place.window_score(k, y))
@@ -88,7 +87,6 @@ pub proof fn exact_sums_give_exact_scores(row: Sums, area: Area, place: Place, y
   } by {
     model.terms_are_bounded(place.pair, place.left + k, place.top + y)
     nothing_wraps(row, k, area, place.window_totals(k, y))
-    unfold place.pair.window_score(place.left + k, place.top + y)
   }
 }
 
@@ -98,14 +96,13 @@ proof fn nothing_wraps(row: Sums, k: Int, area: Area, totals: Totals) {
 
   claim identical(lane_score(row, k, area), totals.terms(area).score())
 
+  // The dot products and the wrapping arithmetic give each term exactly.
   (levels, terms) = (row.levels[k], totals.terms(area))
   sums.halves_are_sums(levels, totals.before, totals.after)
   prove sums.half_dot(levels, levels >> 15) == terms.mean_products
-  prove sums.half_dot(levels, levels) == terms.mean_squares
-  prove 2 * area *% row.products[k] -% i32(terms.mean_products) == terms.covariances
-  prove area *% row.squares[k] -% i32(terms.mean_squares) == terms.variances
-  unfold lane_score(row, k, area)
-  unfold terms.score()
+    and sums.half_dot(levels, levels) == terms.mean_squares
+    and 2 * area *% row.products[k] -% i32(terms.mean_products) == terms.covariances
+    and area *% row.squares[k] -% i32(terms.mean_squares) == terms.variances
 }
 
 // A threshold, as the least F32 that isn't below it, so that a score is compared with it exactly.

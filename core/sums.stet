@@ -137,8 +137,6 @@ pub inline fn Strip.in_place(before: Image, after: Image, band: Band, left: Size
   end = start + (band.rows + window_side - 2) * before.width + load_size
   if before.width < window_side or end > before.pixels.size { return none }
 
-  proof shows_in_place(before, place)
-  proof shows_in_place(after, place)
   Strip {
     before: before.pixels[start..end],
     after: after.pixels[start..end],
@@ -200,8 +198,6 @@ inline fn Strip.row(self, y: Size) -> (Loaded, Loaded) {
     }
   }
 
-  proof unfold shows(@before, @stride, @place.pair.before, @place)
-  proof unfold shows(@after, @stride, @place.pair.after, @place)
   (load(@before, y * @stride), load(@after, y * @stride))
 }
 
@@ -258,9 +254,6 @@ inline fn pad(
     }
 
     row = picture.row(band.top + y, left, count)
-    prove every x in 0..load_size {
-      model.level(picture, left + x, band.top + y) == if x < count { row[x] } else { 0 }
-    }
 
     pixels[y * load_size..][..count].copy_from(row)
   }
@@ -298,12 +291,12 @@ pub inline fn Walk.new(strip: Strip, top: Row, edit history: History) -> Walk {
 
   var totals = Sums {}
   for i in 0..window_side {
+    // Entry j has the totals from just before row j was added.
     invariant every j in 0..i { totals.has_added(history[j], strip.place, top + j, i - j) }
 
     spec last = totals
     history[i] = totals
     totals.add_row(strip, top + i)
-    proof no_rows(last, strip.place, top + i)
     prove every j in 0..i + 1 {
       totals.has_added(history[j], strip.place, top + j, i + 1 - j)
     } by {
@@ -322,11 +315,9 @@ pub inline fn Walk.move_to(edit self, next: Row, strip: Strip, edit history: His
 
   claim @top == next and @is_in(strip.place, history)
 
-  proof unfold @is_in(strip.place, history)
   spec last = @totals
   history[@oldest] = @totals
   @totals.add_row(strip, next + window_side - 1)
-  proof no_rows(last, strip.place, next + window_side - 1)
   prove every i in 0..window_side {
     @totals.has_added(
       history[(@oldest + 1 + i) % window_side],
@@ -337,8 +328,6 @@ pub inline fn Walk.move_to(edit self, next: Row, strip: Strip, edit history: His
   } by {
     earlier = history[(@oldest + 1 + i) % window_side]
     if i < 7 {
-      prove last.has_added(earlier, strip.place, @top + (i + 1), window_side - (i + 1))
-      prove every j in 0..7 - i { strip.place.are_alike(@top + 1 + (i + j), next + (i + j)) }
       alike_rows(last, earlier, strip.place, @top + 1 + i, next + i, 7 - i)
     }
 
@@ -356,9 +345,7 @@ pub inline fn Walk.sums(self, strip: Strip, history: History) -> Sums {
   claim result.are_exact(strip.place, @top)
 
   spec place = strip.place
-  proof unfold @is_in(place, history)
-  prove @totals.has_added(history[(@oldest + 0) % window_side], place, @top + 0, window_side - 0)
-  proof unfold @totals.has_added(history[@oldest], place, @top, window_side)
+  prove @totals.has_added(history[@oldest], place, @top, window_side)
   sums = @totals.since(history[@oldest])
   prove every k in 0..lanes {
     if place.has_lane(k) { sums.has_lane(k, place.window_totals(k, @top)) }

@@ -34,10 +34,6 @@ proof fn same_pixels_same_verdict(
     pair.window_width(),
     pair.window_height(),
   )
-  unfold pair.window_score(left, top)
-  unfold pair.window_score(other_left, other_top)
-  unfold verdicts.is_flagged(left, top)
-  unfold verdicts.is_flagged(other_left, other_top)
 }
 
 proof fn unchanged_row_is_not_low(place: Place, cutoff: Cutoff, k: Int, y: Int) {
@@ -51,8 +47,6 @@ proof fn unchanged_row_is_not_low(place: Place, cutoff: Cutoff, k: Int, y: Int) 
       every x in left..left + 8 { not pair.is_changed(x, row) }
     } by {
       prove place.is_unchanged(y + (row - top))
-      unfold place.is_unchanged(y + (row - top))
-      prove not pair.is_changed(place.left + (x - place.left), place.top + (y + (row - top)))
     }
 
     model.unchanged_window_scores_1(pair, left, top)
@@ -79,9 +73,6 @@ proof fn repeated_row_is_as_low(place: Place, cutoff: Cutoff, k: Int, y: Int) {
   if place.has_lane(k) {
     prove every j in 0..8 {
       every i in 0..8 { place.pair.is_like(left + i, top - 1 + j, left + i, top + j) }
-    } by {
-      unfold place.are_alike(y + j - 1, y + j)
-      prove place.has_column(k + i)
     }
 
     same_pixels_same_verdict(cutoff.verdicts(place.pair), left, top - 1, left, top)
@@ -116,11 +107,6 @@ proof fn repeated_rows_can_be_skipped(place: Place, top: Int, next: Int) {
   if next > top + 1 {
     repeated_rows_can_be_skipped(place, top, next - 1)
     prove place.repeats(next - 1)
-    prove every j in 0..window_side - 1 { place.are_alike(top + 1 + j, next + j) } by {
-      prove place.are_alike(next - 1 + (j + 1) - 1, next - 1 + (j + 1))
-      unfold place.are_alike(next - 1 + j, next + j)
-      unfold place.are_alike(top + 1 + j, next - 1 + j)
-    }
   }
 }
 
@@ -130,14 +116,7 @@ proof fn alike_strips_have_alike_rows(plan: Plan, place: Place, other: Place, y:
 
   claim place.is_like(other, y)
 
-  if not has_bit(plan.fresh_pixels, y) {
-    alike_strips_have_alike_rows(plan, place, other, y - 1)
-    prove place.are_alike(y - 1, y) and other.are_alike(y - 1, y)
-    unfold place.are_alike(y - 1, y)
-    unfold other.are_alike(y - 1, y)
-    unfold place.is_like(other, y - 1)
-    unfold place.is_like(other, y)
-  }
+  if not has_bit(plan.fresh_pixels, y) { alike_strips_have_alike_rows(plan, place, other, y - 1) }
 }
 
 // Whether two full strips of a band have one plan, and the same pixels in its fresh rows.
@@ -168,8 +147,6 @@ proof fn twins_are_as_low(plan: Plan, place: Place, other: Place, cutoff: Cutoff
       }
     } by {
       alike_strips_have_alike_rows(plan, place, other, y + j)
-      unfold place.is_like(other, y + j)
-      prove place.pair.is_like(place.left + (k + i), top + j, other.left + (k + i), top + j)
     }
 
     same_pixels_same_verdict(cutoff.verdicts(place.pair), left, top, other_left, top)
@@ -194,8 +171,6 @@ proof fn exact_score_has_its_verdict(row: Scores, place: Place, cutoff: Cutoff, 
   require place.is_valid(), 0 <= k < lanes, 0 <= y < place.rows, similarity.are_exact(row, place, y)
 
   claim is_low(place, cutoff, k, y) == (place.has_lane(k) and row[k] < cutoff.score)
-
-  unfold cutoff.verdicts(place.pair).is_flagged(place.left + k, place.top + y)
 }
 
 proof fn no_row_is_low(plan: Plan, place: Place, cutoff: Cutoff, k: Int, y: Int) {
@@ -247,9 +222,6 @@ proof fn more_columns(
     covers_columns(now, verdicts, band, left, right)
 
   claim covers_columns(now, verdicts, band, start, right)
-
-  unfold covers_columns(earlier, verdicts, band, start, left)
-  unfold covers_columns(now, verdicts, band, left, right)
 }
 
 proof fn nothing_to_cover(
@@ -270,21 +242,12 @@ proof fn nothing_to_cover(
   claim covers_columns(forest, cutoff.verdicts(pair), band, left, left + copies * lanes)
 
   unfold are_copies(place, cutoff, copies)
-  prove every x in left..left + copies * lanes {
-    every y in band.top..band.top + band.rows { not cutoff.verdicts(pair).is_flagged(x, y) }
-  } by {
-    prove not is_low(place, cutoff, (x - left) % lanes, y - band.top)
-    prove not is_low(place, cutoff, x - left, y - band.top)
-  }
 }
 
 proof fn sides_fit(picture: Image) {
   require picture.width > 0, picture.height > 0
 
   claim picture.width <= 1 << 48 and picture.height <= 1 << 48
-
-  mul_monotonic(1, picture.height, picture.width)
-  mul_monotonic(1, picture.width, picture.height)
 }
 
 proof fn one_more_copy(plan: Plan, place: Place, other: Place, cutoff: Cutoff, copies: Int) {
@@ -293,7 +256,6 @@ proof fn one_more_copy(plan: Plan, place: Place, other: Place, cutoff: Cutoff, c
 
   claim are_copies(place, cutoff, copies + 1)
 
-  unfold are_copies(place, cutoff, copies)
   prove every k in copies * lanes..(copies + 1) * lanes {
     every y in 0..place.rows {
       is_low(place, cutoff, k, y) == is_low(place, cutoff, k % lanes, y)
@@ -313,8 +275,6 @@ proof fn faint_strip_is_not_low(scorer: Scorer, plan: Plan, place: Place, cutoff
   claim every k in 0..lanes {
     every y in 0..place.rows { not is_low(place, cutoff, k, y) }
   } by {
-    unfold scorer.is_exact(plan, place)
-    unfold scorer.has_lowest(plan)
     prove every row in 0..64 {
       if has_bit(plan.fresh, row) { not is_low(place, cutoff, k, row) }
     } by {
@@ -345,11 +305,8 @@ proof fn slab_is_right(
       has_bit(slab[(x - left) % window_side], y) == is_low(place, cutoff, x - place.left, y)
     }
   } by {
-    unfold tally.is_right(place, cutoff)
-    unfold are_copies(place, cutoff, copies)
     k = (x - place.left) % lanes
     prove tally.column(k) == slab[(x - left) % window_side]
-    prove is_low(place, cutoff, x - place.left, y) == is_low(place, cutoff, k, y)
   }
 }
 
@@ -382,21 +339,7 @@ proof fn unchanged_band_has_no_flags(verdicts: Verdicts, band: Band, left: Int, 
 
   claim not verdicts.is_flagged(left, top)
 
-  if pair.has_window(left, top) {
-    width = pair.before.width
-    prove every y in top..top + pair.window_height() {
-      every x in left..left + pair.window_width() { not pair.is_changed(x, y) }
-    } by {
-      mul_monotonic(band.top, y, width)
-      mul_monotonic(y + 1, band.top + band.rows + pair.window_height() - 1, width)
-      prove pair.before.pixels.get(y * width + x) == pair.after.pixels.get(y * width + x)
-      unfold model.level(pair.before, x, y)
-      unfold model.level(pair.after, x, y)
-    }
-
-    model.unchanged_window_scores_1(pair, left, top)
-    unfold verdicts.is_flagged(left, top)
-  }
+  if pair.has_window(left, top) { model.unchanged_window_scores_1(pair, left, top) }
 }
 
 pub proof fn equal_images_have_no_flags(verdicts: Verdicts) {
@@ -442,16 +385,11 @@ pub proof fn one_more_band(
 
   claim covers_rows(now, verdicts, band.top + image.max_band_rows)
 
-  unfold covers_rows(earlier, verdicts, band.top)
   prove every x in 0..pair.before.width {
     every y in band.top..band.top + band.rows {
       if verdicts.is_flagged(x, y) { now.covers(x, y) }
     }
   } by {
-    if found is some(scored) {
-      unfold covers_columns(scored.flagged.groups, verdicts, band, 0, pair.before.width)
-    } else {
-      unchanged_band_has_no_flags(verdicts, band, x, y)
-    }
+    if found is none { unchanged_band_has_no_flags(verdicts, band, x, y) }
   }
 }

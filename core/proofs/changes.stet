@@ -14,11 +14,6 @@ proof fn loaded_bytes(bytes: [u8], at: Int) {
   require 0 <= at <= bytes.size - word_size
 
   claim every i in 0..word_size { byte_of(bytes.load_le64(at), i) == bytes[at + i] }
-
-  prove every i in 0..word_size { byte_of(bytes.load_le64(at), i) == bytes[at + i] } by {
-    unfold byte_of(bytes.load_le64(at), i)
-    cases i
-  }
 }
 
 // Whether the words hold the picture's pixels from left, y on, as far as its right edge.
@@ -66,7 +61,6 @@ proof fn strip_is_marked(changes: Changes, strip: Size) {
   } by {
     word = x / word_size
     unfold is_marked(pair, x, place.top, height, changes.changed[word], changes.fresh[word])
-    unfold is_marked(pair, x, place.top, height, changed, fresh)
   }
 
   prove every y in 0..place.rows + 7 {

@@ -7,11 +7,7 @@ proof fn row_is_bounded(pair: Pair, left: Int, y: Int, width: Int) {
 
   claim pair.row_totals(left, y, width).could_be_of(width)
 
-  if width > 0 {
-    row_is_bounded(pair, left, y, width - 1)
-    (a, b) = (level(pair.before, left + width - 1, y), level(pair.after, left + width - 1, y))
-    prove a * a <= 255 * a and b * b <= 255 * b and (a - b) * (a - b) >= 0
-  }
+  if width > 0 { row_is_bounded(pair, left, y, width - 1) }
 }
 
 pub proof fn totals_are_bounded(pair: Pair, left: Int, top: Int, width: Int, height: Int) {
@@ -30,10 +26,7 @@ proof fn alike_rows(pair: Pair, left: Int, y: Int, other_left: Int, other_y: Int
 
   claim pair.row_totals(left, y, width) == pair.row_totals(other_left, other_y, width)
 
-  if width > 0 {
-    alike_rows(pair, left, y, other_left, other_y, width - 1)
-    prove pair.is_like(left + (width - 1), y, other_left + (width - 1), other_y)
-  }
+  if width > 0 { alike_rows(pair, left, y, other_left, other_y, width - 1) }
 }
 
 // Two rectangles that hold the same pixels have the same sums.
@@ -67,11 +60,7 @@ proof fn row_ends_at_the_edge(pair: Pair, left: Int, y: Int, width: Int) {
 
   claim pair.row_totals(left, y, width) == pair.row_totals(left, y, inside)
 
-  if width > 0 {
-    row_ends_at_the_edge(pair, left, y, width - 1)
-    unfold level(pair.before, left + width - 1, y)
-    unfold level(pair.after, left + width - 1, y)
-  }
+  if width > 0 { row_ends_at_the_edge(pair, left, y, width - 1) }
 }
 
 proof fn totals_end_at_the_edges(pair: Pair, left: Int, top: Int, width: Int, height: Int) {

@@ -14,8 +14,6 @@ spec fn are_runs(covered: u64, flagged_rows: u64, count: Int) -> Bool {
 proof fn all_runs(flagged_rows: u64) {
   claim are_runs(rows.spread_down(flagged_rows), flagged_rows, 0)
   claim flagged_rows & ~rows.spread_down(flagged_rows) == 0
-
-  prove flagged_rows & rows.spread_down(flagged_rows) == flagged_rows by bits
 }
 
 proof fn next_run(covered: u64, flagged_rows: u64, count: Int) {
@@ -27,7 +25,6 @@ proof fn next_run(covered: u64, flagged_rows: u64, count: Int) {
   claim count < max_pieces and flagged_rows & run != 0 and rest < covered
   claim are_runs(rest, flagged_rows, count + 1)
 
-  unfold are_runs(covered, flagged_rows, count)
   run_bits(covered, flagged_rows)
 }
 
@@ -42,15 +39,6 @@ proof fn run_bits(covered: u64, flagged_rows: u64) {
   claim rest < covered by bits
   claim rest == rows.spread_down(flagged_rows & rest) by bits
   claim rest == 0 or covered.trailing_zeros() + 9 <= rest.trailing_zeros() by bits
-}
-
-proof fn bits_of_and(a: u64, b: u64) {
-  claim every y in 0..64 { has_bit(a & b, y) == (has_bit(a, y) and has_bit(b, y)) }
-  claim (a & b != 0) == any y in 0..64 { has_bit(a, y) and has_bit(b, y) }
-}
-
-proof fn bits_of_xor(a: u64, b: u64) {
-  claim every y in 0..64 { has_bit(a ^ b, y) == (has_bit(a, y) != has_bit(b, y)) }
 }
 
 // Its left side has a flagged window in the slab's first copy, and its right side in the last.
@@ -68,7 +56,6 @@ proof fn piece_is_tight(
 
   claim piece.is_tight(verdicts)
 
-  unfold are_flagged(slab, left, copies, top, verdicts)
   last_left = left + (copies - 1) * window_side
   prove every k in 0..window_side {
     every y in 0..64 {
@@ -76,11 +63,7 @@ proof fn piece_is_tight(
         verdicts.is_flagged(left + k, top + y) and verdicts.is_flagged(last_left + k, top + y)
       }
     }
-  } by {
-    prove (left + k - left) % window_side == k and (last_left + k - left) % window_side == k
   }
-
-  unfold verdicts.reach_each_side(piece.left, piece.top, piece.right, piece.bottom)
 }
 
 // Whether these are the bounds of the windows in some of the slab's rows, over all its copies.

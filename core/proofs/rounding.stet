@@ -10,7 +10,6 @@ pub proof fn score_is_near_the_formula(pair: Pair, left: Int, top: Int) {
 
   terms_are_bounded(pair, left, top)
   rounding_is_small(pair.window_terms(left, top))
-  unfold pair.window_score(left, top)
 }
 
 proof fn rounding_is_small(terms: Terms) {
@@ -72,8 +71,6 @@ proof fn rounded_ratio(part: F64, whole: F64, exact_part: F64, exact_whole: F64)
 
   claim (part / whole - exact_part / exact_whole).abs() <= 3e-7
   claim -1.0 <= exact_part / exact_whole <= 1.0
-
-  cases exact_part >= 0.0, part >= 0.0
 }
 
 proof fn errors_add(a: F64, b: F64, exact_a: F64, exact_b: F64) {

@@ -106,18 +106,12 @@ proof fn pixel_parabola(pair: Pair, sign: Int, p: Int, q: Int, r: Int, x: Int, y
   spec u = p * pair.mix(sign, x, y)
 
   claim pair.weight(parabola(sign, p, q, r), x, y) == (u - q) * (u - r) >= 0
-
-  unfold pair.weight(parabola(sign, p, q, r), x, y)
-  cases sign == 1
-  no_integer_between(u - q, u - r)
 }
 
 proof fn no_integer_between(a: Int, b: Int) {
   require b == a or b == a - 1
 
   claim a * b >= 0
-
-  if a > 0 { mul_nonnegative(a, b) } else { mul_nonnegative(-a, -b) }
 }
 
 // No pixel's term is negative, so their total over a window is at least that of the one at x, y.
@@ -155,19 +149,8 @@ proof fn window_parabola(
   pixel_parabola(pair, sign, p, q, r, x, y)
 }
 
-// n numbers add up to `sum`, and their squares to `squares`.
-proof fn variance_is_not_negative(n: Int, sum: Int, squares: Int) {
-  require n >= 1, n * n * squares - n * (sum + sum) * sum + n * sum * sum >= 0
-
-  claim n * squares >= sum * sum
-
-  if n * squares < sum * sum { mul_monotonic(n * squares + 1, sum * sum, n) }
-}
-
 proof fn variance_is_limited(n: Int, sum: Int) {
   claim 4 * (255 * n * sum - sum * sum) <= 65_025 * (n * n)
-
-  no_integer_between(255 * n - 2 * sum, 255 * n - 2 * sum)
 }
 
 pub proof fn terms_are_bounded(pair: Pair, left: Int, top: Int) {
@@ -180,11 +163,8 @@ pub proof fn terms_are_bounded(pair: Pair, left: Int, top: Int) {
   (n, totals) = (pair.window_area(), pair.window_totals(left, top))
   (a, b) = (totals.before, totals.after)
   totals_are_bounded(pair, left, top, pair.window_width(), pair.window_height())
-  prove 1 <= n <= 64
   window_parabola(pair, left, top, 1, n, a + b, a + b, left, top)
-  variance_is_not_negative(n, a + b, totals.squares + 2 * totals.products)
   window_parabola(pair, left, top, -1, n, a - b, a - b, left, top)
-  variance_is_not_negative(n, a - b, totals.squares - 2 * totals.products)
   possible_terms(totals, n)
 }
 
@@ -203,5 +183,4 @@ proof fn possible_terms(totals: Totals, n: Int) {
   mul_nonnegative(255 * n - b, 255 * n + b)
   mul_monotonic(totals.squares, 255 * (a + b), n)
   variance_is_limited(n, a)
-  variance_is_limited(n, b)
 }

@@ -36,25 +36,11 @@ spec fn Sums.has_added_row(self, earlier: Sums, place: Place, y: Int) -> Bool {
   }
 }
 
-proof fn no_rows(totals: Sums, place: Place, top: Int) {
-  claim totals.has_added(totals, place, top, 0)
-}
-
 proof fn one_more_row(now: Sums, last: Sums, earlier: Sums, place: Place, top: Int, count: Int) {
   require count >= 0
   require last.has_added(earlier, place, top, count), now.has_added_row(last, place, top + count)
 
   claim now.has_added(earlier, place, top, count + 1)
-
-  unfold last.has_added(earlier, place, top, count)
-  unfold now.has_added_row(last, place, top + count)
-  prove every k in 0..lanes {
-    if place.has_lane(k) {
-      now.has_gained(earlier, k, place.pair.totals(place.left + k, place.top + top, 8, count + 1))
-    }
-  } by {
-    unfold place.pair.totals(place.left + k, place.top + top, 8, count + 1)
-  }
 }
 
 proof fn alike_rows(now: Sums, earlier: Sums, place: Place, top: Int, next: Int, count: Int) {
@@ -64,7 +50,6 @@ proof fn alike_rows(now: Sums, earlier: Sums, place: Place, top: Int, next: Int,
 
   claim now.has_added(earlier, place, next, count)
 
-  unfold now.has_added(earlier, place, top, count)
   (pair, left) = (place.pair, place.left)
   prove every k in 0..lanes {
     if place.has_lane(k) {
@@ -72,14 +57,6 @@ proof fn alike_rows(now: Sums, earlier: Sums, place: Place, top: Int, next: Int,
         == pair.totals(left + k, place.top + next, 8, count)
     }
   } by {
-    prove every j in 0..count {
-      every i in 0..8 {
-        pair.is_like(left + k + i, place.top + top + j, left + k + i, place.top + next + j)
-      }
-    } by {
-      prove place.are_alike(top + j, next + j) and place.has_column(k + i)
-    }
-
     model.alike_totals(pair, left + k, place.top + top, left + k, place.top + next, 8, count)
   }
 }
@@ -122,32 +99,6 @@ proof fn loaded_row(before: Loaded, after: Loaded, pair: Pair, left: Int, y: Int
   }
 
   claim eight_pixels(before, after, k) == pair.row_totals(left + k, y, 8)
-
-  prove every i in 0..8 {
-    pixel(before, after, k + i) == pair.pixel_totals(left + k + i, y)
-  }
-
-  unfold pair.row_totals(left + k, y, 8) 9
-}
-
-proof fn shows_in_place(picture: Image, place: Place) {
-  require place.is_valid(), picture.width >= window_side
-  require picture.width == place.pair.before.width, picture.height == place.pair.before.height
-
-  spec start = place.top * picture.width + place.left
-  spec end = start + (place.rows + window_side - 2) * picture.width + load_size
-
-  require end <= picture.pixels.size
-
-  claim 0 <= start <= end and picture.height >= window_side
-  claim shows(picture.pixels[start..end], picture.width, picture, place)
-
-  if picture.height < window_side { mul_monotonic(picture.height, 7, picture.width) }
-  prove every y in 0..place.rows + window_side - 1 {
-    0 <= y * picture.width <= end - start - load_size
-  } by {
-    mul_monotonic(y, place.rows + window_side - 2, picture.width)
-  }
 }
 
 // The levels' halves are the two sums, since each is under 2^14.
@@ -162,10 +113,4 @@ proof fn since_is_exact(now: Sums, earlier: Sums, k: Int, added: Totals) {
   require 0 <= k < lanes, now.has_gained(earlier, k, added), added.could_be_of(64)
 
   claim now.since(earlier).has_lane(k, added)
-
-  levels = now.levels[k] -% earlier.levels[k]
-  prove levels == added.before + 0x1_0000 * added.after
-  halves_are_sums(levels, added.before, added.after)
-  prove half_dot(levels, 0x80_0080) == 128 * (added.before + added.after)
-  prove half_dot(levels >> 15, 0x40_0040) == 128 * added.after
 }

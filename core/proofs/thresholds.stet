@@ -55,9 +55,7 @@ pub proof fn unchanged_window_scores_1(pair: Pair, left: Int, top: Int) {
 
   terms_are_bounded(pair, left, top)
   lone_change(pair, left, top, pair.window_width(), pair.window_height(), -1, -1)
-  gaps(pair.window_totals(left, top), pair.window_area())
   no_gaps(pair.window_terms(left, top))
-  unfold pair.window_score(left, top)
 }
 
 proof fn no_gaps(terms: Terms) {
@@ -82,7 +80,6 @@ pub proof fn changed_window_scores_below_1(pair: Pair, left: Int, top: Int, x: I
   least_gap(n, sum, squares, sum.floor_div(n))
   gaps(totals, n)
   gap_outlasts_rounding(totals.terms(n))
-  unfold pair.window_score(left, top)
 }
 
 // Either every pixel has moved by the same step, or the differences have a variance of at least
@@ -93,18 +90,11 @@ proof fn least_gap(n: Int, sum: Int, squares: Int, mean: Int) {
 
   claim sum * sum >= n * n or 4096 * (n * squares - sum * sum) >= 63 * (n * n)
 
-  rest = sum - n * mean
   mul_nonnegative(n, squares - (2 * mean + 1) * sum + n * mean * (mean + 1))
+
+  // The variance is least when `rest` of the differences are mean + 1, and the others are the mean.
+  rest = sum - n * mean
   prove n * squares - sum * sum >= rest * (n - rest)
-  mul_monotonic(n, 64, n)
-  if rest > 0 {
-    mul_nonnegative(rest - 1, n - rest - 1)
-  } else if mean == 0 {
-    mul_monotonic(1, squares, n)
-  } else {
-    prove mean * mean >= 1
-    mul_monotonic(1, mean * mean, n * n)
-  }
 }
 
 // The four factors of the formula, as F32s.
@@ -143,9 +133,6 @@ proof fn factors_are_possible(terms: Terms) {
   claim identical(terms.score(), factors.score()), factors.are_possible()
   claim if terms.brightness_gap() == 0 { factors.brightness == factors.best_brightness }
   claim if terms.structure_gap() == 0 { factors.structure == factors.best_structure }
-
-  unfold terms.score()
-  unfold terms.factors()
 }
 
 proof fn gap_outlasts_rounding(terms: Terms) {
@@ -172,8 +159,6 @@ proof fn product_is_below(factors: Factors, limit: F64) {
     or F64(factors.structure) <= F64(factors.best_structure) * limit
 
   claim F64(factors.score()) <= limit + 2e-7
-
-  cases factors.structure < 0.0, F64(factors.brightness) <= F64(factors.best_brightness) * limit
 }
 
 // That's so whatever else has changed in the window.
@@ -195,7 +180,6 @@ pub proof fn flipped_pixel_is_noticed(pair: Pair, left: Int, top: Int, x: Int, y
   }
 
   large_gap(totals.terms(n))
-  unfold pair.window_score(left, top)
 }
 
 proof fn large_shift(n: Int, high: Int, low: Int) {
@@ -203,20 +187,12 @@ proof fn large_shift(n: Int, high: Int, low: Int) {
 
   claim (high - low) * (high - low) >= 2500 * (n * n)
   claim high * high + low * low <= 107_050 * (n * n)
-
-  mul_nonnegative(high - low - 50 * n, high - low + 50 * n)
-  mul_nonnegative(255 * n - high, 255 * n + high)
-  mul_nonnegative(205 * n - low, 205 * n + low)
 }
 
 proof fn large_outlier(n: Int, distance: Int, gap: Int) {
   require 1 <= n <= 64, distance.abs() >= 205 * n, n * gap >= distance * distance
 
   claim gap >= 656 * (n * n)
-
-  mul_nonnegative(distance.abs() - 205 * n, distance.abs() + 205 * n)
-  if gap < 42_025 * n { mul_monotonic(gap + 1, 42_025 * n, n) }
-  mul_monotonic(n, 64, n)
 }
 
 proof fn large_gap(terms: Terms) {
@@ -231,7 +207,6 @@ proof fn large_gap(terms: Terms) {
 
   factors = terms.factors()
   factors_are_possible(terms)
-  unfold terms.factors()
   if is_shifted {
     prove F64(factors.brightness) <= F64(factors.best_brightness) * 0.9799
   } else {
@@ -239,8 +214,6 @@ proof fn large_gap(terms: Terms) {
       cases terms.covariances >= 0
     }
   }
-
-  product_is_below(factors, 0.9799)
 }
 
 pub proof fn faint_pixel_is_not_noticed(pair: Pair, left: Int, top: Int, x: Int, y: Int) {
@@ -255,9 +228,7 @@ pub proof fn faint_pixel_is_not_noticed(pair: Pair, left: Int, top: Int, x: Int,
   terms_are_bounded(pair, left, top)
   lone_change(pair, left, top, 8, 8, x, y)
   prove pair.mix(-1, x, y) * pair.mix(-1, x, y) <= 64
-  gaps(pair.window_totals(left, top), 64)
   small_gaps(pair.window_terms(left, top))
-  unfold pair.window_score(left, top)
 }
 
 proof fn small_gaps(terms: Terms) {
@@ -267,10 +238,5 @@ proof fn small_gaps(terms: Terms) {
   claim F64(terms.score()) >= 0.98
 
   factors = terms.factors()
-  factors_are_possible(terms)
-  prove F64(factors.brightness) >= F64(factors.best_brightness) * 0.9975 by {
-    unfold terms.factors()
-  }
-
-  prove F64(factors.structure) >= F64(factors.best_structure) * 0.983 by { unfold terms.factors() }
+  prove F64(factors.brightness) >= F64(factors.best_brightness) * 0.9975
 }
