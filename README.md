@@ -6,7 +6,8 @@ bar or a wrong digit in an axis label doesn't.
 
 ## Using it
 
-Add it to your project with `stet add PATH/TO/THIS/FOLDER charts/chartdiff`. Then, in a test file:
+Add it to your project with `stet add PATH/TO/THIS/FOLDER charts/chartdiff`. That can take a minute,
+since it proves that `compare` can't panic. Then, in a test file:
 
 ```stet
 import charts/chartdiff { Image }
@@ -34,7 +35,7 @@ test "a black dot is found" {
 | `Image.new(width, height, pixels)` | Makes an image. It fails unless there are `width * height` pixels. |
 | `compare(before, after, threshold = 0.98)` | Returns a `Comparison`. It fails if the sizes differ, or the threshold isn't from -1 to 1. |
 | `comparison.has_changed()` | Whether there are any regions. Test this, since a small change hardly moves the score. |
-| `comparison.score` | The mean score of all the windows, from -1 to 1. Identical images score 1. |
+| `comparison.score` | The mean score of all the windows, from -1 to 1. Only identical images score 1. |
 | `comparison.regions` | Each has a `box` (`left`, `top`, `width`, `height`, in pixels) and its windows' `lowest_score`. |
 
 demo/main.stet edits a made-up bar chart in a few ways, and prints the report on each:
@@ -83,20 +84,49 @@ and tiny and very thin images.
 
 ## What's proved, and what's tested
 
-Proved, of every call that returns:
-- Identical images get a score of exactly 1 and no regions.
-- `compare` fails exactly when the sizes differ or the threshold isn't from -1 to 1, and `Image.new`
+### Proved
+
+These hold for images of any size, with all the skipping and sharing that Speed describes.
+
+What becomes of a changed pixel, wherever it is (proved.stet):
+- With a threshold of 1, every changed pixel is in a box, and `has_changed()` is true.
+- By default, so is a pixel that flips between black and white, whatever else has changed.
+- By default, an image of at least 8x8 passes if just one pixel has moved, by up to 8 gray levels.
+
+What `compare` returns (chartdiff.stet):
+- Every window that scores below the threshold is inside a box.
+- Each box has a flagged window against each of its four sides, and lies inside the image.
+- Identical images get a score of exactly 1 and no regions. No others get 1: a mean that would round
+  up to it is held just below.
+- It fails exactly when the sizes differ or the threshold isn't from -1 to 1. `Image.new` fails
   exactly when the pixel count is wrong.
-- The grid of windows covers every pixel, and stays inside the image. That each of its windows with a
-  changed pixel is then found and scored is only tested.
+- It always ends, and never panics unless memory runs out.
 
-Tested against a plain version that visits one window at a time (tests/plain.stet), on generated
-images and on the built code at a million pixels:
-- The window sums are exactly the same.
-- Each score is within 0.000001.
-- The boxes are exactly the same, unless a window's score is within that much of the threshold.
+The arithmetic (core/):
+- The vector code's window sums are exactly those of a plain version that visits one window at a
+  time (tests/plain.stet).
+- A window's score, which is an F32, is within 0.000001 of the formula worked out from those sums in
+  F64. It's the F32 that is compared with the threshold.
 
-`stet test --scripts` runs those checks on each of these versions of the vector code:
+### Where the proofs stop
+
+- A window, its sums and its score mean what core/model.stet says. That its formula is the textbook's
+  is only tested. The three rules about a changed pixel don't rely on that.
+- The proofs are about the source. They trust Stet's compiler, which picks the vector instructions,
+  and its standard library, which shares the bands among the cores.
+- The proofs don't say how windows are grouped. One box around two separate changes would meet them.
+
+### Only tested
+
+Against the plain version, on generated images and on the built code at a million pixels:
+- The overall score, and each region's `lowest_score`, are within 0.000001 of the textbook's.
+- The boxes are exactly the same, and in the same order, unless a window's score is within that much
+  of the threshold. So windows share a region just when they touch.
+
+Also tested are the text of a report, the examples of brightness under How it decides, and that
+comparisons which run at once get the same answers.
+
+`stet test --scripts` runs the comparisons with the plain version on these versions of the code:
 
 | Version | Run by | When |
 |-|-|-|
@@ -105,8 +135,4 @@ images and on the built code at a million pixels:
 | Its best without AVX-512, which is AVX-VNNI or AVX2 | test/vector_code.sh | Always |
 | AVX2 without VNNI, on test/full_size.stet alone | test/avx2_only.sh | If valgrind is there |
 
-The SSE version is only run on a processor that has no AVX2. Neither it nor arm64's has been tried.
-
-That comparisons which run at once get the same answers is tested on the benchmark's charts. What the
-default threshold lets through is only tested too. Indexes and sizes that aren't proved safe are
-checked at run time.
+The SSE version only runs on a processor that has no AVX2. Neither it nor arm64's has been tried.

@@ -111,6 +111,10 @@ test "by default, a faint pixel passes and a flipped one is flagged, on any back
   expect compare(black, samples.with_pixel(background, x, y, 255)).has_changed()
 }
 
+test "by default, a faint pixel can be flagged in an image that's smaller than a window" {
+  expect compare(samples.flat(1, 1, 0), samples.flat(1, 1, 1)).has_changed()
+}
+
 test "brightness is judged by ratio, as the README says" {
   expect not compare(samples.flat(8, 8, 255), samples.flat(8, 8, 215)).has_changed()
   expect compare(samples.flat(8, 8, 0), samples.flat(8, 8, 1)).has_changed()
