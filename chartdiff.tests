@@ -125,6 +125,18 @@ test "by default, a flipped pixel is flagged in the busiest window, at a corner"
   expect compare(checks, samples.with_pixel(checks, 19, 19, 0)).has_changed()
 }
 
+test "the report on a chart that has changed doesn't show a perfect score" {
+  blank = samples.flat(1250, 800, 255)
+  expect "{compare(blank, samples.with_pixel(blank, 0, 799, 200))}"
+    == "score 0.999999, 1 region\n  8x8 at (0, 792), lowest score 0.557"
+}
+
+test "the report doesn't show a flagged region as meeting the threshold" {
+  white = samples.flat(8, 8, 255)
+  expect "{compare(white, samples.flat(8, 8, 208), 0.98)}".ends_with("lowest score 0.979")
+  expect "{compare(white, samples.flat(8, 8, 254), 1.0)}".ends_with("lowest score 0.999")
+}
+
 type Length = Int where 1 <= it <= 80
 type Count = Int where 0 <= it <= 12
 type Percent = Int where 0 <= it <= 100
