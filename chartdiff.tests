@@ -137,6 +137,37 @@ test "the report doesn't show a flagged region as meeting the threshold" {
   expect "{compare(white, samples.flat(8, 8, 254), 1.0)}".ends_with("lowest score 0.999")
 }
 
+// Reads the overall score and each region's lowest one back from a report.
+fn shown_scores(comparison: Comparison) -> List<F64> {
+  "{comparison}".lines().map(line => {
+    rest = line.cut_text("score ").1 else panic("each line has a score")
+    rest.cut(',').0.to_float() else panic("a score is a number")
+  })
+}
+
+test "a report never makes a change look smaller than it is" (
+  size: (Width, Height),
+  texture: Texture,
+  place: (u8, u8),
+  flipped_bits: u8,
+  seed: u16,
+) {
+  before = samples.textured(size.0, size.1, texture, seed)
+  (x, y) = (Int(place.0) % before.width, Int(place.1) % before.height)
+  after = samples.with_pixel(before, x, y, before.pixels[y * before.width + x] ^ flipped_bits)
+  comparison = compare(before, after, 1.0)
+  shown = shown_scores(comparison)
+
+  expect (shown[0] == 1.0) == (flipped_bits == 0)
+  expect shown[0] <= comparison.score < shown[0] + 1e-6
+  for i, region in comparison.regions {
+    expect shown[i + 1] <= region.lowest_score < shown[i + 1] + 1e-3
+  }
+
+  // Someone who accepts the change can copy the lowest score into their threshold.
+  if shown[1..].min() is some(lowest) { expect not compare(before, after, lowest).has_changed() }
+}
+
 type Length = Int where 1 <= it <= 80
 type Count = Int where 0 <= it <= 12
 type Percent = Int where 0 <= it <= 100
