@@ -37,6 +37,7 @@ test "a black dot is found" {
 | `comparison.has_changed()` | Whether there are any regions. Test this, since a small change hardly moves the score. |
 | `comparison.score` | The mean score of all the windows, from -1 to 1. Only identical images score 1. |
 | `comparison.regions` | Each has a `box` (`left`, `top`, `width`, `height`, in pixels) and its windows' `lowest_score`. |
+| `"{comparison}"` | A report. Its scores are rounded down, so only identical images show 1. |
 
 demo/main.stet edits a made-up bar chart in a few ways, and prints the report on each:
 

@@ -32,18 +32,26 @@ pub data Comparison {
 // diluted by the rest of the image.
 pub fn Comparison.has_changed(self) -> Bool { not @regions.is_empty() }
 
-// A report for a failing test, with a line for each region.
+// A report for a failing test, with a line for each region. Its scores are rounded down, so that
+// one which is below 1, or below the threshold, is shown that way.
 Comparison is Shown {
   fn text(self) -> Text {
-    var report = "score {@score.to_fixed(6)}, {@regions.size.with_noun("region", "regions")}"
+    var report = "score {rounded_down(@score, 6)}, {@regions.size.with_noun("region", "regions")}"
     for region in @regions {
       box = region.box
       report.add("\n  {box.width}x{box.height} at ({box.left}, {box.top})")
-      report.add(", lowest score {region.lowest_score.to_fixed(3)}")
+      report.add(", lowest score {rounded_down(region.lowest_score, 3)}")
     }
 
     report
   }
+}
+
+fn rounded_down(score: F64, places: Int) -> Text {
+  require 0 <= places <= 6
+
+  scale = 10.0.powi(places)
+  ((score * scale).floor() / scale).to_fixed(places)
 }
 
 // Why a comparison was refused.

@@ -137,6 +137,11 @@ test "the report doesn't show a flagged region as meeting the threshold" {
   expect "{compare(white, samples.flat(8, 8, 254), 1.0)}".ends_with("lowest score 0.999")
 }
 
+test "a report rounds down the score that's nearest to 1, and one just below 0" {
+  expect "{Comparison { score: 1.0.nextafter(0.0), regions: [] }}" == "score 0.999999, 0 regions"
+  expect "{Comparison { score: -1e-9, regions: [] }}" == "score -0.000001, 0 regions"
+}
+
 // Reads the overall score and each region's lowest one back from a report.
 fn shown_scores(comparison: Comparison) -> List<F64> {
   "{comparison}".lines().map(line => {
