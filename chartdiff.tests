@@ -39,6 +39,15 @@ test "images of different sizes are refused, even with the same pixels" {
   expect message == "the image was 4x6, and is now 6x4"
 }
 
+test "a refusal names the sizes or the threshold that it was given" {
+  (small, large) = (samples.flat(2, 3, 0), samples.flat(4, 5, 0))
+  of_sizes = "{compare(small, large)}" catch e { "{e}" }
+  expect of_sizes == "the image was 2x3, and is now 4x5"
+
+  of_threshold = "{compare(small, small, 98.0)}" catch e { "{e}" }
+  expect of_threshold == "the threshold is 98, but has to be from -1 to 1"
+}
+
 test "a threshold that isn't a possible score is refused" {
   picture = samples.flat(9, 9, 0)
   threshold = each(1.0000001, -1.0000001, 98.0, F64.nan(), F64.infinity())
@@ -240,6 +249,13 @@ test "so does a change on either side of the seam between two bands" {
   blank = samples.flat(20, 80, 255)
   y = Grid.new(20, 80).band(1).top + each(-2..10)
   expect agreement.holds(blank, samples.with_pixel(blank, 9, y, 0), default_threshold)
+}
+
+test "so does a change across the second seam, below another one" {
+  blank = samples.flat(20, 140, 255)
+  seam = Grid.new(20, 140).band(2).top
+  both = samples.with_pixel(samples.with_pixel(blank, 9, 10, 0), 9, seam + 3, 0)
+  expect agreement.holds(blank, both, default_threshold)
 }
 
 test "so do many changes, side by side in several bands" {
