@@ -49,12 +49,16 @@ demo/main.stet edits a made-up bar chart in a few ways, and prints the report on
   edges. In an image narrower or shorter than 8 pixels, the window shrinks to fit.
 - **A window is flagged** if its score is below the threshold. At the default of 0.98, a lone pixel in
   a full-size window may move by 8 gray levels, and one that flips between black and white is always
-  flagged. Go lower to allow more. A threshold of 1 flags every difference.
+  flagged. A threshold of 1 flags every difference. Go lower to allow more, but it isn't a tolerance:
+  at 0, even a white image that turns black passes.
 - **Flagged windows that overlap or touch,** even at a corner, make one region. Its box is the smallest
   around them, so it reaches up to 7 pixels past the change. Regions are listed from the top, and the
   boxes of two separate changes may overlap.
 - **Brightness is judged by ratio,** as SSIM does. By default, a whole blank area may go from 255 to
-  215 unflagged, while one that goes from 0 to 1 is flagged. Use a higher threshold if shades matter.
+  215 unflagged, and a bar on white from 110 to anything from 90 to 130, while an area that goes from
+  0 to 1 is flagged. Use a higher threshold if shades matter.
+- **A busy pattern hides more.** By default, one pixel of a black and white checkerboard may move by
+  200 levels.
 
 ## Speed
 
@@ -115,7 +119,9 @@ The arithmetic (core/):
   is only tested. The three rules about a changed pixel don't rely on that.
 - The proofs are about the source. They trust Stet's compiler, which picks the vector instructions,
   and its standard library, which shares the bands among the cores.
-- The proofs don't say how windows are grouped. One box around two separate changes would meet them.
+- The proofs don't say how windows are grouped. One box around two separate changes would meet them,
+  and so would the same box listed twice.
+- Of two images that differ, they only say that the score isn't 1. They say nothing of `lowest_score`.
 
 ### Only tested
 
@@ -124,8 +130,8 @@ Against the plain version, on generated images and on the built code at a millio
 - The boxes are exactly the same, and in the same order, unless a window's score is within that much
   of the threshold. So windows share a region just when they touch.
 
-Also tested are the text of a report, the examples of brightness under How it decides, and that
-comparisons which run at once get the same answers.
+Also tested are the text of a report and of a refusal, that a report's scores are rounded down, the
+examples under How it decides, and that comparisons which run at once get the same answers.
 
 `stet test --scripts` runs the comparisons with the plain version on these versions of the code:
 
@@ -136,4 +142,6 @@ comparisons which run at once get the same answers.
 | Its best without AVX-512, which is AVX-VNNI or AVX2 | test/vector_code.sh | Always |
 | AVX2 without VNNI, on test/full_size.stet alone | test/avx2_only.sh | If valgrind is there |
 
-The SSE version only runs on a processor that has no AVX2. Neither it nor arm64's has been tried.
+No script runs the SSE version, which is for a processor that has no AVX2, or those for Wasm and
+JavaScript. Each gave the same answers as the best version when it was tried by hand. arm64's hasn't
+been tried.

@@ -129,6 +129,25 @@ test "brightness is judged by ratio, as the README says" {
   expect compare(samples.flat(8, 8, 0), samples.flat(8, 8, 1)).has_changed()
 }
 
+test "by default, a bar's shade may drift as far as the README says" {
+  before = bar_on_white(110)
+  expect not compare(before, bar_on_white(each(90, 130))).has_changed()
+  expect compare(before, bar_on_white(each(89, 131))).has_changed()
+}
+
+fn bar_on_white(level: u8) -> Image {
+  samples.from_pixels(40, 40, (x, y) => if 10 <= x < 30 and y >= 10 { level } else { 255 })
+}
+
+test "by default, a busy pattern hides a pixel that moves by 200 levels, as the README says" {
+  checks = samples.checks(20, 20)
+  expect not compare(checks, samples.with_pixel(checks, 10, 10, 55)).has_changed()
+}
+
+test "a threshold of 0 lets white turn black, as the README says" {
+  expect not compare(samples.flat(8, 8, 255), samples.flat(8, 8, 0), 0.0).has_changed()
+}
+
 test "by default, a flipped pixel is flagged in the busiest window, at a corner" {
   checks = samples.checks(20, 20)
   expect compare(checks, samples.with_pixel(checks, 19, 19, 0)).has_changed()
