@@ -33,7 +33,7 @@ test "a black dot is found" {
 | Name | What it is |
 |-|-|
 | `Image.new(width, height, pixels)` | Makes an image. It fails unless there are `width * height` pixels. |
-| `compare(before, after, threshold = 0.98)` | Returns a `Comparison`. It fails if the sizes differ, or the threshold isn't from -1 to 1. |
+| `compare(before, after, threshold = 0.98)` | Returns a `Comparison`. It fails if the sizes differ, or the threshold isn't from 0.1 to 1. |
 | `comparison.has_changed()` | Whether there are any regions. Test this, since a small change hardly moves the score. |
 | `comparison.score` | The mean score of all the windows, from -1 to 1. Only identical images score 1. |
 | `comparison.regions` | Each has a `box` (`left`, `top`, `width`, `height`, in pixels) and its windows' `lowest_score`. |
@@ -49,8 +49,8 @@ demo/main.stet edits a made-up bar chart in a few ways, and prints the report on
   edges. In an image narrower or shorter than 8 pixels, the window shrinks to fit.
 - **A window is flagged** if its score is below the threshold. At the default of 0.98, a lone pixel in
   a full-size window may move by 8 gray levels, and one that flips between black and white is always
-  flagged. A threshold of 1 flags every difference. Go lower to allow more, but it isn't a tolerance:
-  at 0, even a white image that turns black passes.
+  flagged. A threshold of 1 flags every difference. Go lower to allow more. It isn't a tolerance, so
+  one below 0.1 is refused: 0 or 0.01 would make a test that can hardly fail.
 - **Flagged windows that overlap or touch,** even at a corner, make one region. Its box is the smallest
   around them, so it reaches up to 7 pixels past the change. Regions are listed from the top, and the
   boxes of two separate changes may overlap.
@@ -103,7 +103,7 @@ What `compare` returns (chartdiff.stet):
 - Each box has a flagged window against each of its four sides, and lies inside the image.
 - Identical images get a score of exactly 1 and no regions. No others get 1: a mean that would round
   up to it is held just below.
-- It fails exactly when the sizes differ or the threshold isn't from -1 to 1. `Image.new` fails
+- It fails exactly when the sizes differ or the threshold isn't from 0.1 to 1. `Image.new` fails
   exactly when the pixel count is wrong.
 - It always ends, and never panics unless memory runs out.
 

@@ -21,6 +21,10 @@ pub type WrongPixelCount = image.WrongPixelCount
 // between black and white is flagged even in the busiest window.
 pub const default_threshold = 0.98
 
+// Someone who writes 0 or 0.01 means "no tolerance" or "one percent", and would get a test that can
+// hardly fail.
+const min_threshold = 0.1
+
 pub data Comparison {
   // The mean of all the windows' scores, from -1 to 1. Only identical images score 1.
   score: F64,
@@ -66,13 +70,17 @@ Problem is Shown {
         before = "{sizes.before_width}x{sizes.before_height}"
         "the image was {before}, and is now {sizes.after_width}x{sizes.after_height}"
       }
-      :bad_threshold(threshold) => "the threshold is {threshold}, but has to be from -1 to 1"
+      :bad_threshold(threshold) => {
+        range = "from {min_threshold} to 1, where 1 is the strictest"
+        "the threshold is {threshold}, but has to be {range}"
+      }
     }
   }
 }
 
 // Scores every 8x8 window of two images of the same size, and puts boxes around those that score
-// below the threshold. A threshold of 1 flags every difference, and a lower one allows more.
+// below the threshold. A threshold of 1 flags every difference, and a lower one, down to 0.1,
+// allows more.
 pub fn compare(before: Image, after: Image, threshold: F64 = default_threshold) -> Comparison
     fails Problem {
   spec is_same_size = before.width == after.width and before.height == after.height
@@ -80,7 +88,7 @@ pub fn compare(before: Image, after: Image, threshold: F64 = default_threshold) 
   spec verdicts = Verdicts { pair, threshold }
 
   claim terminates
-  claim succeeds == (is_same_size and -1.0 <= threshold <= 1.0)
+  claim succeeds == (is_same_size and 0.1 <= threshold <= 1.0)
 
   // Identical images get a perfect score and no regions, and no others get that score.
   claim if succeeds { (result.score == 1.0) == (before.pixels == after.pixels) }
@@ -107,7 +115,7 @@ pub fn compare(before: Image, after: Image, threshold: F64 = default_threshold) 
   }
 
   // This refuses NaN too, which no score is below, so that every test would pass.
-  if not (-1.0 <= threshold <= 1.0) { fail :bad_threshold(threshold) }
+  if not (min_threshold <= threshold <= 1.0) { fail :bad_threshold(threshold) }
   if before.width != after.width or before.height != after.height {
     fail :sizes_differ(Sizes {
       before_width: before.width,

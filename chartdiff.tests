@@ -7,7 +7,7 @@ type Height = Int where 1 <= it <= 20
 
 test "identical images get a perfect score and no regions" {
   picture = samples.textured(each(0, 1, 7, 33), each(0, 1, 8, 20), each(Texture.all), 1)
-  expect compare(picture, picture, each(0.98, 1.0)) == Comparison { score: 1.0, regions: [] }
+  expect compare(picture, picture, each(0.1, 0.98, 1.0)) == Comparison { score: 1.0, regions: [] }
 }
 
 test "scores that were worked out by hand" {
@@ -45,7 +45,8 @@ test "a refusal names the sizes or the threshold that it was given" {
   expect of_sizes == "the image was 2x3, and is now 4x5"
 
   of_threshold = "{compare(small, small, 98.0)}" catch e { "{e}" }
-  expect of_threshold == "the threshold is 98, but has to be from -1 to 1"
+  expect of_threshold
+    == "the threshold is 98, but has to be from 0.1 to 1, where 1 is the strictest"
 }
 
 test "a threshold that isn't a possible score is refused" {
@@ -54,7 +55,15 @@ test "a threshold that isn't a possible score is refused" {
   expect compare(picture, picture, threshold) fails :bad_threshold(_)
 }
 
-expect "{Problem.bad_threshold(98.0)}" == "the threshold is 98, but has to be from -1 to 1"
+test "a threshold just outside 0.1 to 1, or far below, is refused for any images" {
+  (width, height) = each((200, 100), (0, 0))
+  (white, other) = (samples.flat(width, height, 255), samples.flat(width, height, each(0, 255)))
+  threshold = each(0.1.nextafter(0.0), 0.0999, 0.05, 0.0, -1.0, 1.01, F64.nan())
+  expect compare(white, other, threshold) fails :bad_threshold(_)
+}
+
+expect "{Problem.bad_threshold(0.05)}"
+  == "the threshold is 0.05, but has to be from 0.1 to 1, where 1 is the strictest"
 
 fn boxes(comparison: Comparison) -> List<Rect> { comparison.regions.map(region => region.box) }
 
@@ -144,8 +153,9 @@ test "by default, a busy pattern hides a pixel that moves by 200 levels, as the 
   expect not compare(checks, samples.with_pixel(checks, 10, 10, 55)).has_changed()
 }
 
-test "a threshold of 0 lets white turn black, as the README says" {
-  expect not compare(samples.flat(8, 8, 255), samples.flat(8, 8, 0), 0.0).has_changed()
+test "even the lowest threshold flags white that turns black" {
+  comparison = compare(samples.flat(200, 100, 255), samples.flat(200, 100, 0), 0.1)
+  expect boxes(comparison) == [Rect { left: 0, top: 0, width: 200, height: 100 }]
 }
 
 test "by default, a flipped pixel is flagged in the busiest window, at a corner" {
@@ -197,13 +207,19 @@ test "a report never makes a change look smaller than it is" (
     expect shown[i + 1] <= region.lowest_score < shown[i + 1] + 1e-3
   }
 
-  // Someone who accepts the change can copy the lowest score into their threshold.
-  if shown[1..].min() is some(lowest) { expect not compare(before, after, lowest).has_changed() }
+  // Someone who accepts the change can copy the lowest score into their threshold, if it's one that
+  // is allowed.
+  lowest = shown[1..].min() else return
+  if lowest >= 0.1 {
+    expect not compare(before, after, lowest).has_changed()
+  } else {
+    expect compare(before, after, lowest) fails :bad_threshold(_)
+  }
 }
 
 type Length = Int where 1 <= it <= 80
 type Count = Int where 0 <= it <= 12
-type Percent = Int where 0 <= it <= 100
+type Percent = Int where 10 <= it <= 100
 
 test "scattered changes get the plain version's score and boxes" (
   size: (Length, Length),

@@ -4,6 +4,7 @@
 import chartdiff { Rect }
 import /demo/charts { Chart }
 import /tests/agreement
+import /tests/plain
 import /tests/samples
 import /tests/vector_sums
 
@@ -23,11 +24,23 @@ fn main() {
   other_noise = samples.textured(1003, 997, :black_and_white, 2)
   whole = Rect { left: 0, top: 0, width: 1003, height: 997 }
   check("the sums of noise", vector_sums.agree(noise, other_noise, whole))
-  check("the score of noise", agreement.holds(noise, other_noise, -0.45))
-  check(
-    "every window flagged",
-    chartdiff.compare(noise, other_noise).regions.map(region => region.box) == [whole],
-  )
+  unrelated = chartdiff.compare(noise, other_noise)
+  check("every window flagged", unrelated.regions.map(region => region.box) == [whole])
+
+  scored = plain.scored_windows(noise, other_noise)
+  lowest = scored.map(each => each.score).min() else panic("there are windows")
+  check("the score of noise", agreement.is_close(unrelated.score, plain.overall_score(scored)))
+  check("its lowest score", agreement.is_close(unrelated.regions[0].lowest_score, lowest))
+
+  // The plain version can only group a few thousand windows, and any threshold flags most of those
+  // above. A blend of the two is like enough to the first that the lowest flags just a few.
+  blend = samples.from_pixels(1003, 997, (x, y) => {
+    at = y * 1003 + x
+    u8((Int(noise.pixels[at]) + other_noise.pixels[at]) / 2)
+  })
+
+  check("scattered boxes in noise", chartdiff.compare(noise, blend, 0.1).regions.size > 10)
+  check("the boxes of noise", agreement.holds(noise, blend, 0.1))
 
   for (width, height) in [(1_000_000, 1), (1, 1_000_000), (111_111, 9)] {
     strip = samples.textured(width, height, :faint_noise, 3)

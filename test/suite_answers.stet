@@ -64,7 +64,8 @@ fn check_generated_images() {
     before = samples.with_rectangles(background, rng.below(8), seed + 1)
     painted = samples.with_rectangles(before, rng.below(8), seed + 2)
     after = samples.speckled(painted, rng.below(40), seed + 3)
-    if not agreement.holds(before, after, rng.float()) { panic("failed: seed {seed}") }
+    threshold = 0.1 + 0.9 * rng.float()
+    if not agreement.holds(before, after, threshold) { panic("failed: seed {seed}") }
   }
 }
 

@@ -7,11 +7,11 @@ import ./plain
 pub fn holds(before: Image, after: Image, rough_threshold: F64) -> Bool {
   scored = plain.scored_windows(before, after)
 
-  // A window that's within rounding of the threshold could rightly fall on either side of it.
+  // A window that's within rounding of the threshold could rightly fall on either side of it. So
+  // the threshold moves, away from the nearer end of its range.
+  step = if rough_threshold < 0.5 { plain.rounding } else { -plain.rounding }
   var threshold = rough_threshold
-  while scored.any(each => (each.score - threshold).abs() <= plain.rounding) {
-    threshold -= plain.rounding
-  }
+  while scored.any(each => (each.score - threshold).abs() <= plain.rounding) { threshold += step }
 
   found = chartdiff.compare(before, after, threshold)
   expected = plain.regions(scored, threshold)
@@ -23,4 +23,4 @@ pub fn holds(before: Image, after: Image, rough_threshold: F64) -> Bool {
   is_close(found.score, plain.overall_score(scored))
 }
 
-fn is_close(a: F64, b: F64) -> Bool { (a - b).abs() <= plain.rounding }
+pub fn is_close(a: F64, b: F64) -> Bool { (a - b).abs() <= plain.rounding }
