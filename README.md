@@ -2,7 +2,7 @@
 
 A Stet package that compares two renderings of a chart by structural similarity (SSIM), and tells a
 test whether the picture changed noticeably, and where. One faintly different pixel passes. A moved
-bar or a wrong digit in an axis label doesn't.
+bar, a bar in the wrong shade or a wrong digit in an axis label doesn't.
 
 ## Using it
 
@@ -26,7 +26,7 @@ test "a faint dot goes unnoticed" {
 test "a black dot is found" {
   comparison = chartdiff.compare(render(255), render(0))
   expect comparison.has_changed()
-  expect "{comparison}" == "score 0.996631, 1 region\n  15x15 at (113, 43), lowest score 0.055"
+  expect "{comparison}" == "score 0.996630, 1 region\n  15x15 at (113, 43), lowest score 0.055"
 }
 ```
 
@@ -47,6 +47,13 @@ demo/main.stet edits a made-up bar chart in a few ways, and prints the report on
 
 - **Windows** are 8x8 and unweighted, and there is one at every position where it fits, up to the very
   edges. In an image narrower or shorter than 8 pixels, the window shrinks to fit.
+- **A window's score** is a factor for brightness times one for contrast and structure, where d is the
+  difference between its mean before and its mean after, in gray levels, unrounded:
+
+          3600               2 * covariance + 58.5225
+      ------------  *  ------------------------------------------
+      3600 + d * d     variance before + variance after + 58.5225
+
 - **A window is flagged** if its score is below the threshold. At the default of 0.98, a lone pixel in
   a full-size window may move by 8 gray levels, and one that flips between black and white is always
   flagged. A threshold of 1 flags every difference. Go lower to allow more. It isn't a tolerance, so
@@ -54,11 +61,15 @@ demo/main.stet edits a made-up bar chart in a few ways, and prints the report on
 - **Flagged windows that overlap or touch,** even at a corner, make one region. Its box is the smallest
   around them, so it reaches up to 7 pixels past the change. Regions are listed from the top, and the
   boxes of two separate changes may overlap.
-- **Brightness is judged by ratio,** as SSIM does. By default, a whole blank area may go from 255 to
-  215 unflagged, and a bar on white from 110 to anything from 90 to 130, while an area that goes from
-  0 to 1 is flagged. Use a higher threshold if shades matter.
+- **Brightness is judged by difference,** and that's the one departure from the textbook's SSIM. Its
+  factor for means a and b is `(2ab + 6.5025) / (a^2 + b^2 + 6.5025)`, which goes by their ratio. That
+  lets a white background turn gray (255 to 215), which is plain to see, and flags a black one that
+  goes from 0 to 1, which is invisible. Here, by default, a background or a bar may move by 8 levels
+  but not by 9, whether it's dark or light. So the scores won't match another SSIM tool's.
+- **An edge that appears or vanishes** changes the structure, and is flagged sooner. By default, a new
+  bar on a blank area is flagged if it's 3 levels from the background.
 - **A busy pattern hides more.** By default, one pixel of a black and white checkerboard may move by
-  200 levels.
+  192 levels.
 
 ## Speed
 
@@ -115,7 +126,7 @@ The arithmetic (core/):
 
 ### Where the proofs stop
 
-- A window, its sums and its score mean what core/model.stet says. That its formula is the textbook's
+- A window, its sums and its score mean what core/model.stet says. That its formula is the one above
   is only tested. The three rules about a changed pixel don't rely on that.
 - The proofs are about the source. They trust Stet's compiler, which picks the vector instructions,
   and its standard library, which shares the bands among the cores.
@@ -126,7 +137,7 @@ The arithmetic (core/):
 ### Only tested
 
 Against the plain version, on generated images and on the built code at a million pixels:
-- The overall score, and each region's `lowest_score`, are within 0.000001 of the textbook's.
+- The overall score, and each region's `lowest_score`, are within 0.000001 of the formula's.
 - The boxes are exactly the same, and in the same order, unless a window's score is within that much
   of the threshold. So windows share a region just when they touch.
 

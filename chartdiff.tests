@@ -11,8 +11,8 @@ test "identical images get a perfect score and no regions" {
 }
 
 test "scores that were worked out by hand" {
-  // With no variance, only brightness counts: (2 * 100 * 110 + 6.5025) / (100^2 + 110^2 + 6.5025).
-  expect compare(samples.flat(9, 9, 100), samples.flat(9, 9, 110)).score.is_near(0.995476, 1e-6)
+  // With no variance, only brightness counts: 3600 / (3600 + 10^2).
+  expect compare(samples.flat(9, 9, 100), samples.flat(9, 9, 110)).score.is_near(0.972973, 1e-6)
 
   // With equal means, only structure counts: (58.5225 - 2 * 127.5^2) / (58.5225 + 2 * 127.5^2).
   swapped = compare(Image.new(2, 1, [0, 255]), Image.new(2, 1, [255, 0]))
@@ -130,32 +130,82 @@ test "by default, a faint pixel passes and a flipped one is flagged, on any back
 }
 
 test "by default, a faint pixel can be flagged in an image that's smaller than a window" {
-  expect compare(samples.flat(1, 1, 0), samples.flat(1, 1, 1)).has_changed()
+  black = samples.flat(100, 1, 0)
+  expect not compare(black, samples.with_pixel(black, 50, 0, 3)).has_changed()
+
+  comparison = compare(black, samples.with_pixel(black, 50, 0, 4))
+  expect boxes(comparison) == [Rect { left: 43, top: 0, width: 15, height: 1 }]
+  expect comparison.regions[0].lowest_score.is_near(0.970898, 1e-6)
 }
 
-test "brightness is judged by ratio, as the README says" {
-  expect not compare(samples.flat(8, 8, 255), samples.flat(8, 8, 215)).has_changed()
-  expect compare(samples.flat(8, 8, 0), samples.flat(8, 8, 1)).has_changed()
+const whole = Rect { left: 0, top: 0, width: 200, height: 100 }
+
+fn blank_chart(level: u8) -> Image { samples.flat(200, 100, level) }
+
+test "a white background that turns gray is flagged" {
+  comparison = compare(blank_chart(255), blank_chart(215))
+  expect comparison.score.is_near(0.692308, 1e-6) and boxes(comparison) == [whole]
 }
 
-test "by default, a bar's shade may drift as far as the README says" {
-  before = bar_on_white(110)
-  expect not compare(before, bar_on_white(each(90, 130))).has_changed()
-  expect compare(before, bar_on_white(each(89, 131))).has_changed()
+test "a black background that goes from 0 to 1 passes, except at a threshold of 1" {
+  comparison = compare(blank_chart(0), blank_chart(1))
+  expect comparison.score.is_near(0.999722, 1e-6) and not comparison.has_changed()
+  expect boxes(compare(blank_chart(0), blank_chart(1), 1.0)) == [whole]
 }
 
-fn bar_on_white(level: u8) -> Image {
-  samples.from_pixels(40, 40, (x, y) => if 10 <= x < 30 and y >= 10 { level } else { 255 })
+test "by default, a background may move by 8 levels but not by 9, whether it's dark or light" {
+  (level, near, far) = each((0, 8, 9), (255, 247, 246))
+  passed = compare(blank_chart(u8(level)), blank_chart(u8(near)))
+  expect passed.score.is_near(0.982533, 1e-6) and not passed.has_changed()
+
+  flagged = compare(blank_chart(u8(level)), blank_chart(u8(far)))
+  expect flagged.score.is_near(0.977995, 1e-6) and boxes(flagged) == [whole]
 }
 
-test "by default, a busy pattern hides a pixel that moves by 200 levels, as the README says" {
+const bar = Rect { left: 80, top: 40, width: 40, height: 60 }
+
+fn bar_chart(background: u8, level: u8) -> Image {
+  samples.from_pixels(200, 100, (x, y) => if bar.has(x, y) { level } else { background })
+}
+
+test "a bar in another series' shade is flagged, in a light theme and in a dark one" {
+  (before, after) =
+    each((bar_chart(255, 110), bar_chart(255, 130)), (bar_chart(0, 145), bar_chart(0, 125)))
+  comparison = compare(before, after)
+  expect comparison.score.is_near(0.987793, 1e-6)
+  expect boxes(comparison) == [Rect { left: 75, top: 35, width: 50, height: 65 }]
+  expect comparison.regions[0].lowest_score.is_near(0.9, 1e-6)
+  expect not compare(before, after, 0.85).has_changed()
+}
+
+test "by default, a bar's shade may drift by 8 levels but not by 9" {
+  before = bar_chart(255, 110)
+  expect not compare(before, bar_chart(255, each(102, 118))).has_changed()
+
+  comparison = compare(before, bar_chart(255, each(101, 119)))
+  expect boxes(comparison) == [bar] and comparison.regions[0].lowest_score.is_near(0.977995, 1e-6)
+}
+
+test "by default, a new shape on a blank area is flagged from 3 levels, as the README says" {
+  expect not compare(blank_chart(255), bar_chart(255, 253)).has_changed()
+  expect compare(blank_chart(255), bar_chart(255, 252)).has_changed()
+}
+
+test "the report on a black dot is the README's" {
+  white = blank_chart(255)
+  expect "{compare(white, samples.with_pixel(white, 120, 50, 0))}"
+    == "score 0.996630, 1 region\n  15x15 at (113, 43), lowest score 0.055"
+}
+
+test "by default, a busy pattern hides a pixel that moves by 192 levels, as the README says" {
   checks = samples.checks(20, 20)
-  expect not compare(checks, samples.with_pixel(checks, 10, 10, 55)).has_changed()
+  expect not compare(checks, samples.with_pixel(checks, 10, 10, 255 - 192)).has_changed()
+  expect compare(checks, samples.with_pixel(checks, 10, 10, 255 - 193)).has_changed()
 }
 
 test "even the lowest threshold flags white that turns black" {
-  comparison = compare(samples.flat(200, 100, 255), samples.flat(200, 100, 0), 0.1)
-  expect boxes(comparison) == [Rect { left: 0, top: 0, width: 200, height: 100 }]
+  comparison = compare(blank_chart(255), blank_chart(0), 0.1)
+  expect comparison.score.is_near(0.052459, 1e-6) and boxes(comparison) == [whole]
 }
 
 test "by default, a flipped pixel is flagged in the busiest window, at a corner" {
@@ -166,12 +216,14 @@ test "by default, a flipped pixel is flagged in the busiest window, at a corner"
 test "the report on a chart that has changed doesn't show a perfect score" {
   blank = samples.flat(1250, 800, 255)
   expect "{compare(blank, samples.with_pixel(blank, 0, 799, 200))}"
-    == "score 0.999999, 1 region\n  8x8 at (0, 792), lowest score 0.557"
+    == "score 0.999999, 1 region\n  8x8 at (0, 792), lowest score 0.556"
 }
 
 test "the report doesn't show a flagged region as meeting the threshold" {
   white = samples.flat(8, 8, 255)
-  expect "{compare(white, samples.flat(8, 8, 208), 0.98)}".ends_with("lowest score 0.979")
+
+  // This scores 0.977995.
+  expect "{compare(white, samples.flat(8, 8, 246), 0.978)}".ends_with("lowest score 0.977")
   expect "{compare(white, samples.flat(8, 8, 254), 1.0)}".ends_with("lowest score 0.999")
 }
 

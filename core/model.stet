@@ -96,13 +96,12 @@ pub spec fn Pair.window_totals(self, left: Int, top: Int) -> Totals {
   @totals(left, top, @window_width(), @window_height())
 }
 
-// The parts of the structural similarity formula, each multiplied by `scale`, which is the square
-// of the window's area. That makes them integers.
+// The parts of a score's formula, each multiplied by `scale`, which is the square of the window's
+// area. That makes them integers.
 pub spec data Terms {
   scale: Int,
-  // 2 mean_a mean_b, and mean_a^2 + mean_b^2.
-  mean_products: Int,
-  mean_squares: Int,
+  // (mean_a - mean_b)^2.
+  squared_shift: Int,
   // 2 covariance, and variance_a + variance_b.
   covariances: Int,
   variances: Int,
@@ -112,8 +111,7 @@ pub spec fn Totals.terms(self, area: Int) -> Terms {
   (mean_products, mean_squares) = (2 * @before * @after, @before * @before + @after * @after)
   Terms {
     scale: area * area,
-    mean_products,
-    mean_squares,
+    squared_shift: (@before - @after) * (@before - @after),
     covariances: 2 * area * @products - mean_products,
     variances: area * @squares - mean_squares,
   }
@@ -126,15 +124,16 @@ pub spec fn Pair.window_terms(self, left: Int, top: Int) -> Terms {
 // The limits on any window's terms.
 pub spec fn Terms.are_possible(self) -> Bool {
   1 <= @scale <= 64 * 64
-    and 0 <= @mean_products <= @mean_squares <= 130_050 * @scale
+    and 0 <= @squared_shift <= 65_025 * @scale
     and -@variances <= @covariances <= @variances <= 32_513 * @scale
 }
 
-// The formula of Wang et al. (2004), in F64.
+// The formula in F64. Brightness goes by the difference of the means, and the other factor is that
+// of Wang et al. (2004).
 pub spec fn Terms.similarity(self) -> F64 {
   if not @are_possible() { return 0.0 }
-  (c1, c2) = (6.5025 * F64(@scale), 58.5225 * F64(@scale))
-  brightness = (F64(@mean_products) + c1) / (F64(@mean_squares) + c1)
+  (c1, c2) = (3600.0 * F64(@scale), 58.5225 * F64(@scale))
+  brightness = c1 / (F64(@squared_shift) + c1)
   brightness * ((F64(@covariances) + c2) / (F64(@variances) + c2))
 }
 
@@ -143,10 +142,10 @@ pub spec fn Terms.score(self) -> F32 {
   opaque
 
   if not @are_possible() { return 0.0 }
-  c1 = F32((0.01 * 255.0) * (0.01 * 255.0) * F64(@scale))
+  c1 = F32(3600.0 * F64(@scale))
   c2 = F32((0.03 * 255.0) * (0.03 * 255.0) * F64(@scale))
-  numerator = (F32(@mean_products) + c1) * (F32(@covariances) + c2)
-  numerator / ((F32(@mean_squares) + c1) * (F32(@variances) + c2))
+  numerator = c1 * (F32(@covariances) + c2)
+  numerator / ((F32(@squared_shift) + c1) * (F32(@variances) + c2))
 }
 
 pub spec fn Pair.window_score(self, left: Int, top: Int) -> F32 {

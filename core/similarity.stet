@@ -1,15 +1,22 @@
-// Turns window sums into scores, by the structural similarity formula of Wang et al. (2004):
+// Turns window sums into scores. A score is a factor for brightness times one for contrast and
+// structure:
 //
-//     (2 mean_a mean_b + c1) (2 covariance + c2)
-//     -------------------------------------------------------
-//     (mean_a^2 + mean_b^2 + c1) (variance_a + variance_b + c2)
+//                3600                     2 covariance + c2
+//     --------------------------  *  ----------------------------
+//     3600 + (mean_a - mean_b)^2     variance_a + variance_b + c2
+//
+// The second is from the structural similarity formula of Wang et al. (2004). Their first goes by
+// the ratio of the means, so it misses a plain change to a light shade and flags an invisible one
+// to black.
 
 import ./image { lanes, window_side }
 import ./model { Pair, Place, Totals, Verdicts }
 import ./sums { Sums }
 
-// The standard constants, which keep the formula steady in dark and in flat areas.
-const c1 = (0.01 * 255.0) * (0.01 * 255.0)
+// A mean that moves by 60 levels halves the score. At the default threshold, it may move by 8.
+const c1 = 3600.0
+
+// The standard constant, which keeps the formula steady in flat areas.
 const c2 = (0.03 * 255.0) * (0.03 * 255.0)
 
 pub type Scores = [F32; lanes]
@@ -42,12 +49,13 @@ inline fn score(
 ) -> F32 {
   scaled_c1 = F32(c1 * F64(area * area))
   scaled_c2 = F32(c2 * F64(area * area))
+  squared_shift = mean_squares -% mean_products
   covariances = 2 * area *% products -% mean_products
   variances = area *% squares -% mean_squares
 
   // Equal windows make these two the same number, so their score is exactly 1.
-  numerator = (F32(mean_products) + scaled_c1) * (F32(covariances) + scaled_c2)
-  denominator = (F32(mean_squares) + scaled_c1) * (F32(variances) + scaled_c2)
+  numerator = scaled_c1 * (F32(covariances) + scaled_c2)
+  denominator = (F32(squared_shift) + scaled_c1) * (F32(variances) + scaled_c2)
   numerator / denominator
 }
 
@@ -99,10 +107,13 @@ proof fn nothing_wraps(row: Sums, k: Int, area: Area, totals: Totals) {
   // The dot products and the wrapping arithmetic give each term exactly.
   (levels, terms) = (row.levels[k], totals.terms(area))
   sums.halves_are_sums(levels, totals.before, totals.after)
-  prove sums.half_dot(levels, levels >> 15) == terms.mean_products
-    and sums.half_dot(levels, levels) == terms.mean_squares
-    and 2 * area *% row.products[k] -% i32(terms.mean_products) == terms.covariances
-    and area *% row.squares[k] -% i32(terms.mean_squares) == terms.variances
+  (a, b) = (totals.before, totals.after)
+  (mean_products, mean_squares) = (2 * a * b, a * a + b * b)
+  prove sums.half_dot(levels, levels >> 15) == mean_products
+    and sums.half_dot(levels, levels) == mean_squares
+    and i32(mean_squares) -% i32(mean_products) == terms.squared_shift
+    and 2 * area *% row.products[k] -% i32(mean_products) == terms.covariances
+    and area *% row.squares[k] -% i32(mean_squares) == terms.variances
 }
 
 // A threshold, as the least F32 that isn't below it, so that a score is compared with it exactly.

@@ -19,7 +19,7 @@ fn window_scores(before: Image, after: Image) -> List<F32> {
   found
 }
 
-test "each window's score is the textbook's, to within rounding" (
+test "each window's score is the plain version's, to within rounding" (
   width: Width,
   height: Height,
   textures: (Texture, Texture),

@@ -29,9 +29,10 @@ fn fingerprint(comparisons: [Comparison]) -> u64 {
   hash
 }
 
-// The plain version is too slow for the whole suite, so this is what the package answered before it
-// was tuned. It will change if the benchmark's drawings do.
-const suite_fingerprint: u64 = 0xcf5f_91f9_25fb_d38e
+// The plain version is too slow for the whole suite, so this is what the package answered when
+// every pair was last checked against it by hand. It will change if the formula does, or the
+// benchmark's drawings.
+const suite_fingerprint: u64 = 0x50ba_cff6_65a5_1ddf
 
 fn check_suite() {
   pairs = List.filled_by(suite.pair_count, number => suite.pair(number))

@@ -57,7 +57,7 @@ pub fn sums(before: Image, after: Image, window: Rect) -> Sums {
 // How far a score of the package's may be from the plain one. It scores a window in F32.
 pub const rounding = 1e-6
 
-// The textbook formula, from the pixels and not from their sums.
+// The README's formula, from the pixels and not from their sums.
 pub fn window_score(before: Image, after: Image, window: Rect) -> F64 {
   count = F64(window.width * window.height)
   total = sums(before, after, window)
@@ -75,7 +75,8 @@ pub fn window_score(before: Image, after: Image, window: Rect) -> F64 {
     }
   }
 
-  brightness = (2.0 * mean_a * mean_b + 6.5025) / (mean_a * mean_a + mean_b * mean_b + 6.5025)
+  d = mean_a - mean_b
+  brightness = 3600.0 / (3600.0 + d * d)
   structure = (2.0 * covariance + 58.5225) / (variance_a + variance_b + 58.5225)
   brightness * structure
 }

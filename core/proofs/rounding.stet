@@ -18,8 +18,8 @@ proof fn rounding_is_small(terms: Terms) {
   claim (F64(terms.score()) - terms.similarity()).abs() <= 1e-6
 
   factors = terms.factors()
-  (c1, c2) = (6.5025 * F64(terms.scale), 58.5225 * F64(terms.scale))
-  (brightness, best_brightness) = (F64(terms.mean_products) + c1, F64(terms.mean_squares) + c1)
+  (c1, c2) = (3600.0 * F64(terms.scale), 58.5225 * F64(terms.scale))
+  (brightness, best_brightness) = (c1, F64(terms.squared_shift) + c1)
   (structure, best_structure) = (F64(terms.covariances) + c2, F64(terms.variances) + c2)
   factors_are_possible(terms)
   rounded_factors(terms)
@@ -42,10 +42,11 @@ proof fn rounded_factors(terms: Terms) {
   require terms.are_possible()
 
   spec factors = terms.factors()
-  spec (c1, c2) = (6.5025 * F64(terms.scale), 58.5225 * F64(terms.scale))
-  spec (best_brightness, best_structure) = (F64(terms.mean_squares) + c1, F64(terms.variances) + c2)
+  spec (c1, c2) = (3600.0 * F64(terms.scale), 58.5225 * F64(terms.scale))
+  spec (best_brightness, best_structure) =
+    (F64(terms.squared_shift) + c1, F64(terms.variances) + c2)
 
-  claim is_near(F64(factors.brightness), F64(terms.mean_products) + c1, best_brightness)
+  claim is_near(F64(factors.brightness), c1, best_brightness)
   claim is_near(F64(factors.best_brightness), best_brightness, best_brightness)
   claim is_near(F64(factors.structure), F64(terms.covariances) + c2, best_structure)
   claim is_near(F64(factors.best_structure), best_structure, best_structure)

@@ -5,14 +5,12 @@ part of model
 // Returns the sums of a - b and of (a - b)^2.
 spec fn Totals.differences(self) -> (Int, Int) { (@before - @after, @squares - 2 * @products) }
 
-spec fn Terms.brightness_gap(self) -> Int { @mean_squares - @mean_products }
-
 spec fn Terms.structure_gap(self) -> Int { @variances - @covariances }
 
 proof fn gaps(totals: Totals, n: Int) {
   spec (sum, squares) = (totals.differences().0, totals.differences().1)
 
-  claim totals.terms(n).brightness_gap() == sum * sum
+  claim totals.terms(n).squared_shift == sum * sum
   claim totals.terms(n).structure_gap() == n * squares - sum * sum
 }
 
@@ -59,7 +57,7 @@ pub proof fn unchanged_window_scores_1(pair: Pair, left: Int, top: Int) {
 }
 
 proof fn no_gaps(terms: Terms) {
-  require terms.are_possible(), terms.brightness_gap() == 0, terms.structure_gap() == 0
+  require terms.are_possible(), terms.squared_shift == 0, terms.structure_gap() == 0
 
   claim terms.score() == 1.0
 
@@ -105,11 +103,11 @@ spec fn Terms.factors(self) -> Factors {
 
   require @are_possible()
 
-  c1 = F32((0.01 * 255.0) * (0.01 * 255.0) * F64(@scale))
+  c1 = F32(3600.0 * F64(@scale))
   c2 = F32((0.03 * 255.0) * (0.03 * 255.0) * F64(@scale))
   Factors {
-    brightness: F32(@mean_products) + c1,
-    best_brightness: F32(@mean_squares) + c1,
+    brightness: c1,
+    best_brightness: F32(@squared_shift) + c1,
     structure: F32(@covariances) + c2,
     best_structure: F32(@variances) + c2,
   }
@@ -131,13 +129,13 @@ proof fn factors_are_possible(terms: Terms) {
   spec factors = terms.factors()
 
   claim identical(terms.score(), factors.score()), factors.are_possible()
-  claim if terms.brightness_gap() == 0 { factors.brightness == factors.best_brightness }
+  claim if terms.squared_shift == 0 { factors.brightness == factors.best_brightness }
   claim if terms.structure_gap() == 0 { factors.structure == factors.best_structure }
 }
 
 proof fn gap_outlasts_rounding(terms: Terms) {
   require terms.are_possible()
-  require terms.brightness_gap() >= terms.scale or 4096 * terms.structure_gap() >= 63 * terms.scale
+  require terms.squared_shift >= terms.scale or 4096 * terms.structure_gap() >= 63 * terms.scale
 
   claim terms.score() < 1.0
 
@@ -146,7 +144,7 @@ proof fn gap_outlasts_rounding(terms: Terms) {
   prove F64(factors.brightness) <= F64(factors.best_brightness) * (1.0 - 2.2e-7)
       or F64(factors.structure) <= F64(factors.best_structure) * (1.0 - 2.2e-7) by {
     unfold terms.factors()
-    cases terms.brightness_gap() >= terms.scale
+    cases terms.squared_shift >= terms.scale
   }
 
   product_is_below(factors, 1.0 - 2.2e-7)
@@ -172,8 +170,8 @@ pub proof fn flipped_pixel_is_noticed(pair: Pair, left: Int, top: Int, x: Int, y
   (sum, squares) = totals.differences()
   terms_are_bounded(pair, left, top)
   gaps(totals, n)
-  if sum.abs() > 50 * n {
-    large_shift(n, max(totals.before, totals.after), min(totals.before, totals.after))
+  if sum.abs() >= 9 * n {
+    large_shift(n, sum)
   } else {
     window_parabola(pair, left, top, -1, n, sum, sum, x, y)
     large_outlier(n, n * pair.mix(-1, x, y) - sum, n * squares - sum * sum)
@@ -182,11 +180,10 @@ pub proof fn flipped_pixel_is_noticed(pair: Pair, left: Int, top: Int, x: Int, y
   large_gap(totals.terms(n))
 }
 
-proof fn large_shift(n: Int, high: Int, low: Int) {
-  require n >= 1, low >= 0, low + 50 * n < high <= 255 * n
+proof fn large_shift(n: Int, sum: Int) {
+  require n >= 1, sum.abs() >= 9 * n
 
-  claim (high - low) * (high - low) >= 2500 * (n * n)
-  claim high * high + low * low <= 107_050 * (n * n)
+  claim sum * sum >= 81 * (n * n)
 }
 
 proof fn large_outlier(n: Int, distance: Int, gap: Int) {
@@ -198,8 +195,7 @@ proof fn large_outlier(n: Int, distance: Int, gap: Int) {
 proof fn large_gap(terms: Terms) {
   require terms.are_possible()
 
-  spec is_shifted =
-    terms.brightness_gap() >= 2500 * terms.scale and terms.mean_squares <= 107_050 * terms.scale
+  spec is_shifted = terms.squared_shift >= 81 * terms.scale
 
   require is_shifted or terms.structure_gap() >= 656 * terms.scale
 
@@ -233,7 +229,7 @@ pub proof fn faint_pixel_is_not_noticed(pair: Pair, left: Int, top: Int, x: Int,
 
 proof fn small_gaps(terms: Terms) {
   require terms.are_possible(), terms.scale == 64 * 64
-  require terms.brightness_gap() <= 64, terms.structure_gap() <= 63 * 64
+  require terms.squared_shift <= 64, terms.structure_gap() <= 63 * 64
 
   claim F64(terms.score()) >= 0.98
 
