@@ -109,6 +109,12 @@ What becomes of a changed pixel, wherever it is (proved.stet):
 - By default, so is a pixel that flips between black and white, whatever else has changed.
 - By default, an image of at least 8x8 passes if just one pixel has moved, by up to 8 gray levels.
 
+What becomes of a changed shade (proved.stet):
+- By default, a window whose mean moves by 9 gray levels or more is inside a box, whatever else has
+  changed.
+- By default, an image passes if every pixel moves up by the same amount, or every pixel down, and
+  that's 8 levels or fewer.
+
 What `compare` returns (chartdiff.stet):
 - Every window that scores below the threshold is inside a box.
 - Each box has a flagged window against each of its four sides, and lies inside the image.
@@ -127,7 +133,7 @@ The arithmetic (core/):
 ### Where the proofs stop
 
 - A window, its sums and its score mean what core/model.stet says. That its formula is the one above
-  is only tested. The three rules about a changed pixel don't rely on that.
+  is only tested. The rules about a changed pixel or shade don't rely on that.
 - The proofs are about the source. They trust Stet's compiler, which picks the vector instructions,
   and its standard library, which shares the bands among the cores.
 - The proofs don't say how windows are grouped. One box around two separate changes would meet them,

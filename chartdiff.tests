@@ -186,6 +186,20 @@ test "by default, a bar's shade may drift by 8 levels but not by 9" {
   expect boxes(comparison) == [bar] and comparison.regions[0].lowest_score.is_near(0.977995, 1e-6)
 }
 
+test "by default, a wash over any picture passes up to 8 levels, and is boxed whole from 9" (
+  size: (Width, Height),
+  texture: Texture,
+  seed: u16,
+) {
+  step = each(1, 8, 9, 40)
+  picture = samples.textured(size.0, size.1, texture, seed)
+  dark = samples.with_levels(picture, level => u8(min(Int(level), 255 - step)))
+  light = samples.with_levels(dark, level => level + u8(step))
+  everything = Rect { left: 0, top: 0, width: size.0, height: size.1 }
+  expected: List<Rect> = if step <= 8 { [] } else { [everything] }
+  expect boxes(compare(dark, light)) == expected and boxes(compare(light, dark)) == expected
+}
+
 test "by default, a new shape on a blank area is flagged from 3 levels, as the README says" {
   expect not compare(blank_chart(255), bar_chart(255, 253)).has_changed()
   expect compare(blank_chart(255), bar_chart(255, 252)).has_changed()

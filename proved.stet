@@ -67,6 +67,42 @@ pub proof fn default_passes_one_faint_pixel(before: Image, after: Image, x: Size
   }
 }
 
+// The window's mean has moved by 9 levels or more. That's in an image of any size, and whatever
+// else has changed.
+pub proof fn default_finds_a_new_shade(before: Image, after: Image, left: Size, top: Size) {
+  spec pair = Pair { before, after }
+  spec totals = pair.window_totals(left, top)
+
+  require pair.is_same_size(), pair.has_window(left, top)
+  require (totals.before - totals.after).abs() >= 9 * pair.window_area()
+
+  spec comparison = compare(before, after)
+
+  claim comparison.has_changed()
+  claim any region in comparison.regions { pair.is_in_box(left, top, region.box) }
+
+  model.shifted_window_is_noticed(pair, left, top)
+  prove Verdicts { pair, threshold: chartdiff.default_threshold }.is_flagged(left, top)
+}
+
+pub proof fn default_passes_a_faint_wash(before: Image, after: Image, step: Int) {
+  require before.width == after.width, before.height == after.height, -8 <= step <= 8
+  require every y in 0..before.height {
+    every x in 0..before.width { pixel(before, x, y) - pixel(after, x, y) == step }
+  }
+
+  claim not compare(before, after).has_changed()
+
+  pair = Pair { before, after }
+  verdicts = Verdicts { pair, threshold: chartdiff.default_threshold }
+
+  prove every left in 0..before.width {
+    every top in 0..before.height { not verdicts.is_flagged(left, top) }
+  } by {
+    if pair.has_window(left, top) { model.faint_wash_is_not_noticed(pair, left, top, step) }
+  }
+}
+
 // Every pixel is in a window, and this is one of them.
 spec fn window_over(pair: Pair, x: Int, y: Int) -> (Int, Int) {
   require 0 <= x < pair.before.width, 0 <= y < pair.before.height

@@ -3,7 +3,7 @@
 
 import ./image { Band, Grid, Image, Rect }
 
-part places, proofs/model, proofs/scores, proofs/thresholds, proofs/rounding
+part places, proofs/model, proofs/scores, proofs/thresholds, proofs/rounding, proofs/shades
 
 pub spec data Pair { before: Image, after: Image }
 

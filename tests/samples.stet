@@ -36,6 +36,14 @@ pub fn with_pixel(picture: Image, x: Size, y: Size, level: u8) -> Image {
   Image.new(picture.width, picture.height, pixels) catch _ { panic("the size hasn't changed") }
 }
 
+pub fn with_levels(picture: Image, new_level: fn(u8) -> u8) -> Image {
+  from_pixels(
+    picture.width,
+    picture.height,
+    (x, y) => new_level(picture.pixels[y * picture.width + x]),
+  )
+}
+
 // Gives the picture `count` pixels at random places, with random levels.
 pub fn speckled(picture: Image, count: Size, seed: Int) -> Image {
   var rng = random.new(seed), pixels = picture.pixels

@@ -1,0 +1,77 @@
+// What becomes of a window whose shade has changed.
+
+part of model
+
+pub proof fn shifted_window_is_noticed(pair: Pair, left: Int, top: Int) {
+  spec (n, totals) = (pair.window_area(), pair.window_totals(left, top))
+
+  require pair.has_window(left, top), (totals.before - totals.after).abs() >= 9 * n
+
+  claim F64(pair.window_score(left, top)) < 0.98
+
+  terms_are_bounded(pair, left, top)
+  large_shift(n, totals.before - totals.after)
+  large_gap(totals.terms(n))
+}
+
+proof fn wash_in_row(pair: Pair, left: Int, y: Int, width: Int, step: Int) {
+  require width >= 0, every x in left..left + width { pair.mix(-1, x, y) == step }
+
+  claim pair.row_totals(left, y, width).differences() == (width * step, width * step * step)
+
+  if width > 0 { wash_in_row(pair, left, y, width - 1, step) }
+}
+
+proof fn wash(pair: Pair, left: Int, top: Int, width: Int, height: Int, step: Int) {
+  require width >= 0, height >= 0
+  require every y in top..top + height {
+    every x in left..left + width { pair.mix(-1, x, y) == step }
+  }
+
+  spec n = width * height
+
+  claim pair.totals(left, top, width, height).differences() == (n * step, n * step * step)
+
+  if height > 0 {
+    wash(pair, left, top, width, height - 1, step)
+    wash_in_row(pair, left, top + height - 1, width, step)
+  }
+}
+
+pub proof fn faint_wash_is_not_noticed(pair: Pair, left: Int, top: Int, step: Int) {
+  require pair.has_window(left, top), -8 <= step <= 8
+  require every y in top..top + pair.window_height() {
+    every x in left..left + pair.window_width() {
+      level(pair.before, x, y) - level(pair.after, x, y) == step
+    }
+  }
+
+  claim F64(pair.window_score(left, top)) >= 0.98
+
+  terms_are_bounded(pair, left, top)
+  wash(pair, left, top, pair.window_width(), pair.window_height(), step)
+  wash_gaps(pair.window_totals(left, top), pair.window_area(), step)
+  small_shift(pair.window_terms(left, top))
+}
+
+proof fn wash_gaps(totals: Totals, n: Int, step: Int) {
+  require -8 <= step <= 8, totals.differences() == (n * step, n * step * step)
+
+  spec terms = totals.terms(n)
+
+  claim terms.squared_shift <= 64 * terms.scale, terms.structure_gap() == 0
+
+  gaps(totals, n)
+}
+
+proof fn small_shift(terms: Terms) {
+  require terms.are_possible(), terms.squared_shift <= 64 * terms.scale, terms.structure_gap() == 0
+
+  claim F64(terms.score()) >= 0.98
+
+  factors = terms.factors()
+  factors_are_possible(terms)
+  prove F64(factors.brightness) >= F64(factors.best_brightness) * 0.982 by {
+    unfold terms.factors()
+  }
+}
