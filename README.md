@@ -114,6 +114,8 @@ What becomes of a changed shade (proved.stet):
   changed.
 - By default, an image passes if every pixel moves up by the same amount, or every pixel down, and
   that's 8 levels or fewer.
+- Turning both images into their negatives changes no window's score, and at any threshold
+  `has_changed()` stays the same. That the boxes and the overall score do too is only tested.
 
 What `compare` returns (chartdiff.stet):
 - Every window that scores below the threshold is inside a box.

@@ -363,3 +363,20 @@ test "so do many changes, side by side in several bands" {
   before = samples.flat(150, 110, 255)
   expect agreement.holds(before, samples.speckled(before, 25, each(0..4)), default_threshold)
 }
+
+test "a dark theme gets the boxes and the scores of a light one" (
+  size: (Length, Length),
+  texture: Texture,
+  counts: (Count, Count, Count),
+  percent: Percent,
+  seed: u16,
+) {
+  background = samples.textured(size.0, size.1, texture, seed)
+  before = samples.with_rectangles(background, counts.0, Int(seed) + 1)
+  painted = samples.with_rectangles(before, counts.1, Int(seed) + 2)
+  after = samples.speckled(painted, counts.2, Int(seed) + 3)
+  threshold = F64(percent) / 100.0
+  expect compare(negative(before), negative(after), threshold) == compare(before, after, threshold)
+}
+
+fn negative(picture: Image) -> Image { samples.with_levels(picture, level => 255 - level) }

@@ -1,5 +1,5 @@
 // What `compare` is proved to do about changed pixels. These follow from its claims about windows,
-// but don't mention a score, so they'd catch a mistake that the code and the model both had.
+// but don't mention the formula, so they'd catch a mistake that the code and the model both had.
 
 import ./chartdiff { Comparison, Image, compare }
 import ./core/model { Pair, Verdicts }
@@ -100,6 +100,63 @@ pub proof fn default_passes_a_faint_wash(before: Image, after: Image, step: Int)
     every top in 0..before.height { not verdicts.is_flagged(left, top) }
   } by {
     if pair.has_window(left, top) { model.faint_wash_is_not_noticed(pair, left, top, step) }
+  }
+}
+
+spec fn is_negative(negative: Image, picture: Image) -> Bool {
+  negative.width == picture.width
+    and negative.height == picture.height
+    and every y in 0..picture.height {
+      every x in 0..picture.width { pixel(negative, x, y) == 255 - pixel(picture, x, y) }
+    }
+}
+
+// Each window scores exactly as it did, so a test has the same outcome.
+pub proof fn negatives_are_judged_alike(light: Pair, dark: Pair, threshold: F64) {
+  require light.is_same_size(), 0.1 <= threshold <= 1.0
+  require is_negative(dark.before, light.before), is_negative(dark.after, light.after)
+
+  claim every left in 0..light.before.width {
+    every top in 0..light.before.height {
+      if light.has_window(left, top) {
+        identical(dark.window_score(left, top), light.window_score(left, top))
+      }
+    }
+  } by {
+    if light.has_window(left, top) { model.negative_window_scores_alike(light, dark, left, top) }
+  }
+
+  claim if compare(light.before, light.after, threshold) returns of_light {
+    if compare(dark.before, dark.after, threshold) returns of_dark {
+      of_dark.has_changed() == of_light.has_changed()
+    }
+  }
+
+  (in_light, in_dark) = (Verdicts { pair: light, threshold }, Verdicts { pair: dark, threshold })
+  prove every left in 0..light.before.width {
+    every top in 0..light.before.height {
+      in_dark.is_flagged(left, top) == in_light.is_flagged(left, top)
+    }
+  } by {
+    if light.has_window(left, top) { model.negative_window_scores_alike(light, dark, left, top) }
+  }
+
+  changed_means_flagged(in_light)
+  changed_means_flagged(in_dark)
+}
+
+proof fn changed_means_flagged(verdicts: Verdicts) {
+  spec (before, after) = (verdicts.pair.before, verdicts.pair.after)
+
+  claim if compare(before, after, verdicts.threshold) returns comparison {
+    comparison.has_changed() == any left in 0..before.width {
+      any top in 0..before.height { verdicts.is_flagged(left, top) }
+    }
+  }
+
+  if compare(before, after, verdicts.threshold) returns comparison and comparison.has_changed() {
+    box = comparison.regions[0].box
+    prove verdicts.fill(box)
   }
 }
 

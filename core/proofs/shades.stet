@@ -1,4 +1,4 @@
-// What becomes of a window whose shade has changed.
+// What becomes of a window whose shade has changed, and of its negative.
 
 part of model
 
@@ -74,4 +74,60 @@ proof fn small_shift(terms: Terms) {
   prove F64(factors.brightness) >= F64(factors.best_brightness) * 0.982 by {
     unfold terms.factors()
   }
+}
+
+// The sums of `count` pixels, once each level v has become 255 - v.
+spec fn Totals.negative(self, count: Int) -> Totals {
+  gain = 255 * (255 * count - @before - @after)
+  Totals {
+    before: 255 * count - @before,
+    after: 255 * count - @after,
+    squares: @squares + 2 * gain,
+    products: @products + gain,
+  }
+}
+
+pub spec fn Pair.is_negative_at(self, other: Pair, x: Int, y: Int) -> Bool {
+  level(@before, x, y) == 255 - level(other.before, x, y)
+    and level(@after, x, y) == 255 - level(other.after, x, y)
+}
+
+proof fn negative_row(light: Pair, dark: Pair, left: Int, y: Int, width: Int) {
+  require width >= 0, every x in left..left + width { dark.is_negative_at(light, x, y) }
+
+  claim dark.row_totals(left, y, width) == light.row_totals(left, y, width).negative(width)
+
+  if width > 0 { negative_row(light, dark, left, y, width - 1) }
+}
+
+proof fn negative_totals(light: Pair, dark: Pair, left: Int, top: Int, width: Int, height: Int) {
+  require width >= 0, height >= 0
+  require every y in top..top + height {
+    every x in left..left + width { dark.is_negative_at(light, x, y) }
+  }
+
+  claim dark.totals(left, top, width, height)
+    == light.totals(left, top, width, height).negative(width * height)
+
+  if height > 0 {
+    negative_totals(light, dark, left, top, width, height - 1)
+    negative_row(light, dark, left, top + height - 1, width)
+  }
+}
+
+proof fn negative_terms(totals: Totals, n: Int) {
+  claim totals.negative(n).terms(n) == totals.terms(n)
+}
+
+pub proof fn negative_window_scores_alike(light: Pair, dark: Pair, left: Int, top: Int) {
+  require dark.before.width == light.before.width, dark.before.height == light.before.height
+  require light.has_window(left, top)
+  require every y in top..top + light.window_height() {
+    every x in left..left + light.window_width() { dark.is_negative_at(light, x, y) }
+  }
+
+  claim identical(dark.window_score(left, top), light.window_score(left, top))
+
+  negative_totals(light, dark, left, top, light.window_width(), light.window_height())
+  negative_terms(light.window_totals(left, top), light.window_area())
 }
