@@ -68,6 +68,14 @@ demo/main.stet edits a made-up bar chart in a few ways, and prints the report on
   but not by 9, whether it's dark or light. So the scores won't match another SSIM tool's.
 - **An edge that appears or vanishes** changes the structure, and is flagged sooner. By default, a new
   bar on a blank area is flagged if it's 3 levels from the background.
+- **One pixel weighs more in a window that has shrunk,** since a small image isn't padded. By default,
+  it may always move by 2 levels. The exact limit goes by how many pixels the window has, which is
+  `min(width, 8) * min(height, 8)`. So it's 3 levels at 100x1, and 7 at 100x6:
+
+  | Pixels in the window | 1 | 2-6 | 7-13 | 14-20 | 21-29 | 30-41 | 42-55 | 56-64 |
+  |-|-|-|-|-|-|-|-|-|
+  | Levels that one pixel may always move | 8 | 2 | 3 | 4 | 5 | 6 | 7 | 8 |
+
 - **A busy pattern hides more.** By default, one pixel of a black and white checkerboard may move by
   192 levels.
 
@@ -108,6 +116,7 @@ What becomes of a changed pixel, wherever it is (proved.stet):
 - With a threshold of 1, every changed pixel is in a box, and `has_changed()` is true.
 - By default, so is a pixel that flips between black and white, whatever else has changed.
 - By default, an image of at least 8x8 passes if just one pixel has moved, by up to 8 gray levels.
+  So does a smaller image, up to the limit in the table under How it decides.
 
 What becomes of a changed shade (proved.stet):
 - By default, a window whose mean moves by 9 gray levels or more is inside a box, whatever else has

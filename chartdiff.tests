@@ -138,6 +138,20 @@ test "by default, a faint pixel can be flagged in an image that's smaller than a
   expect comparison.regions[0].lowest_score.is_near(0.970898, 1e-6)
 }
 
+// The README's table, as the largest window that each number of levels is for.
+const allowances = [(1, 8), (6, 2), (13, 3), (20, 4), (29, 5), (41, 6), (55, 7), (64, 8)]
+
+test "by default, one pixel of a small image may move as far as the README says, and no further" {
+  flat = samples.flat(each(1..9), each(1..9), 100)
+  (_, levels) = allowances.first_where(row => flat.pixels.size <= row.0) else panic("too large")
+
+  // A pixel weighs most when it crosses from one side of its background to the other.
+  start = 100 - levels / 2
+  before = samples.with_pixel(flat, 0, 0, u8(start))
+  expect not compare(before, samples.with_pixel(flat, 0, 0, u8(start + levels))).has_changed()
+  expect compare(before, samples.with_pixel(flat, 0, 0, u8(start + levels + 1))).has_changed()
+}
+
 const whole = Rect { left: 0, top: 0, width: 200, height: 100 }
 
 fn blank_chart(level: u8) -> Image { samples.flat(200, 100, level) }

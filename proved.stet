@@ -46,9 +46,25 @@ pub proof fn default_finds_a_flipped_pixel(before: Image, after: Image, x: Size,
   prove Verdicts { pair, threshold: chartdiff.default_threshold }.is_flagged(left, top)
 }
 
+// How far one pixel may always move, by how many pixels a window has.
+spec fn allowance(area: Int) -> Int {
+  match area {
+    1 => 8
+    2..=6 => 2
+    7..=13 => 3
+    14..=20 => 4
+    21..=29 => 5
+    30..=41 => 6
+    42..=55 => 7
+    else => 8
+  }
+}
+
+// That's 8 levels in an image of at least 8x8.
 pub proof fn default_passes_one_faint_pixel(before: Image, after: Image, x: Size, y: Size) {
-  require before.width == after.width >= 8, before.height == after.height >= 8
-  require x < before.width, y < before.height, change(before, after, x, y) <= 8
+  require before.width == after.width, before.height == after.height
+  require x < before.width, y < before.height
+  require change(before, after, x, y) <= allowance(min(before.width, 8) * min(before.height, 8))
   require every row in 0..before.height {
     every column in 0..before.width {
       (column == x and row == y) or change(before, after, column, row) == 0
@@ -60,11 +76,20 @@ pub proof fn default_passes_one_faint_pixel(before: Image, after: Image, x: Size
   pair = Pair { before, after }
   verdicts = Verdicts { pair, threshold: chartdiff.default_threshold }
 
-  prove every left in 0..before.width - 7 {
-    every top in 0..before.height - 7 { not verdicts.is_flagged(left, top) }
+  allowance_is_faint(pair.window_area(), change(before, after, x, y))
+  prove every left in 0..before.width {
+    every top in 0..before.height { not verdicts.is_flagged(left, top) }
   } by {
-    model.faint_pixel_is_not_noticed(pair, left, top, x, y)
+    if pair.has_window(left, top) { model.faint_pixel_is_not_noticed(pair, left, top, x, y) }
   }
+}
+
+proof fn allowance_is_faint(area: Int, step: Int) {
+  require 1 <= area <= 64, 0 <= step <= allowance(area)
+
+  claim model.is_faint(step, area) and model.is_faint(-step, area)
+
+  cases step
 }
 
 // The window's mean has moved by 9 levels or more. That's in an image of any size, and whatever

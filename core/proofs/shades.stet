@@ -51,29 +51,15 @@ pub proof fn faint_wash_is_not_noticed(pair: Pair, left: Int, top: Int, step: In
   terms_are_bounded(pair, left, top)
   wash(pair, left, top, pair.window_width(), pair.window_height(), step)
   wash_gaps(pair.window_totals(left, top), pair.window_area(), step)
-  small_shift(pair.window_terms(left, top))
+  small_gaps(pair.window_terms(left, top))
 }
 
 proof fn wash_gaps(totals: Totals, n: Int, step: Int) {
   require -8 <= step <= 8, totals.differences() == (n * step, n * step * step)
 
-  spec terms = totals.terms(n)
-
-  claim terms.squared_shift <= 64 * terms.scale, terms.structure_gap() == 0
+  claim totals.terms(n).has_small_gaps()
 
   gaps(totals, n)
-}
-
-proof fn small_shift(terms: Terms) {
-  require terms.are_possible(), terms.squared_shift <= 64 * terms.scale, terms.structure_gap() == 0
-
-  claim F64(terms.score()) >= 0.98
-
-  factors = terms.factors()
-  factors_are_possible(terms)
-  prove F64(factors.brightness) >= F64(factors.best_brightness) * 0.982 by {
-    unfold terms.factors()
-  }
 }
 
 // The sums of `count` pixels, once each level v has become 255 - v.

@@ -212,27 +212,54 @@ proof fn large_gap(terms: Terms) {
   }
 }
 
+// Whether a lone pixel's step is small enough for `small_gaps`, in a window of n pixels.
+pub spec fn is_faint(step: Int, n: Int) -> Bool {
+  (61 * (n - 1) + 1) * (step * step) <= 71 * (n * n)
+}
+
 pub proof fn faint_pixel_is_not_noticed(pair: Pair, left: Int, top: Int, x: Int, y: Int) {
-  require pair.has_window(left, top), pair.window_width() == 8, pair.window_height() == 8
-  require (level(pair.before, x, y) - level(pair.after, x, y)).abs() <= 8
-  require every j in top..top + 8 {
-    every i in left..left + 8 { not pair.is_changed(i, j) or (i == x and j == y) }
+  spec (width, height) = (pair.window_width(), pair.window_height())
+
+  require pair.has_window(left, top)
+  require is_faint(level(pair.before, x, y) - level(pair.after, x, y), pair.window_area())
+  require every j in top..top + height {
+    every i in left..left + width { not pair.is_changed(i, j) or (i == x and j == y) }
   }
 
   claim F64(pair.window_score(left, top)) >= 0.98
 
   terms_are_bounded(pair, left, top)
-  lone_change(pair, left, top, 8, 8, x, y)
-  prove pair.mix(-1, x, y) * pair.mix(-1, x, y) <= 64
+  lone_change(pair, left, top, width, height, x, y)
+  step = if pair.window_has(left, top, x, y) { pair.mix(-1, x, y) } else { 0 }
+  lone_gaps(pair.window_totals(left, top), pair.window_area(), step)
   small_gaps(pair.window_terms(left, top))
 }
 
+proof fn lone_gaps(totals: Totals, n: Int, step: Int) {
+  require is_faint(step, n), totals.differences() == (step, step * step)
+
+  claim totals.terms(n).has_small_gaps()
+
+  gaps(totals, n)
+}
+
+// A score loses at most 1/3600 of the shift and 1/58.5 of the structure's gap. So the second weighs
+// 61 times as much, and together these lose under 0.02.
+spec fn Terms.has_small_gaps(self) -> Bool { @squared_shift + 61 * @structure_gap() <= 71 * @scale }
+
 proof fn small_gaps(terms: Terms) {
-  require terms.are_possible(), terms.scale == 64 * 64
-  require terms.squared_shift <= 64, terms.structure_gap() <= 63 * 64
+  require terms.are_possible(), terms.has_small_gaps()
 
   claim F64(terms.score()) >= 0.98
 
-  factors = terms.factors()
-  prove F64(factors.brightness) >= F64(factors.best_brightness) * 0.9975
+  rounding_is_small(terms)
+  (c1, c2) = (3600.0 * F64(terms.scale), 58.5225 * F64(terms.scale))
+  (shift, gap) =
+    (F64(terms.squared_shift) / F64(terms.scale), F64(terms.structure_gap()) / F64(terms.scale))
+  prove shift + 61.0 * gap <= 71.001
+  brightness = c1 / (F64(terms.squared_shift) + c1)
+  structure = (F64(terms.covariances) + c2) / (F64(terms.variances) + c2)
+  prove brightness >= 0.999999 - shift / 3600.0
+  prove structure >= 0.999999 - gap / 58.5225
+  prove brightness * structure >= 0.98001
 }
