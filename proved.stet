@@ -88,8 +88,6 @@ proof fn allowance_is_faint(area: Int, step: Int) {
   require 1 <= area <= 64, 0 <= step <= allowance(area)
 
   claim model.is_faint(step, area) and model.is_faint(-step, area)
-
-  cases step
 }
 
 // The window's mean has moved by 9 levels or more. That's in an image of any size, and whatever

@@ -58,8 +58,6 @@ proof fn wash_gaps(totals: Totals, n: Int, step: Int) {
   require -8 <= step <= 8, totals.differences() == (n * step, n * step * step)
 
   claim totals.terms(n).has_small_gaps()
-
-  gaps(totals, n)
 }
 
 // The sums of `count` pixels, once each level v has become 255 - v.

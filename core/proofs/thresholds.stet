@@ -239,8 +239,6 @@ proof fn lone_gaps(totals: Totals, n: Int, step: Int) {
   require is_faint(step, n), totals.differences() == (step, step * step)
 
   claim totals.terms(n).has_small_gaps()
-
-  gaps(totals, n)
 }
 
 // A score loses at most 1/3600 of the shift and 1/58.5 of the structure's gap. So the second weighs
