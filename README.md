@@ -64,10 +64,10 @@ demo/main.stet edits a made-up bar chart in a few ways, and prints the report on
 - **Brightness is judged by difference,** and that's the one departure from the textbook's SSIM. Its
   factor for means a and b is `(2ab + 6.5025) / (a^2 + b^2 + 6.5025)`, which goes by their ratio. That
   lets a white background turn gray (255 to 215), which is plain to see, and flags a black one that
-  goes from 0 to 1, which is invisible. Here, by default, a background or a bar may move by 8 levels
-  but not by 9, whether it's dark or light. So the scores won't match another SSIM tool's.
-- **An edge that appears or vanishes** changes the structure, and is flagged sooner. By default, a new
-  bar on a blank area is flagged if it's 3 levels from the background.
+  goes from 0 to 1, which is invisible. Here, by default, a flat area may move by 8 levels but not by
+  9, whether it's dark or light. So the scores won't match another SSIM tool's.
+- **A faint edge can be flagged sooner,** since its contrast changes too. By default, a bar on white
+  may go from 110 to 118, but not from 230 to 238, and a new bar of 252 is flagged.
 - **One pixel weighs more in a window that has shrunk,** since a small image isn't padded. By default,
   it may always move by 2 levels. The exact limit goes by how many pixels the window has, which is
   `min(width, 8) * min(height, 8)`. So it's 3 levels at 100x1, and 7 at 100x6:
@@ -171,5 +171,5 @@ examples under How it decides, and that comparisons which run at once get the sa
 | AVX2 without VNNI, on test/full_size.stet alone | test/avx2_only.sh | If valgrind is there |
 
 No script runs the SSE version, which is for a processor that has no AVX2, or those for Wasm and
-JavaScript. Each gave the same answers as the best version when it was tried by hand. arm64's hasn't
-been tried.
+JavaScript. Each gave the same answers as the best version when it was tried by hand, which was
+before brightness went by difference. arm64's hasn't been tried.

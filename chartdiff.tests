@@ -214,9 +214,10 @@ test "by default, a wash over any picture passes up to 8 levels, and is boxed wh
   expect boxes(compare(dark, light)) == expected and boxes(compare(light, dark)) == expected
 }
 
-test "by default, a new shape on a blank area is flagged from 3 levels, as the README says" {
+test "by default, a faint edge is flagged sooner, as the README says" {
   expect not compare(blank_chart(255), bar_chart(255, 253)).has_changed()
   expect compare(blank_chart(255), bar_chart(255, 252)).has_changed()
+  expect compare(bar_chart(255, 230), bar_chart(255, 238)).has_changed()
 }
 
 test "the report on a black dot is the README's" {
