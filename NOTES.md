@@ -1,15 +1,21 @@
 # Notes
 
 ## Open questions
-None.
+- Should an ignored area be able to fail a test that passes without it? Its pixels keep their before
+  levels, as the ticket says, so if the background around it drifts, its border becomes a faint edge.
+  White that goes to 252 everywhere passes by default (rule 8), but is boxed around an ignored area,
+  at any tolerance. I followed the ticket, and read "by default" as with no ignored areas.
 
 ## Rules that must always hold
+"By default" means at the default threshold, with no ignored areas and no edge tolerance.
+
 1. Identical images get a perfect score and no regions, and no others get that score.
 2. Every pixel belongs to some window, even at an edge or in an image that is smaller than a window.
 3. The vector code's window sums are exactly those of a plain version that visits one window at a
    time, and the scores differ only by rounding.
-4. Every window that falls below my threshold is inside a box, and no box is larger than its windows
-   or reaches outside the image. A threshold of 1 flags every difference.
+4. Every window that falls below my threshold is inside a box, unless my edge tolerance excuses it.
+   No box is larger than its flagged windows or reaches outside the image. A threshold of 1 flags
+   every difference outside my ignored areas.
 5. By default, one faintly different pixel in a chart of at least 8x8 never fails my test, and one
    that flips between black and white always does.
 6. A comparison that makes no sense, such as one of different sizes, is refused and never passes.
@@ -19,6 +25,10 @@ None.
    or fewer, my test passes.
 9. A dark theme is judged as a light one is: turning both images into their negatives changes neither
    the boxes nor the scores, rounding aside.
+10. Whatever the after image shows inside my ignored areas, I get the same regions.
+11. Raising the edge tolerance never flags a window that wasn't flagged before.
+12. At the default threshold and any tolerance, a pixel outside my ignored areas that flips between
+    black and white is always boxed. So is a window clear of them whose mean moves by 9 levels or more.
 
 ## Other rules
 - A window's brightness factor is 3600 / (3600 + d * d), where d is how far its mean moved, unrounded.
@@ -27,3 +37,5 @@ None.
 - An image narrower or shorter than 8 pixels isn't padded, so one faint pixel weighs more, and may be
   flagged by default. In a 100x1 image, one that moves by 4 levels is.
 - Regions whose boxes have the same top are listed by their leftmost window on that row.
+- A bad threshold is refused before different sizes are.
+- An ignored area that's both empty and outside the image is refused as empty.
