@@ -6,6 +6,7 @@ pub module
 must not panic
 
 import parallel
+import ./core/areas { Mask }
 import ./core/bands
 import ./core/image { Grid }
 import ./core/model { Pair, Verdicts }
@@ -42,14 +43,14 @@ Comparison is Shown {
   fn text(self) -> Text {
     var report = "score {rounded_down(@score, 6)}, {@regions.size.with_noun("region", "regions")}"
     for region in @regions {
-      box = region.box
-      report.add("\n  {box.width}x{box.height} at ({box.left}, {box.top})")
-      report.add(", lowest score {rounded_down(region.lowest_score, 3)}")
+      report.add("\n  {describe(region.box)}, lowest score {rounded_down(region.lowest_score, 3)}")
     }
 
     report
   }
 }
+
+fn describe(rect: Rect) -> Text { "{rect.width}x{rect.height} at ({rect.left}, {rect.top})" }
 
 fn rounded_down(score: F64, places: Int) -> Text {
   require 0 <= places <= 6
@@ -59,9 +60,16 @@ fn rounded_down(score: F64, places: Int) -> Text {
 }
 
 // Why a comparison was refused.
-pub type Problem = sizes_differ(Sizes) | bad_threshold(F64)
+pub type Problem =
+  | sizes_differ(Sizes)
+  | bad_threshold(F64)
+  | empty_area(Rect)
+  | area_outside(AreaOutside)
+  | all_ignored
 
 pub data Sizes { before_width: Size, before_height: Size, after_width: Size, after_height: Size }
+
+pub data AreaOutside { area: Rect, image_width: Size, image_height: Size }
 
 Problem is Shown {
   fn text(self) -> Text {
@@ -74,6 +82,12 @@ Problem is Shown {
         range = "from {min_threshold} to 1, where 1 is the strictest"
         "the threshold is {threshold}, but has to be {range}"
       }
+      :empty_area(area) => "the ignored area {describe(area)} is empty"
+      :area_outside(outside) => {
+        size = "{outside.image_width}x{outside.image_height}"
+        "the ignored area {describe(outside.area)} isn't wholly inside the {size} image"
+      }
+      :all_ignored => "the ignored areas cover every pixel, so the test could never fail"
     }
   }
 }
@@ -81,37 +95,26 @@ Problem is Shown {
 // Scores every 8x8 window of two images of the same size, and puts boxes around those that score
 // below the threshold. A threshold of 1 flags every difference, and a lower one, down to 0.1,
 // allows more.
-pub fn compare(before: Image, after: Image, threshold: F64 = default_threshold) -> Comparison
-    fails Problem {
+//
+// Each pixel in the `ignored` areas is taken to have its before level in both images.
+pub fn compare(
+  before: Image,
+  after: Image,
+  threshold: F64 = default_threshold,
+  ignored: [Rect] = [],
+) -> Comparison fails Problem {
   spec is_same_size = before.width == after.width and before.height == after.height
-  spec pair = Pair { before, after }
-  spec verdicts = Verdicts { pair, threshold }
+  spec verdicts = Verdicts { pair: Pair { before, after }.ignoring(ignored), threshold }
 
   claim terminates
-  claim succeeds == (is_same_size and 0.1 <= threshold <= 1.0)
+  claim succeeds == (is_same_size and 0.1 <= threshold <= 1.0 and model.can_ignore(before, ignored))
 
   // Identical images get a perfect score and no regions, and no others get that score.
   claim if succeeds { (result.score == 1.0) == (before.pixels == after.pixels) }
   claim if succeeds and before.pixels == after.pixels { result.regions.is_empty() }
 
-  // Every window that scores below the threshold is inside a box.
   claim if succeeds {
-    every left in 0..before.width {
-      every top in 0..before.height {
-        if verdicts.is_flagged(left, top) {
-          any region in result.regions { pair.is_in_box(left, top, region.box) }
-        }
-      }
-    }
-  }
-
-  // Each box is the smallest around the flagged windows in it, and lies inside the image.
-  claim if succeeds {
-    every region in result.regions {
-      verdicts.fill(region.box)
-        and region.box.left + region.box.width <= before.width
-        and region.box.top + region.box.height <= before.height
-    }
+    result.boxes_every_flag(verdicts) and result.has_tight_boxes(verdicts)
   }
 
   // This refuses NaN too, which no score is below, so that every test would pass.
@@ -124,6 +127,58 @@ pub fn compare(before: Image, after: Image, threshold: F64 = default_threshold) 
       after_height: after.height,
     })
   }
+
+  for area in ignored {
+    if area.is_empty() { fail :empty_area(area) }
+    if not before.contains(area) {
+      fail :area_outside(AreaOutside {
+        area,
+        image_width: before.width,
+        image_height: before.height,
+      })
+    }
+  }
+
+  if ignored.is_empty() { return compare_windows(before, after, threshold) }
+
+  mask = Mask.new(before, ignored)
+  if mask.is_full() { fail :all_ignored }
+
+  var comparison = compare_windows(before, mask.restore(before, after), threshold)
+  if comparison.score == 1.0 and before.pixels != after.pixels { comparison.score = just_below_1 }
+  comparison
+}
+
+// Whether every flagged window is inside a box.
+spec fn Comparison.boxes_every_flag(self, verdicts: Verdicts) -> Bool {
+  every left in 0..verdicts.pair.before.width {
+    every top in 0..verdicts.pair.before.height {
+      if verdicts.is_flagged(left, top) {
+        any region in @regions { verdicts.pair.is_in_box(left, top, region.box) }
+      }
+    }
+  }
+}
+
+// Whether each box is the smallest around the flagged windows in it, and lies inside the image.
+spec fn Comparison.has_tight_boxes(self, verdicts: Verdicts) -> Bool {
+  every region in @regions {
+    verdicts.fill(region.box)
+      and region.box.left + region.box.width <= verdicts.pair.before.width
+      and region.box.top + region.box.height <= verdicts.pair.before.height
+  }
+}
+
+// The comparison itself, once the settings are checked and the ignored changes are taken out.
+fn compare_windows(before: Image, after: Image, threshold: F64) -> Comparison {
+  spec verdicts = Verdicts { pair: Pair { before, after }, threshold }
+
+  require before.width == after.width, before.height == after.height
+  require min_threshold <= threshold <= 1.0
+
+  claim (result.score == 1.0) == (before.pixels == after.pixels)
+  claim if before.pixels == after.pixels { result.regions.is_empty() }
+  claim result.boxes_every_flag(verdicts) and result.has_tight_boxes(verdicts)
 
   // An empty image has no windows.
   if before.pixels.is_empty() { return Comparison { score: 1.0, regions: [] } }
@@ -164,9 +219,11 @@ pub fn compare(before: Image, after: Image, threshold: F64 = default_threshold) 
   Comparison { score, regions: found.groups.regions(grid) }
 }
 
+const just_below_1 = 1.0 - F64.epsilon() / 2.0
+
 // The score of two images that differ. Over billions of windows, the mean could round up to 1.
 fn mean_score(shortfall: F64, window_count: Int) -> F64 {
   claim result != 1.0
 
-  min(1.0 - shortfall / F64(window_count), 1.0 - F64.epsilon() / 2.0)
+  min(1.0 - shortfall / F64(window_count), just_below_1)
 }

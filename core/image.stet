@@ -12,6 +12,8 @@ pub fn Rect.right(self) -> Int { @left + @width }
 // The first row past the rectangle.
 pub fn Rect.bottom(self) -> Int { @top + @height }
 
+pub fn Rect.is_empty(self) -> Bool { @width == 0 or @height == 0 }
+
 pub fn Rect.has(self, x: Int, y: Int) -> Bool { @left <= x < @right() and @top <= y < @bottom() }
 
 // One byte for each pixel, from 0 for black to 255 for white, row by row from the top.
@@ -40,6 +42,17 @@ pub fn Image.new(width: Size, height: Size, take pixels: List<u8>) -> Image fail
   }
 
   Image { width, height, pixels }
+}
+
+// Returns an image of the same size with other pixels.
+internal fn Image.with_pixels(self, take pixels: List<u8>) -> Image {
+  require pixels.size == @pixels.size
+
+  Image { width: @width, height: @height, pixels }
+}
+
+pub fn Image.contains(self, rect: Rect) -> Bool {
+  rect.right() <= @width and rect.bottom() <= @height
 }
 
 // Returns `count` pixels of row y, starting at the column `left`.

@@ -39,6 +39,41 @@ pub spec fn Pair.is_like(self, x: Int, y: Int, other_x: Int, other_y: Int) -> Bo
     and level(@after, x, y) == level(@after, other_x, other_y)
 }
 
+pub spec fn is_ignored(ignored: [Rect], x: Int, y: Int) -> Bool {
+  any area in ignored {
+    area.left <= x < area.left + area.width and area.top <= y < area.top + area.height
+  }
+}
+
+// Whether each area has some pixels, all inside the picture, and together they leave some out.
+pub spec fn can_ignore(picture: Image, ignored: [Rect]) -> Bool {
+  are_inside = every area in ignored {
+    area.left < area.left + area.width <= picture.width
+      and area.top < area.top + area.height <= picture.height
+  }
+
+  are_inside and (ignored.is_empty() or not is_all_ignored(picture, ignored))
+}
+
+pub spec fn is_all_ignored(picture: Image, ignored: [Rect]) -> Bool {
+  every x in 0..picture.width {
+    every y in 0..picture.height { is_ignored(ignored, x, y) }
+  }
+}
+
+// The pair as it's compared, in which each ignored pixel has its before level in both images.
+pub spec fn Pair.ignoring(self, ignored: [Rect]) -> Pair {
+  opaque
+
+  if not @is_same_size() { return self }
+  pixels = List.filled_by(@after.pixels.size, i => {
+    is_kept = is_ignored(ignored, i % @before.width, i / @before.width)
+    if is_kept { @before.pixels[i] } else { @after.pixels[i] }
+  })
+
+  Pair { before: @before, after: @after.with_pixels(pixels) }
+}
+
 // Windows are 8x8, unless the images are smaller.
 pub spec fn Pair.window_width(self) -> Int { min(@before.width, 8) }
 

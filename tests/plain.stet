@@ -4,11 +4,20 @@
 import /core/image { Image, Rect }
 import /core/model { Pair, Totals }
 import /core/regions { Region }
+import ./samples
 
 pub data Sums { before: Int = 0, after: Int = 0, squares: Int = 0, products: Int = 0 }
 
 pub spec fn Sums.totals(self) -> Totals {
   Totals { before: @before, after: @after, squares: @squares, products: @products }
+}
+
+// The after image as it's compared, with its before level at each ignored pixel.
+pub fn ignoring(before: Image, after: Image, ignored: [Rect]) -> Image {
+  samples.from_pixels(before.width, before.height, (x, y) => {
+    at = y * before.width + x
+    if ignored.any(area => area.has(x, y)) { before.pixels[at] } else { after.pixels[at] }
+  })
 }
 
 // Every window of an image of this size, in reading order.

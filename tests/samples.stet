@@ -36,6 +36,12 @@ pub fn with_pixel(picture: Image, x: Size, y: Size, level: u8) -> Image {
   Image.new(picture.width, picture.height, pixels) catch _ { panic("the size hasn't changed") }
 }
 
+pub fn with_block(picture: Image, block: Rect, level: u8) -> Image {
+  from_pixels(picture.width, picture.height, (x, y) => {
+    if block.has(x, y) { level } else { picture.pixels[y * picture.width + x] }
+  })
+}
+
 pub fn with_levels(picture: Image, new_level: fn(u8) -> u8) -> Image {
   from_pixels(
     picture.width,
@@ -63,6 +69,19 @@ pub fn with_rectangles(picture: Image, count: Size, seed: Int) -> Image {
   }
 
   Image.new(picture.width, picture.height, pixels) catch _ { panic("the size hasn't changed") }
+}
+
+// Returns up to `count` areas to ignore. They all miss one pixel, so that they're never refused.
+pub fn areas(picture: Image, count: Size, seed: Int) -> List<Rect> {
+  var rng = random.new(seed)
+  (x, y) = (rng.below(picture.width), rng.below(picture.height))
+  drawn = List.filled_by(count, _ => {
+    (left, right) = any_span(edit rng, picture.width)
+    (top, bottom) = any_span(edit rng, picture.height)
+    Rect { left, top, width: right - left, height: bottom - top }
+  })
+
+  drawn.filter(area => not area.has(x, y))
 }
 
 fn any_span(edit rng: random.Rng, size: Size) -> (Int, Int) {
