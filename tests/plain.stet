@@ -90,6 +90,37 @@ pub fn window_score(before: Image, after: Image, window: Rect) -> F64 {
   brightness * structure
 }
 
+fn contrast(picture: Image, x: Int, y: Int) -> Int {
+  var highest = 0, lowest = 255
+  for row in max(y - 1, 0)..min(y + 2, picture.height) {
+    for column in max(x - 1, 0)..min(x + 2, picture.width) {
+      level = Int(picture.pixels[row * picture.width + column])
+      highest = max(highest, level)
+      lowest = min(lowest, level)
+    }
+  }
+
+  highest - lowest
+}
+
+fn is_within_tolerance(before: Image, after: Image, x: Int, y: Int, percent: Int) -> Bool {
+  moved = (Int(before.pixels[y * before.width + x]) - after.pixels[y * after.width + x]).abs()
+  moved <= 2
+    or F64(moved) <= 2.0 + F64(percent * min(contrast(before, x, y), contrast(after, x, y))) / 100.0
+}
+
+// Whether all the window's pixels are within tolerance, and its mean moved by less than 9 levels.
+pub fn is_excusable(before: Image, after: Image, window: Rect, percent: Int) -> Bool {
+  for y in window.top..window.top + window.height {
+    for x in window.left..window.left + window.width {
+      if not is_within_tolerance(before, after, x, y, percent) { return false }
+    }
+  }
+
+  total = sums(before, after, window)
+  (F64(total.before - total.after) / F64(window.width * window.height)).abs() < 9.0
+}
+
 pub data ScoredWindow { window: Rect, score: F64 }
 
 pub fn scored_windows(before: Image, after: Image) -> List<ScoredWindow> {

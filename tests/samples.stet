@@ -71,6 +71,19 @@ pub fn with_rectangles(picture: Image, count: Size, seed: Int) -> Image {
   Image.new(picture.width, picture.height, pixels) catch _ { panic("the size hasn't changed") }
 }
 
+// Moves the picture by a random part of a pixel, up to 3/8 each way, as antialiasing would show it.
+pub fn drifted(picture: Image, seed: Int) -> Image {
+  var rng = random.new(seed)
+  (across, down) = (rng.below(7) - 3, rng.below(7) - 3)
+  from_pixels(picture.width, picture.height, (x, y) => {
+    other_x = (x + across.sign()).clamp(0, picture.width - 1)
+    other_y = (y + down.sign()).clamp(0, picture.height - 1)
+    own = (8 - across.abs() - down.abs()) * picture.pixels[y * picture.width + x]
+    beside = across.abs() * picture.pixels[y * picture.width + other_x]
+    u8((own + beside + down.abs() * picture.pixels[other_y * picture.width + x]) / 8)
+  })
+}
+
 // Returns up to `count` areas to ignore. They all miss one pixel, so that they're never refused.
 pub fn areas(picture: Image, count: Size, seed: Int) -> List<Rect> {
   var rng = random.new(seed)
