@@ -39,3 +39,4 @@
 - Regions whose boxes have the same top are listed by their leftmost window on that row.
 - A bad threshold is refused before different sizes are.
 - An ignored area that's both empty and outside the image is refused as empty.
+- A report writes its count of excused windows with commas, like its count of regions: "17,949".

@@ -8,6 +8,7 @@ must not panic
 import parallel
 import ./core/areas { Mask }
 import ./core/bands
+import ./core/edges { Tolerance }
 import ./core/image { Grid }
 import ./core/model { Pair, Verdicts }
 import ./core/regions { Regions }
@@ -29,8 +30,10 @@ const min_threshold = 0.1
 pub data Comparison {
   // The mean of all the windows' scores, from -1 to 1. Only identical images score 1.
   score: F64,
-  // Where windows fell below the threshold, from the top.
+  // Where windows fell below the threshold and weren't excused, from the top.
   regions: List<Region>,
+  // How many windows fell below the threshold, but were excused by the edge tolerance.
+  excused_count: Int = 0,
 }
 
 // Whether the picture changed noticeably. Test this and not the score, in which a small change is
@@ -42,6 +45,10 @@ pub fn Comparison.has_changed(self) -> Bool { not @regions.is_empty() }
 Comparison is Shown {
   fn text(self) -> Text {
     var report = "score {rounded_down(@score, 6)}, {@regions.size.with_noun("region", "regions")}"
+    if @excused_count > 0 {
+      report.add(", {@excused_count.with_noun("window", "windows")} excused")
+    }
+
     for region in @regions {
       report.add("\n  {describe(region.box)}, lowest score {rounded_down(region.lowest_score, 3)}")
     }
@@ -63,6 +70,8 @@ fn rounded_down(score: F64, places: Int) -> Text {
 pub type Problem =
   | sizes_differ(Sizes)
   | bad_threshold(F64)
+  | bad_tolerance(Int)
+  | tolerance_at_threshold_1(Int)
   | empty_area(Rect)
   | area_outside(AreaOutside)
   | all_ignored
@@ -82,6 +91,13 @@ Problem is Shown {
         range = "from {min_threshold} to 1, where 1 is the strictest"
         "the threshold is {threshold}, but has to be {range}"
       }
+      :bad_tolerance(tolerance) => {
+        "the edge tolerance is {tolerance}, but has to be from 0 to {edges.max_tolerance}"
+      }
+      :tolerance_at_threshold_1(tolerance) => {
+        limit = "0 at a threshold of 1, which flags every difference"
+        "the edge tolerance is {tolerance}, but has to be {limit}"
+      }
       :empty_area(area) => "the ignored area {describe(area)} is empty"
       :area_outside(outside) => {
         size = "{outside.image_width}x{outside.image_height}"
@@ -97,11 +113,16 @@ Problem is Shown {
 // allows more.
 //
 // Each pixel in the `ignored` areas is taken to have its before level in both images.
+//
+// An `edge_tolerance` from 1 to 60 excuses a window if its mean moved by less than 9 levels, and
+// each of its pixels by at most 2 levels plus that percentage of the contrast around it. Use 50 for
+// edges that move by up to about a quarter of a pixel.
 pub fn compare(
   before: Image,
   after: Image,
   threshold: F64 = default_threshold,
   ignored: [Rect] = [],
+  edge_tolerance: Int = 0,
 ) -> Comparison fails Problem {
   spec is_same_size = before.width == after.width and before.height == after.height
   spec verdicts = Verdicts { pair: Pair { before, after }.ignoring(ignored), threshold }
@@ -128,6 +149,9 @@ pub fn compare(
     })
   }
 
+  tolerance = Tolerance.of(edge_tolerance) else fail :bad_tolerance(edge_tolerance)
+  if tolerance > 0 and threshold == 1.0 { fail :tolerance_at_threshold_1(tolerance) }
+
   for area in ignored {
     if area.is_empty() { fail :empty_area(area) }
     if not before.contains(area) {
@@ -139,12 +163,12 @@ pub fn compare(
     }
   }
 
-  if ignored.is_empty() { return compare_windows(before, after, threshold) }
+  if ignored.is_empty() { return compare_windows(before, after, threshold, tolerance) }
 
   mask = Mask.new(before, ignored)
   if mask.is_full() { fail :all_ignored }
 
-  var comparison = compare_windows(before, mask.restore(before, after), threshold)
+  var comparison = compare_windows(before, mask.restore(before, after), threshold, tolerance)
   if comparison.score == 1.0 and before.pixels != after.pixels { comparison.score = just_below_1 }
   comparison
 }
@@ -170,7 +194,12 @@ spec fn Comparison.has_tight_boxes(self, verdicts: Verdicts) -> Bool {
 }
 
 // The comparison itself, once the settings are checked and the ignored changes are taken out.
-fn compare_windows(before: Image, after: Image, threshold: F64) -> Comparison {
+fn compare_windows(
+  before: Image,
+  after: Image,
+  threshold: F64,
+  tolerance: Tolerance,
+) -> Comparison {
   spec verdicts = Verdicts { pair: Pair { before, after }, threshold }
 
   require before.width == after.width, before.height == after.height
@@ -186,7 +215,7 @@ fn compare_windows(before: Image, after: Image, threshold: F64) -> Comparison {
   grid = Grid.new(before.width, before.height)
   cutoff = similarity.Cutoff.new(threshold)
   scored_bands = parallel.filled_by(grid.band_count(), number => {
-    bands.score(before, after, grid.band(number), cutoff)
+    bands.score(before, after, grid.band(number), cutoff, tolerance)
   })
 
   // No pixel has changed.
@@ -197,7 +226,7 @@ fn compare_windows(before: Image, after: Image, threshold: F64) -> Comparison {
   }
 
   spec all_bands = scored_bands
-  var shortfall = 0.0, found = Regions.new()
+  var shortfall = 0.0, found = Regions.new(), excused_count = 0
   for number, band in take scored_bands {
     invariant found.groups.are_tight(verdicts)
     invariant bands.covers_rows(found.groups, verdicts, number * image.max_band_rows)
@@ -205,6 +234,7 @@ fn compare_windows(before: Image, after: Image, threshold: F64) -> Comparison {
     spec earlier = found.groups
     if take band is some(scored) {
       shortfall += scored.shortfall
+      excused_count += scored.excused_count
       found.add_band(take scored.flagged)
     }
 
@@ -216,7 +246,7 @@ fn compare_windows(before: Image, after: Image, threshold: F64) -> Comparison {
   proof mul_monotonic(grid.across, before.width, grid.down)
   proof mul_monotonic(grid.down, before.height, before.width)
   score = mean_score(shortfall, grid.across * grid.down)
-  Comparison { score, regions: found.groups.regions(grid) }
+  Comparison { score, regions: found.groups.regions(grid), excused_count }
 }
 
 const just_below_1 = 1.0 - F64.epsilon() / 2.0

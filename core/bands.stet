@@ -1,6 +1,7 @@
 // Scores the windows of one band, a strip at a time.
 
 import ./changes { Changes, Plan }
+import ./edges { Tolerance }
 import ./groups { Groups }
 import ./image { Band, Grid, Image, lanes, window_side }
 import ./model { Pair, Place, Verdicts }
@@ -9,13 +10,14 @@ import ./rows { Row }
 import ./similarity { Area, Cutoff, Scores }
 import ./sums { History, Padded, Strip, Sums, Walk }
 
-part proofs/bands
+part excuses, proofs/bands
 
 pub data Scored {
   // How far the band's scores fall short of 1 in total.
   shortfall: F64,
-  // Its windows that score less than the cutoff.
+  // Its windows that score less than the cutoff, and aren't excused.
   flagged: Flagged,
+  excused_count: Size,
 }
 
 // Whether its groups cover all the band's flagged windows, and have no needless room.
@@ -25,7 +27,13 @@ pub spec fn Scored.is_right(self, verdicts: Verdicts, band: Band) -> Bool {
 }
 
 // Returns none if none of the band's pixels has changed, which is the commonest case.
-pub fn score(before: Image, after: Image, band: Band, cutoff: Cutoff) -> Scored? {
+pub fn score(
+  before: Image,
+  after: Image,
+  band: Band,
+  cutoff: Cutoff,
+  tolerance: Tolerance,
+) -> Scored? {
   spec pair = Pair { before, after }
 
   require before.width == after.width, before.height == after.height
@@ -37,7 +45,7 @@ pub fn score(before: Image, after: Image, band: Band, cutoff: Cutoff) -> Scored?
   start = band.top * before.width
   end = start + Grid.new(before.width, before.height).pixel_rows(band) * before.width
   if changes.are_same(before.pixels[start..end], after.pixels[start..end]) { return none }
-  score_strips(before, after, band, cutoff)
+  score_strips(before, after, band, cutoff, tolerance)
 }
 
 // Whether the rows of pixels under the band's windows are the same in both images.
@@ -48,7 +56,13 @@ pub spec fn is_unchanged(before: Image, after: Image, band: Band) -> Bool {
   }
 }
 
-simd fn score_strips(before: Image, after: Image, band: Band, cutoff: Cutoff) -> Scored {
+simd fn score_strips(
+  before: Image,
+  after: Image,
+  band: Band,
+  cutoff: Cutoff,
+  tolerance: Tolerance,
+) -> Scored {
   spec pair = Pair { before, after }
   spec verdicts = cutoff.verdicts(pair)
 
@@ -60,7 +74,7 @@ simd fn score_strips(before: Image, after: Image, band: Band, cutoff: Cutoff) ->
   proof sides_fit(before)
   grid = Grid.new(before.width, before.height)
   changed = Changes.new(before, after, band)
-  var scorer = Scorer {}, shortfalls = [0.0; lanes]
+  var scorer = Scorer {}, shortfalls = [0.0; lanes], excused_count = 0
   var flagged = Flagged.new(band), last_slab = LastSlab.new(), number = 0
   while number < grid.strip_count() {
     decreases grid.strip_count() - number
@@ -100,6 +114,21 @@ simd fn score_strips(before: Image, after: Image, band: Band, cutoff: Cutoff) ->
 
     tally = scorer.tally(plan, cutoff, proof_only(place))
     for k in 0..lanes { shortfalls[k] += tally.shortfalls[k] * F64(copies) }
+    if tolerance > 0 {
+      excused_count += scorer.flag_or_excuse(
+        edit flagged,
+        edit last_slab,
+        tally,
+        plan,
+        left,
+        copies,
+        before,
+        after,
+        tolerance,
+      )
+      continue
+    }
+
     scorer.flag(
       edit flagged,
       edit last_slab,
@@ -114,7 +143,7 @@ simd fn score_strips(before: Image, after: Image, band: Band, cutoff: Cutoff) ->
 
   var shortfall = 0.0
   for part in shortfalls { shortfall += part }
-  Scored { shortfall, flagged }
+  Scored { shortfall, flagged, excused_count }
 }
 
 // Along a level line or across a wide bar, a strip's scores do for those after it too. This counts

@@ -5,7 +5,7 @@ import ./model { Verdicts }
 
 // A place where the picture changed noticeably.
 pub data Region {
-  // The smallest rectangle around a connected group of windows that fell below the threshold.
+  // The smallest rectangle around a connected group of flagged windows.
   box: Rect,
   // The score of the worst window in the group.
   lowest_score: F64,

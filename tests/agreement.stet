@@ -3,9 +3,17 @@
 import chartdiff { Image, Rect }
 import ./plain
 
-// Whether the boxes are the plain version's exactly, and the scores to within rounding.
-pub fn holds(before: Image, after: Image, rough_threshold: F64, ignored: [Rect] = []) -> Bool {
-  scored = plain.scored_windows(before, plain.ignoring(before, after, ignored))
+// Whether the boxes and the count of excused windows are the plain version's exactly, and the
+// scores to within rounding.
+pub fn holds(
+  before: Image,
+  after: Image,
+  rough_threshold: F64,
+  ignored: [Rect] = [],
+  tolerance: Int = 0,
+) -> Bool {
+  compared = plain.ignoring(before, after, ignored)
+  scored = plain.scored_windows(before, compared)
 
   // A window that's within rounding of the threshold could rightly fall on either side of it. So
   // the threshold moves, away from the nearer end of its range.
@@ -13,8 +21,16 @@ pub fn holds(before: Image, after: Image, rough_threshold: F64, ignored: [Rect] 
   var threshold = rough_threshold
   while scored.any(each => (each.score - threshold).abs() <= plain.rounding) { threshold += step }
 
-  found = chartdiff.compare(before, after, threshold, ignored)
-  expected = plain.regions(scored, threshold)
+  found = chartdiff.compare(before, after, threshold, ignored, tolerance)
+  unexcused = scored.filter(each => {
+    not (tolerance > 0
+      and each.score < threshold
+      and plain.is_excusable(before, compared, each.window, tolerance))
+  })
+
+  if found.excused_count != scored.size - unexcused.size { return false }
+
+  expected = plain.regions(unexcused, threshold)
   if found.regions.map(region => region.box) != expected.map(region => region.box) { return false }
   for i, region in found.regions {
     if not is_close(region.lowest_score, expected[i].lowest_score) { return false }
