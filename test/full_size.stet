@@ -1,7 +1,8 @@
 // Compares the package with the plain version on images of a million pixels. vector_code.sh and
 // avx2_only.sh run it again on the real vector instructions.
 
-import chartdiff { Rect }
+import chartdiff { Image, Rect }
+import /bench/drawing { Plot }
 import /demo/charts { Chart }
 import /tests/agreement
 import /tests/plain
@@ -19,6 +20,16 @@ fn main() {
   bars[4] += 2
   edited = Chart { ..chart, bars, first_year: 2016, bar_level: 112 }
   check("an edited chart", agreement.holds(chart.render(), edited.render(), 0.98))
+
+  plot = drawing.made_up(:lines, 1250, 800, 1)
+  var labels = plot.labels
+  labels[9] = 2018
+  drawn = Image.new(1250, 800, plot.pixels())
+  moved = Image.new(1250, 800, Plot { ..plot, offset: 0.1, labels }.pixels())
+  stamp = Rect { left: 520, top: 5, width: 140, height: 25 }
+  found = chartdiff.compare(drawn, moved, ignored: [stamp], edge_tolerance: 50)
+  check("just the wrong digit in a chart that moved", found.regions.size == 1)
+  check("a chart that moved", agreement.holds(drawn, moved, 0.98, [stamp], 50))
 
   noise = samples.textured(1003, 997, :noise, 1)
   other_noise = samples.textured(1003, 997, :black_and_white, 2)

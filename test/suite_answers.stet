@@ -70,9 +70,25 @@ fn check_generated_images() {
   }
 }
 
+fn check_drifted_images() {
+  for seed in 0..100 {
+    var rng = random.new(seed)
+    texture = Texture.all[seed % Texture.all.size]
+    background = samples.textured(1 + rng.below(150), 1 + rng.below(150), texture, seed)
+    before = samples.with_rectangles(background, rng.below(12), seed + 1)
+    after = samples.speckled(samples.drifted(before, seed + 2), rng.below(10), seed + 3)
+    ignored = samples.areas(before, rng.below(3), seed + 4)
+    (threshold, tolerance) = (0.9 + 0.099 * rng.float(), 1 + rng.below(60))
+    if not agreement.holds(before, after, threshold, ignored, tolerance) {
+      panic("failed: drifted seed {seed}")
+    }
+  }
+}
+
 fn main() {
   check_suite()
   check_small_charts()
   check_generated_images()
+  check_drifted_images()
   Console.print("ok")
 }
