@@ -151,7 +151,10 @@ inline fn load(picture: Image, left: Size, y: Int) -> Loaded {
     source = line[left - 1..left - 1 + load_size]
     for i in 0..load_size { loaded[i] = source[i] }
   } else {
-    for i in 0..load_size { loaded[i] = line[(left - 1 + i).clamp(0, line.size - 1)] }
+    count = min(load_size - 1, line.size - left)
+    loaded = [line[line.size - 1]; load_size]
+    loaded[0] = line[max(left - 1, 0)]
+    loaded[1..1 + count].copy_from(line[left..left + count])
   }
 
   loaded
