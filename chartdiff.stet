@@ -125,10 +125,20 @@ pub fn compare(
   edge_tolerance: Int = 0,
 ) -> Comparison fails Problem {
   spec is_same_size = before.width == after.width and before.height == after.height
-  spec verdicts = Verdicts { pair: Pair { before, after }.ignoring(ignored), threshold }
+  spec verdicts = Verdicts {
+    pair: Pair { before, after }.ignoring(ignored),
+    threshold,
+    tolerance: edge_tolerance,
+  }
+
+  spec can_tolerate = edge_tolerance == 0 or (0 < edge_tolerance <= 60 and threshold < 1.0)
 
   claim terminates
-  claim succeeds == (is_same_size and 0.1 <= threshold <= 1.0 and model.can_ignore(before, ignored))
+  claim succeeds
+    == (is_same_size
+      and 0.1 <= threshold <= 1.0
+      and can_tolerate
+      and model.can_ignore(before, ignored))
 
   // Identical images get a perfect score and no regions, and no others get that score.
   claim if succeeds { (result.score == 1.0) == (before.pixels == after.pixels) }
@@ -136,6 +146,38 @@ pub fn compare(
 
   claim if succeeds {
     result.boxes_every_flag(verdicts) and result.has_tight_boxes(verdicts)
+  }
+
+  claim if succeeds and edge_tolerance == 0 { result.excused_count == 0 }
+
+  // What the after image shows in the ignored areas plays no part in the regions.
+  claim if succeeds {
+    identical(
+      result.regions,
+      compare_windows(before, verdicts.pair.after, threshold, edge_tolerance).regions,
+    )
+  }
+
+  // The boxes of a call with neither setting, spelled out so that proofs about one needn't change.
+  spec pair = Pair { before, after }
+  spec by_score = Verdicts { pair, threshold }
+
+  claim if succeeds and ignored.is_empty() and edge_tolerance == 0 {
+    every left in 0..before.width {
+      every top in 0..before.height {
+        if by_score.is_flagged(left, top) {
+          any region in result.regions { pair.is_in_box(left, top, region.box) }
+        }
+      }
+    }
+  }
+
+  claim if succeeds and ignored.is_empty() and edge_tolerance == 0 {
+    every region in result.regions {
+      by_score.fill(region.box)
+        and region.box.left + region.box.width <= before.width
+        and region.box.top + region.box.height <= before.height
+    }
   }
 
   // This refuses NaN too, which no score is below, so that every test would pass.
@@ -200,14 +242,16 @@ fn compare_windows(
   threshold: F64,
   tolerance: Tolerance,
 ) -> Comparison {
-  spec verdicts = Verdicts { pair: Pair { before, after }, threshold }
+  spec verdicts = Verdicts { pair: Pair { before, after }, threshold, tolerance }
 
   require before.width == after.width, before.height == after.height
   require min_threshold <= threshold <= 1.0
 
+  claim terminates
   claim (result.score == 1.0) == (before.pixels == after.pixels)
   claim if before.pixels == after.pixels { result.regions.is_empty() }
   claim result.boxes_every_flag(verdicts) and result.has_tight_boxes(verdicts)
+  claim if tolerance == 0 { result.excused_count == 0 }
 
   // An empty image has no windows.
   if before.pixels.is_empty() { return Comparison { score: 1.0, regions: [] } }
@@ -230,10 +274,12 @@ fn compare_windows(
   for number, band in take scored_bands {
     invariant found.groups.are_tight(verdicts)
     invariant bands.covers_rows(found.groups, verdicts, number * image.max_band_rows)
+    invariant 0 <= excused_count <= if tolerance == 0 { 0 } else { 1024 * (number * before.width) }
 
     spec earlier = found.groups
     if take band is some(scored) {
       shortfall += scored.shortfall
+      proof mul_monotonic(number + 1, before.height, before.width)
       excused_count += scored.excused_count
       found.add_band(take scored.flagged)
     }

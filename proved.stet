@@ -1,7 +1,7 @@
 // What `compare` is proved to do about changed pixels. These follow from its claims about windows,
 // but don't mention the formula, so they'd catch a mistake that the code and the model both had.
 
-import ./chartdiff { Comparison, Image, compare }
+import ./chartdiff { Comparison, Image, Rect, compare }
 import ./core/model { Pair, Verdicts }
 
 spec fn pixel(picture: Image, x: Int, y: Int) -> Int {
@@ -164,20 +164,24 @@ pub proof fn negatives_are_judged_alike(light: Pair, dark: Pair, threshold: F64)
     if light.has_window(left, top) { model.negative_window_scores_alike(light, dark, left, top) }
   }
 
-  changed_means_flagged(in_light)
-  changed_means_flagged(in_dark)
+  changed_means_flagged(light, threshold, [], 0)
+  changed_means_flagged(dark, threshold, [], 0)
 }
 
-proof fn changed_means_flagged(verdicts: Verdicts) {
-  spec (before, after) = (verdicts.pair.before, verdicts.pair.after)
+proof fn changed_means_flagged(pair: Pair, threshold: F64, ignored: [Rect], tolerance: Int) {
+  spec (before, after) = (pair.before, pair.after)
+  spec verdicts = Verdicts { pair: pair.ignoring(ignored), threshold, tolerance }
 
-  claim if compare(before, after, verdicts.threshold) returns comparison {
+  require 0 <= tolerance <= 60, ignored.size <= 1 << 48
+
+  claim if compare(before, after, threshold, ignored, tolerance) returns comparison {
     comparison.has_changed() == any left in 0..before.width {
       any top in 0..before.height { verdicts.is_flagged(left, top) }
     }
   }
 
-  if compare(before, after, verdicts.threshold) returns comparison and comparison.has_changed() {
+  if compare(before, after, threshold, ignored, tolerance) returns comparison
+      and comparison.has_changed() {
     box = comparison.regions[0].box
     prove verdicts.fill(box)
   }

@@ -1,17 +1,49 @@
 // Takes the changes in a test's ignored areas out of the after image.
 
 import ./image { Image, Rect }
+import ./model { Pair }
+
+part proofs/areas
 
 // Says of each of an image's pixels whether it's in an ignored area.
 pub type Mask { is_ignored: List<Bool> }
 
+pub spec fn Mask.is_of(self, picture: Image, ignored: [Rect]) -> Bool {
+  @is_ignored.size == picture.pixels.size and every i in 0..picture.pixels.size {
+    @is_ignored[i] == model.is_ignored(ignored, i % picture.width, i / picture.width)
+  }
+}
+
 pub fn Mask.new(picture: Image, ignored: [Rect]) -> Mask {
   require ignored.all(area => picture.contains(area))
 
+  claim result.is_of(picture, ignored)
+  claim result.is_full() == model.is_all_ignored(picture, ignored) by {
+    full_mask_ignores_all(result, picture, ignored)
+  }
+
   var is_ignored = List.filled(picture.pixels.size, false)
-  for area in ignored {
+  for done, area in ignored {
+    invariant every i in 0..picture.pixels.size {
+      is_ignored[i] == any earlier in 0..done { has_pixel(ignored[earlier], picture.width, i) }
+    }
+
+    spec marked = is_ignored
     for y in area.top..area.bottom() {
+      invariant every i in 0..picture.pixels.size {
+        is_ignored[i]
+          == (marked[i] or (has_pixel(area, picture.width, i) and i / picture.width < y))
+      }
+
       start = y * picture.width + area.left
+      proof mul_monotonic(y + 1, picture.height, picture.width)
+      prove every i in 0..picture.pixels.size {
+        (start <= i < start + area.width)
+          == (has_pixel(area, picture.width, i) and i / picture.width == y)
+      } by {
+        model.row_of_index(i, picture.width, y)
+      }
+
       is_ignored[start..start + area.width].fill(true)
     }
   }
@@ -23,7 +55,15 @@ pub fn Mask.is_full(self) -> Bool { not @is_ignored.has(false) }
 
 // Returns the after image, with each ignored pixel put back to its before level.
 pub simd fn Mask.restore(self, before: Image, after: Image) -> Image {
-  require before.pixels.size == after.pixels.size == @is_ignored.size
+  require before.width == after.width, before.height == after.height
+  require before.pixels.size == @is_ignored.size
+
+  claim result.width == after.width and result.height == after.height
+  claim every ignored: [Rect] {
+    if @is_of(before, ignored) {
+      identical(result, Pair { before, after }.ignoring(ignored).after)
+    }
+  }
 
   after.with_pixels(List.filled_by(@is_ignored.size, i => {
     (was, now) = (before.pixels[i], after.pixels[i])

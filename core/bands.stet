@@ -24,6 +24,9 @@ pub data Scored {
 pub spec fn Scored.is_right(self, verdicts: Verdicts, band: Band) -> Bool {
   @flagged.groups.are_tight(verdicts)
     and covers_columns(@flagged.groups, verdicts, band, 0, verdicts.pair.before.width)
+    // This loose limit only shows that the bands' counts can be added up.
+    and @excused_count
+      <= if verdicts.tolerance == 0 { 0 } else { 64 * lanes * verdicts.pair.before.width }
 }
 
 // Returns none if none of the band's pixels has changed, which is the commonest case.
@@ -40,7 +43,7 @@ pub fn score(
   proved require pair.place(band, 0).is_valid()
 
   claim (result is none) == is_unchanged(before, after, band)
-  claim if result is some(scored) { scored.is_right(cutoff.verdicts(pair), band) }
+  claim if result is some(scored) { scored.is_right(cutoff.verdicts(pair, tolerance), band) }
 
   start = band.top * before.width
   end = start + Grid.new(before.width, before.height).pixel_rows(band) * before.width
@@ -64,7 +67,7 @@ simd fn score_strips(
   tolerance: Tolerance,
 ) -> Scored {
   spec pair = Pair { before, after }
-  spec verdicts = cutoff.verdicts(pair)
+  spec verdicts = cutoff.verdicts(pair, tolerance)
 
   require before.width == after.width, before.height == after.height
   proved require pair.place(band, 0).is_valid()
@@ -80,13 +83,15 @@ simd fn score_strips(
     decreases grid.strip_count() - number
     invariant flagged.groups.are_tight(verdicts)
     invariant covers_columns(flagged.groups, verdicts, band, 0, number * lanes)
+    invariant number <= grid.strip_count()
+      and 0 <= excused_count <= if tolerance == 0 { 0 } else { 64 * lanes * number }
 
     left = number * lanes
     spec place = pair.place(band, left)
     spec earlier = flagged.groups
     plan = changed.plan(number) else {
       proof unchanged_rows_are_not_low(place, cutoff)
-      proof nothing_to_cover(earlier, pair, band, left, cutoff, 1)
+      proof nothing_to_cover(earlier, pair, band, left, cutoff, tolerance, 1)
       number += 1
       continue
     }
@@ -107,7 +112,7 @@ simd fn score_strips(
     } else if plan.fresh == plan.span and scorer.is_faint(cutoff.score) {
       for k in 0..lanes { shortfalls[k] += F64(scorer.shortfalls[k]) * F64(copies) }
       proof faint_strip_is_not_low(scorer, plan, place, cutoff)
-      proof nothing_to_cover(earlier, pair, band, left, cutoff, copies)
+      proof nothing_to_cover(earlier, pair, band, left, cutoff, tolerance, copies)
       proof more_columns(earlier, earlier, verdicts, band, 0, left, number * lanes)
       continue
     }
@@ -125,7 +130,10 @@ simd fn score_strips(
         before,
         after,
         tolerance,
+        proof_only(cutoff),
       )
+
+      proof more_columns(flagged.groups, earlier, verdicts, band, 0, left, number * lanes)
       continue
     }
 
@@ -443,7 +451,7 @@ inline fn Scorer.flag(
 ) {
   spec band = old flagged.band
   spec place = pair.place(band, left)
-  spec verdicts = cutoff.verdicts(pair)
+  spec verdicts = cutoff.verdicts(pair, 0)
 
   proved require copies >= 1, left + copies * lanes <= 1 << 49, band.top <= 1 << 49
   proved require tally.is_right(place, cutoff), are_copies(place, cutoff, copies)

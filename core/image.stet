@@ -48,6 +48,8 @@ pub fn Image.new(width: Size, height: Size, take pixels: List<u8>) -> Image fail
 internal fn Image.with_pixels(self, take pixels: List<u8>) -> Image {
   require pixels.size == @pixels.size
 
+  claim result.width == @width and result.height == @height and result.pixels == old pixels
+
   Image { width: @width, height: @height, pixels }
 }
 

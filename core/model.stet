@@ -65,6 +65,10 @@ pub spec fn is_all_ignored(picture: Image, ignored: [Rect]) -> Bool {
 pub spec fn Pair.ignoring(self, ignored: [Rect]) -> Pair {
   opaque
 
+  claim identical(result.before, @before)
+  claim result.after.width == @after.width and result.after.height == @after.height
+  claim if ignored.is_empty() or @before.pixels == @after.pixels { identical(result, self) }
+
   if not @is_same_size() { return self }
   pixels = List.filled_by(@after.pixels.size, i => {
     is_kept = is_ignored(ignored, i % @before.width, i / @before.width)
@@ -197,15 +201,79 @@ pub spec fn Pair.is_in_box(self, left: Int, top: Int, box: Rect) -> Bool {
     and top + @window_height() <= box.top + box.height
 }
 
+// The lowest and the highest of some levels.
+pub spec data Extremes { low: Int, high: Int }
+
+spec fn Extremes.including(self, other: Extremes) -> Extremes {
+  Extremes { low: min(@low, other.low), high: max(@high, other.high) }
+}
+
+spec fn pixel_extremes(picture: Image, x: Int, y: Int) -> Extremes {
+  Extremes { low: level(picture, x, y), high: level(picture, x, y) }
+}
+
+// Those of a pixel and of any above and below it.
+pub spec fn column_extremes(picture: Image, x: Int, y: Int) -> Extremes {
+  opaque
+
+  var found = pixel_extremes(picture, x, y)
+  if y > 0 { found = found.including(pixel_extremes(picture, x, y - 1)) }
+  if y + 1 < picture.height { found = found.including(pixel_extremes(picture, x, y + 1)) }
+  found
+}
+
+// The highest level minus the lowest, among a pixel and its neighbors inside the image.
+pub spec fn contrast(picture: Image, x: Int, y: Int) -> Int {
+  opaque
+
+  claim 0 <= result <= 255
+
+  var found = column_extremes(picture, x, y)
+  if x > 0 { found = found.including(column_extremes(picture, x - 1, y)) }
+  if x + 1 < picture.width { found = found.including(column_extremes(picture, x + 1, y)) }
+  found.high - found.low
+}
+
+// Whether the pixel moved by at most 2 levels plus this percentage of its contrast.
+pub spec fn Pair.is_within_tolerance(self, x: Int, y: Int, tolerance: Int) -> Bool {
+  opaque
+
+  moved = (level(@before, x, y) - level(@after, x, y)).abs()
+  100 * (moved - 2) <= tolerance * min(contrast(@before, x, y), contrast(@after, x, y))
+}
+
+// Whether all the window's pixels are within tolerance.
+pub spec fn Pair.has_no_strays(self, left: Int, top: Int, tolerance: Int) -> Bool {
+  opaque
+
+  every y in top..top + @window_height() {
+    every x in left..left + @window_width() { @is_within_tolerance(x, y, tolerance) }
+  }
+}
+
+// Whether the window's mean moved by 9 levels or more.
+pub spec fn Pair.has_new_shade(self, left: Int, top: Int) -> Bool {
+  opaque
+
+  totals = @window_totals(left, top)
+  (totals.before - totals.after).abs() >= 9 * @window_area()
+}
+
+pub spec fn Pair.is_excusable(self, left: Int, top: Int, tolerance: Int) -> Bool {
+  @has_no_strays(left, top, tolerance) and not @has_new_shade(left, top)
+}
+
 // Says which windows of a pair are flagged.
-pub spec data Verdicts { pair: Pair, threshold: F64 }
+pub spec data Verdicts { pair: Pair, threshold: F64, tolerance: Int = 0 }
 
 pub spec fn Verdicts.is_flagged(self, left: Int, top: Int) -> Bool {
   opaque
 
   claim if result { @pair.has_window(left, top) }
 
-  @pair.has_window(left, top) and F64(@pair.window_score(left, top)) < @threshold
+  @pair.has_window(left, top)
+    and F64(@pair.window_score(left, top)) < @threshold
+    and not (@tolerance > 0 and @pair.is_excusable(left, top, @tolerance))
 }
 
 // Whether each side of this rectangle of windows has one that's flagged. The bounds are inclusive.

@@ -72,3 +72,7 @@ pub spec fn Place.window_score(self, k: Int, y: Int) -> F32 {
 pub spec fn Place.window_totals(self, k: Int, y: Int) -> Totals {
   @pair.window_totals(@left + k, @top + y)
 }
+
+pub spec fn Place.has_new_shade(self, k: Int, y: Int) -> Bool {
+  @pair.has_new_shade(@left + k, @top + y)
+}

@@ -131,8 +131,8 @@ pub fn Cutoff.new(threshold: F64) -> Cutoff {
   Cutoff { score, threshold: proof_only(threshold) }
 }
 
-pub spec fn Cutoff.verdicts(self, pair: Pair) -> Verdicts {
-  Verdicts { pair, threshold: @threshold }
+pub spec fn Cutoff.verdicts(self, pair: Pair, tolerance: Int) -> Verdicts {
+  Verdicts { pair, threshold: @threshold, tolerance }
 }
 
 // This is `nextafter`, which a proof can't follow. Adding 0 turns -0 into 0.

@@ -2,9 +2,10 @@
 
 part of bands
 
-// Whether lane k's window in row y of a strip is flagged.
+// Whether lane k's window in row y of a strip scores too low, so that it's flagged unless it's
+// excused.
 spec fn is_low(place: Place, cutoff: Cutoff, k: Int, y: Int) -> Bool {
-  0 <= y < place.rows and cutoff.verdicts(place.pair).is_flagged(place.left + k, place.top + y)
+  0 <= y < place.rows and cutoff.verdicts(place.pair, 0).is_flagged(place.left + k, place.top + y)
 }
 
 proof fn same_pixels_same_verdict(
@@ -16,6 +17,7 @@ proof fn same_pixels_same_verdict(
 ) {
   spec pair = verdicts.pair
 
+  require verdicts.tolerance == 0
   require pair.has_window(left, top), pair.has_window(other_left, other_top)
   require every j in 0..pair.window_height() {
     every i in 0..pair.window_width() {
@@ -50,7 +52,7 @@ proof fn unchanged_row_is_not_low(place: Place, cutoff: Cutoff, k: Int, y: Int) 
     }
 
     model.unchanged_window_scores_1(pair, left, top)
-    unfold cutoff.verdicts(pair).is_flagged(left, top)
+    unfold cutoff.verdicts(pair, 0).is_flagged(left, top)
   }
 }
 
@@ -75,7 +77,7 @@ proof fn repeated_row_is_as_low(place: Place, cutoff: Cutoff, k: Int, y: Int) {
       every i in 0..8 { place.pair.is_like(left + i, top - 1 + j, left + i, top + j) }
     }
 
-    same_pixels_same_verdict(cutoff.verdicts(place.pair), left, top - 1, left, top)
+    same_pixels_same_verdict(cutoff.verdicts(place.pair, 0), left, top - 1, left, top)
   }
 }
 
@@ -149,7 +151,7 @@ proof fn twins_are_as_low(plan: Plan, place: Place, other: Place, cutoff: Cutoff
       alike_strips_have_alike_rows(plan, place, other, y + j)
     }
 
-    same_pixels_same_verdict(cutoff.verdicts(place.pair), left, top, other_left, top)
+    same_pixels_same_verdict(cutoff.verdicts(place.pair, 0), left, top, other_left, top)
   } else {
     unchanged_row_is_not_low(place, cutoff, k, y)
     unchanged_row_is_not_low(other, cutoff, k, y)
@@ -230,6 +232,7 @@ proof fn nothing_to_cover(
   band: Band,
   left: Int,
   cutoff: Cutoff,
+  tolerance: Int,
   copies: Int,
 ) {
   spec place = pair.place(band, left)
@@ -239,9 +242,24 @@ proof fn nothing_to_cover(
     every y in 0..band.rows { not is_low(place, cutoff, k, y) }
   }
 
-  claim covers_columns(forest, cutoff.verdicts(pair), band, left, left + copies * lanes)
+  claim covers_columns(forest, cutoff.verdicts(pair, tolerance), band, left, left + copies * lanes)
 
   unfold are_copies(place, cutoff, copies)
+  prove every x in left..left + copies * lanes {
+    every y in band.top..band.top + band.rows {
+      not cutoff.verdicts(pair, tolerance).is_flagged(x, y)
+    }
+  } by {
+    prove not is_low(place, cutoff, x - left, y - band.top)
+    flagged_unless_excusable(pair, cutoff, tolerance, x, y)
+  }
+}
+
+proof fn flagged_unless_excusable(pair: Pair, cutoff: Cutoff, tolerance: Int, left: Int, top: Int) {
+  spec is_excusable = tolerance > 0 and pair.is_excusable(left, top, tolerance)
+
+  claim cutoff.verdicts(pair, tolerance).is_flagged(left, top)
+    == (cutoff.verdicts(pair, 0).is_flagged(left, top) and not is_excusable)
 }
 
 proof fn sides_fit(picture: Image) {

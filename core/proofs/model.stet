@@ -85,3 +85,14 @@ pub proof fn padding_adds_nothing(pair: Pair, left: Int, top: Int) {
 
   totals_end_at_the_edges(pair, left, top, 8, 8)
 }
+
+// Says which of an image's bytes are in row y.
+pub proof fn row_of_index(i: Int, width: Int, y: Int) {
+  require i >= 0, width > 0
+
+  claim (i / width == y) == (y * width <= i < y * width + width)
+  claim if i / width == y { i % width == i - y * width }
+
+  if i / width < y { mul_monotonic(i / width + 1, y, width) }
+  if i / width > y { mul_monotonic(y + 1, i / width, width) }
+}
