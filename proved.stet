@@ -187,6 +187,144 @@ proof fn changed_means_flagged(pair: Pair, threshold: F64, ignored: [Rect], tole
   }
 }
 
+pub proof fn ignored_pixels_play_no_part(
+  before: Image,
+  after: Image,
+  other: Image,
+  threshold: F64,
+  ignored: [Rect],
+  tolerance: Int,
+) {
+  require other.width == after.width, other.height == after.height
+  require every y in 0..after.height {
+    every x in 0..after.width {
+      model.is_ignored(ignored, x, y) or change(after, other, x, y) == 0
+    }
+  }
+
+  claim if compare(before, after, threshold, ignored, tolerance) returns comparison {
+    identical(compare(before, other, threshold, ignored, tolerance).regions, comparison.regions)
+  }
+
+  pair = Pair { before, after }
+  if pair.is_same_size() { model.alike_outside_areas(pair, other, ignored) }
+}
+
+// So a test that passes goes on passing.
+pub proof fn more_tolerance_flags_nothing_new(
+  pair: Pair,
+  threshold: F64,
+  ignored: [Rect],
+  lower: Int,
+  higher: Int,
+) {
+  require 0 <= lower <= higher <= 60
+
+  spec strict = Verdicts { pair: pair.ignoring(ignored), threshold, tolerance: lower }
+  spec lenient = Verdicts { ..strict, tolerance: higher }
+
+  claim every left in 0..pair.before.width {
+    every top in 0..pair.before.height {
+      if lenient.is_flagged(left, top) { strict.is_flagged(left, top) }
+    }
+  }
+
+  claim if compare(pair.before, pair.after, threshold, ignored, lower) returns at_lower {
+    if compare(pair.before, pair.after, threshold, ignored, higher) returns at_higher {
+      if at_higher.has_changed() { at_lower.has_changed() }
+    }
+  }
+
+  prove every left in 0..pair.before.width {
+    every top in 0..pair.before.height {
+      if lenient.is_flagged(left, top) { strict.is_flagged(left, top) }
+    }
+  } by {
+    if strict.pair.is_excusable(left, top, lower) {
+      model.more_tolerance_excuses_more(strict.pair, left, top, lower, higher)
+    }
+  }
+
+  changed_means_flagged(pair, threshold, ignored, lower)
+  changed_means_flagged(pair, threshold, ignored, higher)
+}
+
+pub proof fn threshold_1_finds_every_change_outside_areas(
+  before: Image,
+  after: Image,
+  ignored: [Rect],
+  x: Size,
+  y: Size,
+) {
+  require x < before.width, y < before.height, change(before, after, x, y) > 0
+  require not model.is_ignored(ignored, x, y)
+
+  claim if compare(before, after, 1.0, ignored) returns comparison { reports(comparison, x, y) }
+
+  given = Pair { before, after }
+  if given.is_same_size() {
+    pair = given.ignoring(ignored)
+    (left, top) = window_over(pair, x, y)
+    model.level_when_ignoring(given, ignored, x, y)
+    model.changed_window_scores_below_1(pair, left, top, x, y)
+    prove Verdicts { pair, threshold: 1.0 }.is_flagged(left, top)
+  }
+}
+
+pub proof fn no_setting_hides_a_flipped_pixel(
+  before: Image,
+  after: Image,
+  ignored: [Rect],
+  tolerance: Int,
+  x: Size,
+  y: Size,
+) {
+  require before.width == after.width, before.height == after.height
+  require model.can_ignore(before, ignored), 0 <= tolerance <= 60
+  require x < before.width, y < before.height, change(before, after, x, y) == 255
+  require not model.is_ignored(ignored, x, y)
+
+  claim reports(compare(before, after, ignored: ignored, edge_tolerance: tolerance), x, y)
+
+  pair = Pair { before, after }.ignoring(ignored)
+  (left, top) = window_over(pair, x, y)
+  model.level_when_ignoring(Pair { before, after }, ignored, x, y)
+  model.flipped_pixel_is_noticed(pair, left, top, x, y)
+  model.flipped_pixel_is_not_excused(pair, left, top, x, y, tolerance)
+  prove Verdicts { pair, threshold: chartdiff.default_threshold, tolerance }.is_flagged(left, top)
+}
+
+// The window is clear of the ignored areas, and its mean has moved by 9 levels or more.
+pub proof fn no_setting_hides_a_new_shade(
+  before: Image,
+  after: Image,
+  ignored: [Rect],
+  tolerance: Int,
+  left: Size,
+  top: Size,
+) {
+  spec given = Pair { before, after }
+  spec totals = given.window_totals(left, top)
+
+  require given.is_same_size(), given.has_window(left, top)
+  require model.can_ignore(before, ignored), 0 <= tolerance <= 60
+  require (totals.before - totals.after).abs() >= 9 * given.window_area()
+  require every y in top..top + given.window_height() {
+    every x in left..left + given.window_width() { not model.is_ignored(ignored, x, y) }
+  }
+
+  spec comparison = compare(before, after, ignored: ignored, edge_tolerance: tolerance)
+
+  claim comparison.has_changed()
+  claim any region in comparison.regions { given.is_in_box(left, top, region.box) }
+
+  pair = given.ignoring(ignored)
+  model.clear_totals(given, ignored, left, top, given.window_width(), given.window_height())
+  model.shifted_window_is_noticed(pair, left, top)
+  prove pair.has_new_shade(left, top)
+  prove Verdicts { pair, threshold: chartdiff.default_threshold, tolerance }.is_flagged(left, top)
+}
+
 // Every pixel is in a window, and this is one of them.
 spec fn window_over(pair: Pair, x: Int, y: Int) -> (Int, Int) {
   require 0 <= x < pair.before.width, 0 <= y < pair.before.height

@@ -4,6 +4,7 @@
 import ./image { Band, Grid, Image, Rect }
 
 part places, proofs/model, proofs/scores, proofs/thresholds, proofs/rounding, proofs/shades
+part proofs/settings
 
 pub spec data Pair { before: Image, after: Image }
 

@@ -1,0 +1,109 @@
+// What ignoring an area does to each pixel, and what no edge tolerance can excuse.
+
+part of model
+
+pub proof fn level_when_ignoring(pair: Pair, ignored: [Rect], x: Int, y: Int) {
+  require pair.is_same_size(), 0 <= x < pair.before.width, 0 <= y < pair.before.height
+
+  claim level(pair.ignoring(ignored).after, x, y)
+    == if is_ignored(ignored, x, y) { level(pair.before, x, y) } else { level(pair.after, x, y) }
+
+  mul_monotonic(y + 1, pair.before.height, pair.before.width)
+  row_of_index(y * pair.before.width + x, pair.before.width, y)
+  unfold pair.ignoring(ignored)
+}
+
+pub proof fn alike_outside_areas(pair: Pair, other: Image, ignored: [Rect]) {
+  spec (width, height) = (pair.before.width, pair.before.height)
+
+  require pair.is_same_size(), other.width == width, other.height == height
+  require every y in 0..height {
+    every x in 0..width {
+      is_ignored(ignored, x, y) or level(other, x, y) == level(pair.after, x, y)
+    }
+  }
+
+  claim identical(
+    Pair { before: pair.before, after: other }.ignoring(ignored),
+    pair.ignoring(ignored),
+  )
+
+  prove every i in 0..other.pixels.size {
+    is_ignored(ignored, i % width, i / width) or other.pixels[i] == pair.after.pixels[i]
+  } by {
+    prove i / width < height
+    unfold level(other, i % width, i / width)
+    unfold level(pair.after, i % width, i / width)
+  }
+
+  unfold pair.ignoring(ignored)
+  unfold Pair { before: pair.before, after: other }.ignoring(ignored)
+}
+
+proof fn clear_row(pair: Pair, ignored: [Rect], left: Int, y: Int, width: Int) {
+  require pair.is_same_size(),
+    0 <= left,
+    left + width <= pair.before.width,
+    0 <= y < pair.before.height
+  require every x in left..left + width { not is_ignored(ignored, x, y) }
+
+  claim pair.ignoring(ignored).row_totals(left, y, width) == pair.row_totals(left, y, width)
+
+  if width > 0 {
+    clear_row(pair, ignored, left, y, width - 1)
+    level_when_ignoring(pair, ignored, left + width - 1, y)
+  }
+}
+
+// A rectangle that's clear of the ignored areas keeps its sums.
+pub proof fn clear_totals(
+  pair: Pair,
+  ignored: [Rect],
+  left: Int,
+  top: Int,
+  width: Int,
+  height: Int,
+) {
+  require pair.is_same_size(), 0 <= left, left + width <= pair.before.width
+  require 0 <= top, top + height <= pair.before.height
+  require every y in top..top + height {
+    every x in left..left + width { not is_ignored(ignored, x, y) }
+  }
+
+  claim pair.ignoring(ignored).totals(left, top, width, height)
+    == pair.totals(left, top, width, height)
+
+  if height > 0 {
+    clear_totals(pair, ignored, left, top, width, height - 1)
+    clear_row(pair, ignored, left, top + height - 1, width)
+  }
+}
+
+pub proof fn flipped_pixel_is_not_excused(
+  pair: Pair,
+  left: Int,
+  top: Int,
+  x: Int,
+  y: Int,
+  tolerance: Int,
+) {
+  require pair.window_has(left, top, x, y), 0 <= tolerance <= 60
+  require (level(pair.before, x, y) - level(pair.after, x, y)).abs() == 255
+
+  claim not pair.is_excusable(left, top, tolerance)
+
+  prove not pair.is_within_tolerance(x, y, tolerance)
+}
+
+pub proof fn more_tolerance_excuses_more(pair: Pair, left: Int, top: Int, lower: Int, higher: Int) {
+  require lower <= higher, pair.is_excusable(left, top, lower)
+
+  claim pair.is_excusable(left, top, higher)
+
+  prove every y in top..top + pair.window_height() {
+    every x in left..left + pair.window_width() { pair.is_within_tolerance(x, y, higher) }
+  } by {
+    prove pair.is_within_tolerance(x, y, lower)
+    mul_monotonic(lower, higher, min(contrast(pair.before, x, y), contrast(pair.after, x, y)))
+  }
+}
