@@ -30,14 +30,39 @@ test "a black dot is found" {
 }
 ```
 
+Two optional settings excuse harmless differences, alone or together. This test ignores a time stamp,
+and allows for antialiased edges that have moved a little:
+
+```stet
+import charts/chartdiff { Rect }
+
+test "the chart looks as it did" {
+  stamp = Rect { left: 150, top: 5, width: 40, height: 10 }
+  comparison = chartdiff.compare(render(255), render(250), ignored: [stamp], edge_tolerance: 50)
+  expect not comparison.has_changed()
+}
+```
+
+Use a tolerance of 50 for edges that move by up to about a quarter of a pixel. That can hide a period
+turning into a comma, or a thin line changing shade. A sharp edge that moves a whole pixel still fails.
+
 | Name | What it is |
 |-|-|
 | `Image.new(width, height, pixels)` | Makes an image. It fails unless there are `width * height` pixels. |
-| `compare(before, after, threshold = 0.98)` | Returns a `Comparison`. It fails if the sizes differ, or the threshold isn't from 0.1 to 1. |
+| `compare(before, after, threshold = 0.98, ignored = [], edge_tolerance = 0)` | Returns a `Comparison`, or fails with one of the refusals below. |
 | `comparison.has_changed()` | Whether there are any regions. Test this, since a small change hardly moves the score. |
 | `comparison.score` | The mean score of all the windows, from -1 to 1. Only identical images score 1. |
 | `comparison.regions` | Each has a `box` (`left`, `top`, `width`, `height`, in pixels) and its windows' `lowest_score`. |
+| `comparison.excused_count` | How many windows the edge tolerance excused. The report says so too, if there were any. |
 | `"{comparison}"` | A report. Its scores are rounded down, so only identical images show 1. |
+
+`compare` refuses these, in this order, even for identical images:
+1. A threshold that isn't from 0.1 to 1.
+2. Images of different sizes.
+3. A tolerance that isn't from 0 to 60.
+4. A tolerance above 0 with a threshold of 1, which promises to flag every difference.
+5. An ignored area that's empty, or isn't wholly inside the image.
+6. Ignored areas that together cover every pixel, since that test could never fail.
 
 demo/main.stet edits a made-up bar chart in a few ways, and prints the report on each:
 
@@ -54,10 +79,18 @@ demo/main.stet edits a made-up bar chart in a few ways, and prints the report on
       ------------  *  ------------------------------------------
       3600 + d * d     variance before + variance after + 58.5225
 
-- **A window is flagged** if its score is below the threshold. At the default of 0.98, a lone pixel in
-  a full-size window may move by 8 gray levels, and one that flips between black and white is always
-  flagged. A threshold of 1 flags every difference. Go lower to allow more. It isn't a tolerance, so
-  one below 0.1 is refused: 0 or 0.01 would make a test that can hardly fail.
+- **A window is flagged** if its score is below the threshold, and it isn't excused. At the default of
+  0.98, a lone pixel in a full-size window may move by 8 gray levels, and one that flips between black
+  and white is always flagged. A threshold of 1 flags every difference. Go lower to allow more. It
+  isn't a tolerance, so one below 0.1 is refused: 0 or 0.01 would make a test that can hardly fail.
+- **A pixel in an ignored area** is taken to have its before level in both images. Areas may overlap,
+  and a region's box can serve as one. A change just outside is still found, and its box may reach in.
+  Images that differ only in ignored areas score just below 1. If the background around an area
+  drifts, its border becomes a faint edge, which may be flagged.
+- **An edge tolerance above 0 excuses a window** if its mean moved by less than 9 levels, and each of
+  its pixels by at most 2 levels plus that percentage of its contrast. That's the highest level minus
+  the lowest among the pixel and its neighbors, before or after, whichever is less. An excused window
+  plays no part in any region, but counts in the overall score as ever.
 - **Flagged windows that overlap or touch,** even at a corner, make one region. Its box is the smallest
   around them, so it reaches up to 7 pixels past the change. Regions are listed from the top, and the
   boxes of two separate changes may overlap.
@@ -106,19 +139,23 @@ was quiet, they were up to 40% less.
 That program peaks at 200 MB, of which 195 MB is its images. bench/unusual.stet times heavier changes,
 and tiny and very thin images.
 
+bench/excusing.stet times a hundred pairs of a million pixels with both settings, when every edge has
+moved. On four cores, charts take 0.1 s in all, and images with an edge at every pixel 0.2 s, or 3 s
+if they're just one pixel wide or tall.
+
 ## What's proved, and what's tested
 
 ### Proved
 
 These hold for images of any size, with all the skipping and sharing that Speed describes.
 
-What becomes of a changed pixel, wherever it is (proved.stet):
+What becomes of a changed pixel, wherever it is, with neither setting (proved.stet):
 - With a threshold of 1, every changed pixel is in a box, and `has_changed()` is true.
 - By default, so is a pixel that flips between black and white, whatever else has changed.
 - By default, an image of at least 8x8 passes if just one pixel has moved, by up to 8 gray levels.
   So does a smaller image, up to the limit in the table under How it decides.
 
-What becomes of a changed shade (proved.stet):
+What becomes of a changed shade, with neither setting (proved.stet):
 - By default, a window whose mean moves by 9 gray levels or more is inside a box, whatever else has
   changed.
 - By default, an image passes if every pixel moves up by the same amount, or every pixel down, and
@@ -126,12 +163,19 @@ What becomes of a changed shade (proved.stet):
 - Turning both images into their negatives changes no window's score, and at any threshold
   `has_changed()` stays the same. That the boxes and the overall score do too is only tested.
 
-What `compare` returns (chartdiff.stet):
-- Every window that scores below the threshold is inside a box.
+What the settings can't do (proved.stet):
+- Whatever the after image shows inside the ignored areas, the regions are the same.
+- Raising the tolerance never flags another window, and never fails a test that passed.
+- At the default threshold and any tolerance, a pixel outside the ignored areas that flips between
+  black and white is in a box. So is a window clear of them whose mean moves by 9 levels or more.
+- With a threshold of 1, every changed pixel outside the ignored areas is in a box.
+
+What `compare` returns, with any settings (chartdiff.stet):
+- Every window that scores below the threshold and isn't excused is inside a box.
 - Each box has a flagged window against each of its four sides, and lies inside the image.
 - Identical images get a score of exactly 1 and no regions. No others get 1: a mean that would round
   up to it is held just below.
-- It fails exactly when the sizes differ or the threshold isn't from 0.1 to 1. `Image.new` fails
+- It fails exactly when one of the refusals above applies. `Image.new` fails
   exactly when the pixel count is wrong.
 - It always ends, and never panics unless memory runs out.
 
@@ -143,13 +187,14 @@ The arithmetic (core/):
 
 ### Where the proofs stop
 
-- A window, its sums and its score mean what core/model.stet says. That its formula is the one above
-  is only tested. The rules about a changed pixel or shade don't rely on that.
+- A window, its sums, its score and its being excused mean what core/model.stet says. That its formulas
+  are those above is only tested. The rules about a changed pixel or shade don't rely on that.
 - The proofs are about the source. They trust Stet's compiler, which picks the vector instructions,
   and its standard library, which shares the bands among the cores.
 - The proofs don't say how windows are grouped. One box around two separate changes would meet them,
   and so would the same box listed twice.
 - Of two images that differ, they only say that the score isn't 1. They say nothing of `lowest_score`.
+- Of `excused_count`, they only say that it's 0 at a tolerance of 0.
 
 ### Only tested
 
@@ -157,8 +202,10 @@ Against the plain version, on generated images and on the built code at a millio
 - The overall score, and each region's `lowest_score`, are within 0.000001 of the formula's.
 - The boxes are exactly the same, and in the same order, unless a window's score is within that much
   of the threshold. So windows share a region just when they touch.
+- `excused_count` is exactly the same, with the same exception.
 
-Also tested are the text of a report and of a refusal, that a report's scores are rounded down, the
+Also tested are the text of a report and of a refusal, the order of the refusals, that a report's
+scores are rounded down, that negatives get the same answers with either setting, the
 examples under How it decides, and that comparisons which run at once get the same answers.
 
 `stet test --scripts` runs the comparisons with the plain version on these versions of the code:

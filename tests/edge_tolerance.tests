@@ -95,6 +95,11 @@ test "a tolerance of 0 doesn't even allow the 2 levels that any other does" {
     == "score 0.998890, 0 regions, 17,949 windows excused"
 }
 
+test "a tolerance of 50 can hide a thin line's new shade, as the README says" {
+  expect compare(line([0]), line([64])).has_changed()
+  expect not compare(line([0]), line([64]), edge_tolerance: 50).has_changed()
+}
+
 // The report on two identical images, or the text of the refusal.
 fn outcome(threshold: F64, tolerance: Int) -> Text {
   "{compare(white(), white(), threshold, edge_tolerance: tolerance)}" catch e { "{e}" }
