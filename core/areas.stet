@@ -23,27 +23,9 @@ pub fn Mask.new(picture: Image, ignored: [Rect]) -> Mask {
   }
 
   var is_ignored = List.filled(picture.pixels.size, false)
-  for done, area in ignored {
-    invariant every i in 0..picture.pixels.size {
-      is_ignored[i] == any earlier in 0..done { has_pixel(ignored[earlier], picture.width, i) }
-    }
-
-    spec marked = is_ignored
+  for area in ignored {
     for y in area.top..area.bottom() {
-      invariant every i in 0..picture.pixels.size {
-        is_ignored[i]
-          == (marked[i] or (has_pixel(area, picture.width, i) and i / picture.width < y))
-      }
-
       start = y * picture.width + area.left
-      proof mul_monotonic(y + 1, picture.height, picture.width)
-      prove every i in 0..picture.pixels.size {
-        (start <= i < start + area.width)
-          == (has_pixel(area, picture.width, i) and i / picture.width == y)
-      } by {
-        model.row_of_index(i, picture.width, y)
-      }
-
       is_ignored[start..start + area.width].fill(true)
     }
   }

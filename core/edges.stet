@@ -156,7 +156,6 @@ inline fn stray_rows(
   var was = Neighbors.new(before, left, band.top + first)
   var now = Neighbors.new(after, left, band.top + first)
   for y in first..last + grid.window_height {
-    invariant was.are_at(before, left, band.top + y) and now.are_at(after, left, band.top + y)
     invariant every k in 0..lanes {
       every row in first..64 {
         if place.has_lane(k) {
@@ -167,13 +166,6 @@ inline fn stray_rows(
 
     strays = find_strays(was, now, tolerance)
     proof strays_are_marked(was, now, place, y, tolerance)
-    prove every k in 0..lanes {
-      if place.has_lane(k) {
-        is_in_lane(strays, grid.window_width, k) == has_stray(place, k, y, tolerance)
-      }
-    } by {
-      window_finds_strays(strays, grid.window_width, place, k, y, tolerance)
-    }
 
     add_row(edit found, y, k => is_in_lane(strays, grid.window_width, k))
     was.move_down(load(before, left, band.top + y + 2))

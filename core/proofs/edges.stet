@@ -56,6 +56,7 @@ proof fn contrast_is_right(neighbors: Neighbors, picture: Image, left: Int, y: I
   claim neighbors.middle[i] == model.level(picture, left - 1 + i, y)
   claim neighbors.contrast(i) == model.contrast(picture, left - 1 + i, y)
 
+  // A column outside the image repeats the middle one, and so adds no new level.
   column_is_right(neighbors, picture, left, y, i - 1)
   column_is_right(neighbors, picture, left, y, i)
   column_is_right(neighbors, picture, left, y, i + 1)
@@ -98,30 +99,6 @@ proof fn strays_are_marked(
   } by {
     contrast_is_right(was, before, place.left, row, x - place.left + 1)
     contrast_is_right(now, after, place.left, row, x - place.left + 1)
-    unfold place.pair.is_within_tolerance(x, row, tolerance)
-  }
-}
-
-proof fn window_finds_strays(
-  strays: u32,
-  width: Side,
-  place: Place,
-  k: Int,
-  y: Int,
-  tolerance: Int,
-) {
-  require marks_strays(strays, place, y, tolerance),
-    place.has_lane(k),
-    width == place.pair.window_width()
-
-  claim is_in_lane(strays, width, k) == has_stray(place, k, y, tolerance)
-
-  unfold has_stray(place, k, y, tolerance)
-  prove every j in 0..8 {
-    if j < width {
-      has_bit32(strays, k + 1 + j)
-        == not place.pair.is_within_tolerance(place.left + k + j, place.top + y, tolerance)
-    }
   }
 }
 

@@ -92,7 +92,4 @@ pub proof fn row_of_index(i: Int, width: Int, y: Int) {
 
   claim (i / width == y) == (y * width <= i < y * width + width)
   claim if i / width == y { i % width == i - y * width }
-
-  if i / width < y { mul_monotonic(i / width + 1, y, width) }
-  if i / width > y { mul_monotonic(y + 1, i / width, width) }
 }

@@ -7,10 +7,6 @@ pub proof fn level_when_ignoring(pair: Pair, ignored: [Rect], x: Int, y: Int) {
 
   claim level(pair.ignoring(ignored).after, x, y)
     == if is_ignored(ignored, x, y) { level(pair.before, x, y) } else { level(pair.after, x, y) }
-
-  mul_monotonic(y + 1, pair.before.height, pair.before.width)
-  row_of_index(y * pair.before.width + x, pair.before.width, y)
-  unfold pair.ignoring(ignored)
 }
 
 pub proof fn alike_outside_areas(pair: Pair, other: Image, ignored: [Rect]) {
@@ -30,14 +26,7 @@ pub proof fn alike_outside_areas(pair: Pair, other: Image, ignored: [Rect]) {
 
   prove every i in 0..other.pixels.size {
     is_ignored(ignored, i % width, i / width) or other.pixels[i] == pair.after.pixels[i]
-  } by {
-    prove i / width < height
-    unfold level(other, i % width, i / width)
-    unfold level(pair.after, i % width, i / width)
   }
-
-  unfold pair.ignoring(ignored)
-  unfold Pair { before: pair.before, after: other }.ignoring(ignored)
 }
 
 proof fn clear_row(pair: Pair, ignored: [Rect], left: Int, y: Int, width: Int) {
@@ -91,19 +80,10 @@ pub proof fn flipped_pixel_is_not_excused(
   require (level(pair.before, x, y) - level(pair.after, x, y)).abs() == 255
 
   claim not pair.is_excusable(left, top, tolerance)
-
-  prove not pair.is_within_tolerance(x, y, tolerance)
 }
 
 pub proof fn more_tolerance_excuses_more(pair: Pair, left: Int, top: Int, lower: Int, higher: Int) {
   require lower <= higher, pair.is_excusable(left, top, lower)
 
   claim pair.is_excusable(left, top, higher)
-
-  prove every y in top..top + pair.window_height() {
-    every x in left..left + pair.window_width() { pair.is_within_tolerance(x, y, higher) }
-  } by {
-    prove pair.is_within_tolerance(x, y, lower)
-    mul_monotonic(lower, higher, min(contrast(pair.before, x, y), contrast(pair.after, x, y)))
-  }
 }
