@@ -1,13 +1,16 @@
 # Notes
 
 ## Open questions
-- Should an ignored area be able to fail a test that passes without it? Its pixels keep their before
-  levels, as the ticket says, so if the background around it drifts, its border becomes a faint edge.
-  White that goes to 252 everywhere passes by default (rule 8), but is boxed around an ignored area,
-  at any tolerance. I followed the ticket, and read "by default" as with no ignored areas.
+- Should an unchanged panel score exactly 1 when the images differ outside it? Cut out, it would, but
+  rule 1 keeps that score for identical images. I kept the rule, so it passes with a score just below
+  1, as when images differ only in ignored areas.
+- Should a panel that's wholly covered by ignored areas be refused? The ticket lists no such refusal,
+  but that test could never fail, and would be refused if the panel were cut out. I refuse it, by
+  rule 6, after all the other refusals.
 
 ## Rules that must always hold
-"By default" means at the default threshold, with no ignored areas and no edge tolerance.
+"By default" means at the default threshold, with no ignored areas, edge tolerance or panel. With a
+panel, rules 2, 4 and 12 are about the pixels and windows inside it. Rule 1 is about the whole images.
 
 1. Identical images get a perfect score and no regions, and no others get that score.
 2. Every pixel belongs to some window, even at an edge or in an image that is smaller than a window.
@@ -29,14 +32,16 @@
 11. Raising the edge tolerance never flags a window that wasn't flagged before.
 12. At the default threshold and any tolerance, a pixel outside my ignored areas that flips between
     black and white is always boxed. So is a window clear of them whose mean moves by 9 levels or more.
+13. Whatever either image shows outside my panel, I get the same regions, and no box reaches outside it.
+14. A panel that's the whole of a nonempty image gives the same answer as no panel.
 
 ## Other rules
 - A window's brightness factor is 3600 / (3600 + d * d), where d is how far its mean moved, unrounded.
 - A threshold that isn't from 0.1 to 1 is refused, even for identical or empty images.
 - Two empty images of the same width and height are identical. A 0x2 and a 0x3 differ in size.
-- An image narrower or shorter than 8 pixels isn't padded, so one faint pixel weighs more, and may be
-  flagged by default. In a 100x1 image, one that moves by 4 levels is.
+- An image or a panel narrower or shorter than 8 pixels isn't padded, so one faint pixel weighs more,
+  and may be flagged at the default threshold. In a 100x1 image, one that moves by 4 levels is.
 - Regions whose boxes have the same top are listed by their leftmost window on that row.
 - A bad threshold is refused before different sizes are.
-- An ignored area that's both empty and outside the image is refused as empty.
+- An ignored area or a panel that's both empty and outside the image is refused as empty.
 - A report writes its count of excused windows with commas, like its count of regions: "17,949".
