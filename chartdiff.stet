@@ -75,10 +75,14 @@ pub type Problem =
   | empty_area(Rect)
   | area_outside(AreaOutside)
   | all_ignored
+  | empty_panel(Rect)
+  | panel_outside(PanelOutside)
 
 pub data Sizes { before_width: Size, before_height: Size, after_width: Size, after_height: Size }
 
 pub data AreaOutside { area: Rect, image_width: Size, image_height: Size }
+
+pub data PanelOutside { panel: Rect, image_width: Size, image_height: Size }
 
 Problem is Shown {
   fn text(self) -> Text {
@@ -104,6 +108,11 @@ Problem is Shown {
         "the ignored area {describe(outside.area)} isn't wholly inside the {size} image"
       }
       :all_ignored => "the ignored areas cover every pixel, so the test could never fail"
+      :empty_panel(panel) => "the panel {describe(panel)} is empty"
+      :panel_outside(outside) => {
+        size = "{outside.image_width}x{outside.image_height}"
+        "the panel {describe(outside.panel)} isn't wholly inside the {size} image"
+      }
     }
   }
 }
@@ -117,12 +126,16 @@ Problem is Shown {
 // An `edge_tolerance` from 1 to 60 excuses a window if its mean moved by less than 9 levels, and
 // each of its pixels by at most 2 levels plus that percentage of the contrast around it. Use 50 for
 // edges that move by up to about a quarter of a pixel.
+//
+// A `panel` is judged as though it had been cut out of both images, but boxes and ignored areas
+// keep the whole image's positions. Images that differ only outside it score just below 1.
 pub fn compare(
   before: Image,
   after: Image,
   threshold: F64 = default_threshold,
   ignored: [Rect] = [],
   edge_tolerance: Int = 0,
+  panel: Rect? = none,
 ) -> Comparison fails Problem {
   spec is_same_size = before.width == after.width and before.height == after.height
   spec verdicts = Verdicts {
@@ -205,14 +218,35 @@ pub fn compare(
     }
   }
 
-  if ignored.is_empty() { return compare_windows(before, after, threshold, tolerance) }
+  if ignored.is_empty() and panel is none {
+    return compare_windows(before, after, threshold, tolerance)
+  }
 
-  mask = Mask.new(before, ignored)
-  if mask.is_full() { fail :all_ignored }
+  var comparison = if ignored.is_empty() {
+    check_panel(before, panel)
+    compare_panel(before, after, threshold, tolerance, panel)
+  } else {
+    mask = Mask.new(before, ignored)
+    if mask.is_full() { fail :all_ignored }
+    check_panel(before, panel)
+    compare_panel(before, mask.restore(before, after), threshold, tolerance, panel)
+  }
 
-  var comparison = compare_windows(before, mask.restore(before, after), threshold, tolerance)
+  // Only identical images score 1, even if all their differences were left out.
   if comparison.score == 1.0 and before.pixels != after.pixels { comparison.score = just_below_1 }
   comparison
+}
+
+fn check_panel(picture: Image, wanted: Rect?) fails Problem {
+  panel = wanted else return
+  if panel.is_empty() { fail :empty_panel(panel) }
+  if not picture.contains(panel) {
+    fail :panel_outside(PanelOutside {
+      panel,
+      image_width: picture.width,
+      image_height: picture.height,
+    })
+  }
 }
 
 // Whether every flagged window is inside a box.
@@ -233,6 +267,29 @@ spec fn Comparison.has_tight_boxes(self, verdicts: Verdicts) -> Bool {
       and region.box.left + region.box.width <= verdicts.pair.before.width
       and region.box.top + region.box.height <= verdicts.pair.before.height
   }
+}
+
+// Compares just the panel, if there is one, and gives its boxes the whole image's positions.
+fn compare_panel(
+  before: Image,
+  after: Image,
+  threshold: F64,
+  tolerance: Tolerance,
+  panel: Rect?,
+) -> Comparison {
+  require before.width == after.width, before.height == after.height
+  require min_threshold <= threshold <= 1.0
+  require if panel is some(rect) { before.contains(rect) }
+
+  rect = panel else return compare_windows(before, after, threshold, tolerance)
+  var comparison =
+    compare_windows(image.cut_out(before, rect), image.cut_out(after, rect), threshold, tolerance)
+  for edit region in comparison.regions {
+    region.box.left += rect.left
+    region.box.top += rect.top
+  }
+
+  comparison
 }
 
 // The comparison itself, once the settings are checked and the ignored changes are taken out.

@@ -67,6 +67,19 @@ pub fn Image.row(self, y: Size, left: Size, count: Size) -> [u8] {
   @pixels[start..start + count]
 }
 
+// Returns a copy of the rectangle's pixels, as an image of their own.
+pub fn cut_out(picture: Image, rect: Rect) -> Image {
+  require picture.contains(rect)
+
+  var pixels = List<u8>()
+  pixels.reserve(rect.width * rect.height)
+  for y in 0..rect.height {
+    pixels.extend(picture.row(rect.top + y, rect.left, rect.width))
+  }
+
+  Image { width: rect.width, height: rect.height, pixels }
+}
+
 // The windows of an image. They all have one size, and there is one at each place where it fits.
 pub data Grid { window_width: Side, window_height: Side, across: Size, down: Size }
 

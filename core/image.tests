@@ -16,6 +16,11 @@ test "rows run from the top" {
   expect image.row(1, 1, 2) == [5, 6]
 }
 
+test "a rectangle is cut out row by row" {
+  image = Image.new(3, 3, [1, 2, 3, 4, 5, 6, 7, 8, 9])
+  expect cut_out(image, Rect { left: 1, top: 1, width: 2, height: 2 }).pixels == [5, 6, 8, 9]
+}
+
 test "a window shrinks to fit a small image" {
   expect Grid.new(100, 8) == Grid { window_width: 8, window_height: 8, across: 93, down: 1 }
   expect Grid.new(3, 20) == Grid { window_width: 3, window_height: 8, across: 1, down: 13 }

@@ -1,0 +1,125 @@
+import chartdiff { Comparison, Image, Rect, compare }
+import ./samples
+
+const stamp = Rect { left: 150, top: 5, width: 40, height: 10 }
+const chart = Rect { left: 100, top: 20, width: 60, height: 40 }
+const whole = Rect { left: 0, top: 0, width: 200, height: 100 }
+
+fn rect(width: Size, height: Size, left: Size, top: Size) -> Rect {
+  Rect { left, top, width, height }
+}
+
+fn white() -> Image { samples.flat(200, 100, 255) }
+
+// A white image with these pixels black.
+fn dotted(dots: [(Int, Int)]) -> Image {
+  samples.from_pixels(200, 100, (x, y) => if dots.has((x, y)) { 0 } else { 255 })
+}
+
+// A white image whose columns from 100 on have these levels.
+fn line(levels: [u8]) -> Image {
+  samples.from_pixels(200, 100, (x, _) => levels.get(x - 100) else 255)
+}
+
+fn boxes(comparison: Comparison) -> List<Rect> { comparison.regions.map(region => region.box) }
+
+test "only the panel's changes are found, at the whole image's positions" {
+  expect "{compare(white(), dotted([(20, 50), (120, 50)]), panel: rect(100, 100, 100, 0))}"
+    == "score 0.993007, 1 region\n  15x15 at (113, 43), lowest score 0.055"
+}
+
+test "a panel that's the whole image is the same as none" {
+  after = dotted([(20, 50), (120, 50)])
+  comparison = compare(white(), after, panel: whole)
+  expect comparison == compare(white(), after)
+  expect comparison.score.is_near(0.993261, 1e-6)
+  expect boxes(comparison) == [rect(15, 15, 13, 43), rect(15, 15, 113, 43)]
+}
+
+test "a panel's corners are judged, and the pixel beside it isn't" {
+  comparison = compare(white(), dotted([(100, 20), (159, 59), (160, 40)]), panel: chart)
+  expect comparison.score.is_near(0.998919, 1e-6)
+  expect boxes(comparison) == [rect(8, 8, 100, 20), rect(8, 8, 152, 52)]
+}
+
+test "a background that drifts leaves no edge at a panel's border" {
+  expect "{compare(white(), samples.flat(200, 100, 252), panel: chart)}"
+    == "score 0.997506, 0 regions"
+  expect "{compare(white(), samples.flat(200, 100, 246), panel: chart)}"
+    == "score 0.977995, 1 region\n  60x40 at (100, 20), lowest score 0.977"
+}
+
+test "an ignored area may lie partly or wholly outside the panel" {
+  after = samples.with_block(dotted([(149, 10)]), stamp, 0)
+  ignored = [stamp, rect(10, 10, 0, 0)]
+  comparison = compare(white(), after, ignored: ignored, panel: rect(70, 50, 100, 4))
+  expect comparison.score.is_near(0.980466, 1e-6)
+  expect boxes(comparison) == [rect(15, 14, 142, 4)]
+  expect comparison.regions[0].lowest_score.is_near(0.055037, 1e-6)
+}
+
+test "a pixel's contrast uses only its neighbors inside the panel" {
+  (before, after) = (line([0]), line([64, 191]))
+  expect "{compare(before, after, edge_tolerance: 50, panel: rect(60, 40, 70, 20))}"
+    == "score 0.970153, 0 regions, 297 windows excused"
+
+  beside = compare(before, after, edge_tolerance: 50, panel: rect(60, 40, 101, 20))
+  expect beside.score.is_near(0.983274, 1e-6)
+  expect boxes(beside) == [rect(8, 40, 101, 20)] and beside.excused_count == 0
+}
+
+test "windows shrink to fit a thin panel" {
+  (panel, box) =
+    each((rect(100, 1, 50, 50), rect(15, 1, 113, 50)), (rect(1, 100, 120, 0), rect(1, 15, 120, 43)))
+
+  comparison = compare(white(), dotted([(120, 50)]), panel: panel)
+  expect comparison.score.is_near(0.914526, 1e-6) and boxes(comparison) == [box]
+  expect comparison.regions[0].lowest_score.is_near(0.006365, 1e-6)
+}
+
+test "changes all around a panel pass, even at a threshold of 1, but don't score 1" {
+  after = samples.with_block(samples.flat(200, 100, 0), chart, 255)
+  comparison = compare(white(), after, each(0.98, 1.0), panel: chart)
+  expect "{comparison}" == "score 0.999999, 0 regions" and comparison.score < 1.0
+}
+
+test "identical images score 1 in a panel" {
+  expect compare(white(), white(), panel: rect(50, 10, 150, 5)).score == 1.0
+}
+
+// The report on two identical images, or the text of the refusal.
+fn outcome(panel: Rect, ignored: [Rect] = []) -> Text {
+  "{compare(white(), white(), ignored: ignored, panel: panel)}" catch e { "{e}" }
+}
+
+test "a panel that's empty or isn't wholly inside the image is refused" {
+  ignored = List.filled(each(0, 1), stamp)
+  expect outcome(rect(0, 10, 5, 5), ignored) == "the panel 0x10 at (5, 5) is empty"
+  expect outcome(rect(10, 0, 5, 600), ignored) == "the panel 10x0 at (5, 600) is empty"
+  expect outcome(rect(51, 10, 150, 5), ignored)
+    == "the panel 51x10 at (150, 5) isn't wholly inside the 200x100 image"
+  expect outcome(rect(1, 1, 199, 99), ignored) == "score 1.000000, 0 regions"
+
+  huge = 1 << 56
+  outside = each(rect(10, 96, 5, 5), rect(1, 1, 200, 0), rect(huge, huge, huge, huge))
+  expect compare(white(), white(), ignored: ignored, panel: outside) fails :panel_outside(_)
+}
+
+test "a panel's refusals come after all the others" {
+  panel = each(rect(0, 10, 5, 5), rect(51, 10, 150, 5))
+  expect compare(white(), white(), 0.0, panel: panel) fails :bad_threshold(_)
+  expect compare(white(), samples.flat(5, 5, 0), panel: panel) fails :sizes_differ(_)
+  expect compare(white(), white(), edge_tolerance: 61, panel: panel) fails :bad_tolerance(61)
+  expect compare(white(), white(), 1.0, [], 1, panel) fails :tolerance_at_threshold_1(1)
+  expect compare(white(), white(), ignored: [rect(0, 1, 0, 0)], panel: panel) fails :empty_area(_)
+  expect compare(white(), white(), ignored: [rect(201, 1, 0, 0)], panel: panel) fails :area_outside(
+    _
+  )
+  expect compare(white(), white(), ignored: [whole], panel: panel) fails :all_ignored
+}
+
+test "an empty image has no room for a panel" {
+  empty = samples.flat(0, 3, 0)
+  expect compare(empty, empty, panel: rect(0, 3, 0, 0)) fails :empty_panel(_)
+  expect compare(empty, empty, panel: rect(1, 1, 0, 0)) fails :panel_outside(_)
+}
