@@ -77,6 +77,7 @@ pub type Problem =
   | all_ignored
   | empty_panel(Rect)
   | panel_outside(PanelOutside)
+  | panel_ignored(Rect)
 
 pub data Sizes { before_width: Size, before_height: Size, after_width: Size, after_height: Size }
 
@@ -112,6 +113,9 @@ Problem is Shown {
       :panel_outside(outside) => {
         size = "{outside.image_width}x{outside.image_height}"
         "the panel {describe(outside.panel)} isn't wholly inside the {size} image"
+      }
+      :panel_ignored(panel) => {
+        "the ignored areas cover the whole panel {describe(panel)}, so the test could never fail"
       }
     }
   }
@@ -229,6 +233,7 @@ pub fn compare(
     mask = Mask.new(before, ignored)
     if mask.is_full() { fail :all_ignored }
     check_panel(before, panel)
+    if panel is some(rect) and mask.covers(before, rect) { fail :panel_ignored(rect) }
     compare_panel(before, mask.restore(before, after), threshold, tolerance, panel)
   }
 

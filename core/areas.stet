@@ -35,6 +35,18 @@ pub fn Mask.new(picture: Image, ignored: [Rect]) -> Mask {
 
 pub fn Mask.is_full(self) -> Bool { not @is_ignored.has(false) }
 
+// Whether every pixel of the panel is ignored.
+pub fn Mask.covers(self, picture: Image, panel: Rect) -> Bool {
+  require picture.pixels.size == @is_ignored.size, picture.contains(panel)
+
+  for y in panel.top..panel.bottom() {
+    start = y * picture.width + panel.left
+    if @is_ignored[start..start + panel.width].has(false) { return false }
+  }
+
+  true
+}
+
 // Returns the after image, with each ignored pixel put back to its before level.
 pub simd fn Mask.restore(self, before: Image, after: Image) -> Image {
   require before.width == after.width, before.height == after.height

@@ -105,6 +105,20 @@ test "a panel that's empty or isn't wholly inside the image is refused" {
   expect compare(white(), white(), ignored: ignored, panel: outside) fails :panel_outside(_)
 }
 
+test "a panel that's wholly ignored is refused, since its test could never fail" {
+  expect outcome(chart, [chart])
+    == "the ignored areas cover the whole panel 60x40 at (100, 20), so the test could never fail"
+  expect outcome(chart, [rect(130, 100, 0, 0), rect(70, 90, 130, 0)]) == outcome(chart, [chart])
+  expect compare(white(), white(), ignored: [whole], panel: each(chart, whole)) fails :all_ignored
+}
+
+test "one corner that's left out of the areas is enough, and is judged" {
+  ((x, left), (y, top)) = (each((100, 101), (159, 100)), each((20, 21), (59, 20)))
+  ignored = [rect(59, 40, left, 20), rect(60, 39, 100, top)]
+  comparison = compare(white(), dotted([(x, y)]), ignored: ignored, panel: chart)
+  expect comparison.regions.any(region => region.box.has(x, y))
+}
+
 test "a panel's refusals come after all the others" {
   panel = each(rect(0, 10, 5, 5), rect(51, 10, 150, 5))
   expect compare(white(), white(), 0.0, panel: panel) fails :bad_threshold(_)
