@@ -26,7 +26,7 @@ test "each window can be excused just when the plain version says so" (
         for y in first..=last {
           window = grid.window(left + k, band.top + y)
           expect (found[k] & rows.only(y) == 0)
-            == plain.is_excusable(before, after, window, tolerance)
+            == plain.is_excusable(before, after, samples.whole(before), window, tolerance)
         }
       }
     }

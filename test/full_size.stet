@@ -30,6 +30,8 @@ fn main() {
   found = chartdiff.compare(drawn, moved, ignored: [stamp], edge_tolerance: 50)
   check("just the wrong digit in a chart that moved", found.regions.size == 1)
   check("a chart that moved", agreement.holds(drawn, moved, 0.98, [stamp], 50))
+  panel = Rect { left: 601, top: 13, width: 649, height: 787 }
+  check("a panel of that chart", agreement.holds(drawn, moved, 0.98, [stamp], 50, panel))
 
   noise = samples.textured(1003, 997, :noise, 1)
   other_noise = samples.textured(1003, 997, :black_and_white, 2)

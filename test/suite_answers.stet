@@ -82,6 +82,12 @@ fn check_drifted_images() {
     if not agreement.holds(before, after, threshold, ignored, tolerance) {
       panic("failed: drifted seed {seed}")
     }
+
+    panel = samples.any_panel(before, seed + 5)
+    areas = samples.areas(before, rng.below(3), seed + 6, panel)
+    if not agreement.holds(before, after, threshold, areas, tolerance * rng.below(2), panel) {
+      panic("failed: a panel of drifted seed {seed}")
+    }
   }
 }
 

@@ -2,6 +2,7 @@
 
 import chartdiff { Image, Rect }
 import ./plain
+import ./samples
 
 // Whether the boxes and the count of excused windows are the plain version's exactly, and the
 // scores to within rounding.
@@ -11,9 +12,11 @@ pub fn holds(
   rough_threshold: F64,
   ignored: [Rect] = [],
   tolerance: Int = 0,
+  panel: Rect? = none,
 ) -> Bool {
+  judged = panel else samples.whole(before)
   compared = plain.ignoring(before, after, ignored)
-  scored = plain.scored_windows(before, compared)
+  scored = plain.scored_windows(before, compared, panel)
 
   // A window that's within rounding of the threshold could rightly fall on either side of it. So
   // the threshold moves, away from the nearer end of its range.
@@ -21,11 +24,11 @@ pub fn holds(
   var threshold = rough_threshold
   while scored.any(each => (each.score - threshold).abs() <= plain.rounding) { threshold += step }
 
-  found = chartdiff.compare(before, after, threshold, ignored, tolerance)
+  found = chartdiff.compare(before, after, threshold, ignored, tolerance, panel)
   unexcused = scored.filter(each => {
     not (tolerance > 0
       and each.score < threshold
-      and plain.is_excusable(before, compared, each.window, tolerance))
+      and plain.is_excusable(before, compared, judged, each.window, tolerance))
   })
 
   if found.excused_count != scored.size - unexcused.size { return false }

@@ -1,5 +1,6 @@
 import chartdiff { Comparison, Image, Rect, compare }
-import ./samples
+import ./agreement
+import ./samples { Texture }
 
 const stamp = Rect { left: 150, top: 5, width: 40, height: 10 }
 const chart = Rect { left: 100, top: 20, width: 60, height: 40 }
@@ -136,4 +137,36 @@ test "an empty image has no room for a panel" {
   empty = samples.flat(0, 3, 0)
   expect compare(empty, empty, panel: rect(0, 3, 0, 0)) fails :empty_panel(_)
   expect compare(empty, empty, panel: rect(1, 1, 0, 0)) fails :panel_outside(_)
+}
+
+type Length = Int where 1 <= it <= 80
+type Count = Int where 0 <= it <= 6
+type Tolerance = Int where 0 <= it <= 60
+
+test "a panel gets the plain version's answer, and the same regions whatever is around it" (
+  size: (Length, Length),
+  texture: Texture,
+  counts: (Count, Count, Count),
+  tolerance: Tolerance,
+  seed: u16,
+) {
+  background = samples.textured(size.0, size.1, texture, seed)
+  before = samples.with_rectangles(background, counts.0, Int(seed) + 1)
+  after = samples.speckled(samples.drifted(before, Int(seed) + 2), 4 * counts.1, Int(seed) + 3)
+  panel = samples.any_panel(before, Int(seed) + 4)
+  ignored = samples.areas(before, counts.2 / 2, Int(seed) + 5, panel)
+  expect agreement.holds(before, after, 0.98, ignored, tolerance, panel)
+
+  (on_white, on_black) = (surrounded(before, panel, 255), surrounded(after, panel, 0))
+  expect compare(on_white, on_black, 0.98, ignored, tolerance, panel).regions
+    == compare(before, after, 0.98, ignored, tolerance, panel).regions
+  expect compare(before, after, 0.98, ignored, tolerance, samples.whole(before))
+    == compare(before, after, 0.98, ignored, tolerance)
+}
+
+// The picture with this level everywhere outside the panel.
+fn surrounded(picture: Image, panel: Rect, level: u8) -> Image {
+  samples.from_pixels(picture.width, picture.height, (x, y) => {
+    if panel.has(x, y) { picture.pixels[y * picture.width + x] } else { level }
+  })
 }

@@ -90,10 +90,10 @@ pub fn window_score(before: Image, after: Image, window: Rect) -> F64 {
   brightness * structure
 }
 
-fn contrast(picture: Image, x: Int, y: Int) -> Int {
+fn contrast(picture: Image, panel: Rect, x: Int, y: Int) -> Int {
   var highest = 0, lowest = 255
-  for row in max(y - 1, 0)..min(y + 2, picture.height) {
-    for column in max(x - 1, 0)..min(x + 2, picture.width) {
+  for row in max(y - 1, panel.top)..min(y + 2, panel.bottom()) {
+    for column in max(x - 1, panel.left)..min(x + 2, panel.right()) {
       level = Int(picture.pixels[row * picture.width + column])
       highest = max(highest, level)
       lowest = min(lowest, level)
@@ -103,17 +103,24 @@ fn contrast(picture: Image, x: Int, y: Int) -> Int {
   highest - lowest
 }
 
-fn is_within_tolerance(before: Image, after: Image, x: Int, y: Int, percent: Int) -> Bool {
+fn is_within_tolerance(
+  before: Image,
+  after: Image,
+  panel: Rect,
+  x: Int,
+  y: Int,
+  percent: Int,
+) -> Bool {
   moved = (Int(before.pixels[y * before.width + x]) - after.pixels[y * after.width + x]).abs()
-  moved <= 2
-    or F64(moved) <= 2.0 + F64(percent * min(contrast(before, x, y), contrast(after, x, y))) / 100.0
+  least = min(contrast(before, panel, x, y), contrast(after, panel, x, y))
+  F64(moved) <= 2.0 + F64(percent * least) / 100.0
 }
 
 // Whether all the window's pixels are within tolerance, and its mean moved by less than 9 levels.
-pub fn is_excusable(before: Image, after: Image, window: Rect, percent: Int) -> Bool {
+pub fn is_excusable(before: Image, after: Image, panel: Rect, window: Rect, percent: Int) -> Bool {
   for y in window.top..window.top + window.height {
     for x in window.left..window.left + window.width {
-      if not is_within_tolerance(before, after, x, y, percent) { return false }
+      if not is_within_tolerance(before, after, panel, x, y, percent) { return false }
     }
   }
 
@@ -123,8 +130,11 @@ pub fn is_excusable(before: Image, after: Image, window: Rect, percent: Int) -> 
 
 pub data ScoredWindow { window: Rect, score: F64 }
 
-pub fn scored_windows(before: Image, after: Image) -> List<ScoredWindow> {
-  windows(before.width, before.height).map(window => {
+// The windows inside the panel. They're scored where they lie, with nothing cut out.
+pub fn scored_windows(before: Image, after: Image, panel: Rect? = none) -> List<ScoredWindow> {
+  judged = panel else samples.whole(before)
+  windows(judged.width, judged.height).map(each => {
+    window = Rect { ..each, left: judged.left + each.left, top: judged.top + each.top }
     ScoredWindow { window, score: window_score(before, after, window) }
   })
 }

@@ -84,17 +84,28 @@ pub fn drifted(picture: Image, seed: Int) -> Image {
   })
 }
 
-// Returns up to `count` areas to ignore. They all miss one pixel, so that they're never refused.
-pub fn areas(picture: Image, count: Size, seed: Int) -> List<Rect> {
+// Returns up to `count` areas to ignore. They all miss one pixel, which is in the panel if there is
+// one, so that they're never refused.
+pub fn areas(picture: Image, count: Size, seed: Int, panel: Rect? = none) -> List<Rect> {
   var rng = random.new(seed)
-  (x, y) = (rng.below(picture.width), rng.below(picture.height))
-  drawn = List.filled_by(count, _ => {
-    (left, right) = any_span(edit rng, picture.width)
-    (top, bottom) = any_span(edit rng, picture.height)
-    Rect { left, top, width: right - left, height: bottom - top }
-  })
+  judged = panel else whole(picture)
+  (x, y) = (judged.left + rng.below(judged.width), judged.top + rng.below(judged.height))
+  List.filled_by(count, _ => any_rect(edit rng, picture)).filter(area => not area.has(x, y))
+}
 
-  drawn.filter(area => not area.has(x, y))
+pub fn whole(picture: Image) -> Rect {
+  Rect { left: 0, top: 0, width: picture.width, height: picture.height }
+}
+
+pub fn any_panel(picture: Image, seed: Int) -> Rect {
+  var rng = random.new(seed)
+  any_rect(edit rng, picture)
+}
+
+fn any_rect(edit rng: random.Rng, picture: Image) -> Rect {
+  (left, right) = any_span(edit rng, picture.width)
+  (top, bottom) = any_span(edit rng, picture.height)
+  Rect { left, top, width: right - left, height: bottom - top }
 }
 
 fn any_span(edit rng: random.Rng, size: Size) -> (Int, Int) {
