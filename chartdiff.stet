@@ -143,7 +143,7 @@ pub fn compare(
 ) -> Comparison fails Problem {
   spec is_same_size = before.width == after.width and before.height == after.height
   spec verdicts = Verdicts {
-    pair: Pair { before, after }.ignoring(ignored),
+    pair: Pair { before, after }.ignoring(ignored).within(panel),
     threshold,
     tolerance: edge_tolerance,
   }
@@ -155,31 +155,34 @@ pub fn compare(
     == (is_same_size
       and 0.1 <= threshold <= 1.0
       and can_tolerate
-      and model.can_ignore(before, ignored))
+      and model.can_ignore(before, ignored)
+      and model.can_judge(before, ignored, panel))
 
   // Identical images get a perfect score and no regions, and no others get that score.
   claim if succeeds { (result.score == 1.0) == (before.pixels == after.pixels) }
   claim if succeeds and before.pixels == after.pixels { result.regions.is_empty() }
 
   claim if succeeds {
-    result.boxes_every_flag(verdicts) and result.has_tight_boxes(verdicts)
+    result.boxes_every_flag(verdicts, panel) and result.has_tight_boxes(verdicts, panel)
   }
 
   claim if succeeds and edge_tolerance == 0 { result.excused_count == 0 }
 
-  // What the after image shows in the ignored areas plays no part in the regions.
+  // What the after image shows in the ignored areas, or either image outside the panel, plays no
+  // part in the answer, except to keep its score below 1.
   claim if succeeds {
-    identical(
-      result.regions,
-      compare_windows(before, verdicts.pair.after, threshold, edge_tolerance).regions,
-    )
+    spec judged =
+      compare_windows(verdicts.pair.before, verdicts.pair.after, threshold, edge_tolerance)
+    spec is_held_back = judged.score == 1.0 and before.pixels != after.pixels
+    result.has_findings_of(judged, panel)
+      and identical(result.score, if is_held_back { just_below_1 } else { judged.score })
   }
 
-  // The boxes of a call with neither setting, spelled out so that proofs about one needn't change.
+  // The boxes of a call with no settings, spelled out so that proofs about one needn't change.
   spec pair = Pair { before, after }
   spec by_score = Verdicts { pair, threshold }
 
-  claim if succeeds and ignored.is_empty() and edge_tolerance == 0 {
+  claim if succeeds and ignored.is_empty() and edge_tolerance == 0 and panel is none {
     every left in 0..before.width {
       every top in 0..before.height {
         if by_score.is_flagged(left, top) {
@@ -189,7 +192,7 @@ pub fn compare(
     }
   }
 
-  claim if succeeds and ignored.is_empty() and edge_tolerance == 0 {
+  claim if succeeds and ignored.is_empty() and edge_tolerance == 0 and panel is none {
     every region in result.regions {
       by_score.fill(region.box)
         and region.box.left + region.box.width <= before.width
@@ -233,6 +236,10 @@ pub fn compare(
     mask = Mask.new(before, ignored)
     if mask.is_full() { fail :all_ignored }
     check_panel(before, panel)
+    proof {
+      if panel is some(rect) { areas.covered_panel_is_ignored(mask, before, ignored, rect) }
+    }
+
     if panel is some(rect) and mask.covers(before, rect) { fail :panel_ignored(rect) }
     compare_panel(before, mask.restore(before, after), threshold, tolerance, panel)
   }
@@ -254,24 +261,46 @@ fn check_panel(picture: Image, wanted: Rect?) fails Problem {
   }
 }
 
-// Whether every flagged window is inside a box.
-spec fn Comparison.boxes_every_flag(self, verdicts: Verdicts) -> Bool {
+// Whether every flagged window is inside a box. With a panel, the verdicts are on just that.
+spec fn Comparison.boxes_every_flag(self, verdicts: Verdicts, panel: Rect?) -> Bool {
+  (x, y) = model.origin(panel)
   every left in 0..verdicts.pair.before.width {
     every top in 0..verdicts.pair.before.height {
       if verdicts.is_flagged(left, top) {
-        any region in @regions { verdicts.pair.is_in_box(left, top, region.box) }
+        any region in @regions { verdicts.pair.is_in_box(x + left, y + top, region.box) }
       }
     }
   }
 }
 
-// Whether each box is the smallest around the flagged windows in it, and lies inside the image.
-spec fn Comparison.has_tight_boxes(self, verdicts: Verdicts) -> Bool {
+// Whether each box is the smallest around the flagged windows in it, and lies inside the panel,
+// or else the image.
+spec fn Comparison.has_tight_boxes(self, verdicts: Verdicts, panel: Rect?) -> Bool {
+  (x, y) = model.origin(panel)
   every region in @regions {
-    verdicts.fill(region.box)
-      and region.box.left + region.box.width <= verdicts.pair.before.width
-      and region.box.top + region.box.height <= verdicts.pair.before.height
+    spec box = region.box
+    box.left >= x
+      and box.top >= y
+      and verdicts.fill(Rect { ..box, left: box.left - x, top: box.top - y })
+      and box.left + box.width <= x + verdicts.pair.before.width
+      and box.top + box.height <= y + verdicts.pair.before.height
   }
+}
+
+// Whether it has the other's count of excused windows, and its regions moved to the panel's place.
+pub spec fn Comparison.has_findings_of(self, other: Comparison, panel: Rect?) -> Bool {
+  (x, y) = model.origin(panel)
+  @excused_count == other.excused_count
+    and @regions.size == other.regions.size
+    and every i in 0..@regions.size { is_moved(@regions[i], other.regions[i], x, y) }
+}
+
+spec fn is_moved(moved: Region, region: Region, x: Int, y: Int) -> Bool {
+  moved.box.left == x + region.box.left
+    and moved.box.top == y + region.box.top
+    and moved.box.width == region.box.width
+    and moved.box.height == region.box.height
+    and identical(moved.lowest_score, region.lowest_score)
 }
 
 // Compares just the panel, if there is one, and gives its boxes the whole image's positions.
@@ -282,11 +311,23 @@ fn compare_panel(
   tolerance: Tolerance,
   panel: Rect?,
 ) -> Comparison {
+  spec verdicts = Verdicts { pair: Pair { before, after }.within(panel), threshold, tolerance }
+
   require before.width == after.width, before.height == after.height
   require min_threshold <= threshold <= 1.0
-  require if panel is some(rect) { before.contains(rect) }
+  proved require if panel is some(rect) { model.fits(before, rect) }
+
+  spec judged = compare_windows(verdicts.pair.before, verdicts.pair.after, threshold, tolerance)
+
+  claim terminates
+  claim result.has_findings_of(judged, panel) and identical(result.score, judged.score)
+  claim if before.pixels == after.pixels { result.score == 1.0 and result.regions.is_empty() }
+  claim result.boxes_every_flag(verdicts, panel) and result.has_tight_boxes(verdicts, panel)
+  claim if tolerance == 0 { result.excused_count == 0 }
 
   rect = panel else return compare_windows(before, after, threshold, tolerance)
+  proof model.cut_out_shows_the_panel(before, rect)
+  proof model.cut_out_shows_the_panel(after, rect)
   var comparison =
     compare_windows(image.cut_out(before, rect), image.cut_out(after, rect), threshold, tolerance)
   for edit region in comparison.regions {
@@ -312,7 +353,7 @@ fn compare_windows(
   claim terminates
   claim (result.score == 1.0) == (before.pixels == after.pixels)
   claim if before.pixels == after.pixels { result.regions.is_empty() }
-  claim result.boxes_every_flag(verdicts) and result.has_tight_boxes(verdicts)
+  claim result.boxes_every_flag(verdicts, none) and result.has_tight_boxes(verdicts, none)
   claim if tolerance == 0 { result.excused_count == 0 }
 
   // An empty image has no windows.

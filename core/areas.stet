@@ -35,9 +35,19 @@ pub fn Mask.new(picture: Image, ignored: [Rect]) -> Mask {
 
 pub fn Mask.is_full(self) -> Bool { not @is_ignored.has(false) }
 
+pub spec fn Mask.has_all(self, picture: Image, panel: Rect) -> Bool {
+  every y in panel.top..panel.top + panel.height {
+    every x in panel.left..panel.left + panel.width {
+      @is_ignored.get(y * picture.width + x) == true
+    }
+  }
+}
+
 // Whether every pixel of the panel is ignored.
 pub fn Mask.covers(self, picture: Image, panel: Rect) -> Bool {
   require picture.pixels.size == @is_ignored.size, picture.contains(panel)
+
+  claim result == @has_all(picture, panel)
 
   for y in panel.top..panel.bottom() {
     start = y * picture.width + panel.left

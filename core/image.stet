@@ -71,9 +71,21 @@ pub fn Image.row(self, y: Size, left: Size, count: Size) -> [u8] {
 pub fn cut_out(picture: Image, rect: Rect) -> Image {
   require picture.contains(rect)
 
+  claim result.width == rect.width and result.height == rect.height
+  claim every i in 0..result.pixels.size {
+    picture.pixels.get((rect.top + i / rect.width) * picture.width + rect.left + i % rect.width)
+      == result.pixels[i]
+  }
+
   var pixels = List<u8>()
   pixels.reserve(rect.width * rect.height)
   for y in 0..rect.height {
+    invariant pixels.size == y * rect.width
+    invariant every i in 0..pixels.size {
+      picture.pixels.get((rect.top + i / rect.width) * picture.width + rect.left + i % rect.width)
+        == pixels[i]
+    }
+
     pixels.extend(picture.row(rect.top + y, rect.left, rect.width))
   }
 

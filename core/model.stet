@@ -4,7 +4,7 @@
 import ./image { Band, Grid, Image, Rect }
 
 part places, proofs/model, proofs/scores, proofs/thresholds, proofs/rounding, proofs/shades
-part proofs/settings
+part proofs/settings, proofs/panels
 
 pub spec data Pair { before: Image, after: Image }
 
@@ -77,6 +77,60 @@ pub spec fn Pair.ignoring(self, ignored: [Rect]) -> Pair {
   })
 
   Pair { before: @before, after: @after.with_pixels(pixels) }
+}
+
+// Whether the panel has some pixels, all inside the picture.
+pub spec fn fits(picture: Image, panel: Rect) -> Bool {
+  panel.left < panel.left + panel.width <= picture.width
+    and panel.top < panel.top + panel.height <= picture.height
+}
+
+pub spec fn is_panel_ignored(panel: Rect, ignored: [Rect]) -> Bool {
+  every y in panel.top..panel.top + panel.height {
+    every x in panel.left..panel.left + panel.width { is_ignored(ignored, x, y) }
+  }
+}
+
+// Whether the panel, if there is one, fits and has a pixel that isn't ignored.
+pub spec fn can_judge(picture: Image, ignored: [Rect], panel: Rect?) -> Bool {
+  if panel is some(rect) {
+    fits(picture, rect) and not is_panel_ignored(rect, ignored)
+  } else {
+    true
+  }
+}
+
+// What the picture shows in the panel, as an image of its own.
+pub spec fn shown_in(picture: Image, panel: Rect) -> Image {
+  opaque
+
+  claim if fits(picture, panel) {
+    result.width == panel.width and result.height == panel.height
+  }
+
+  claim if fits(picture, panel) {
+    every i in 0..result.pixels.size {
+      result.pixels[i] == level(picture, panel.left + i % panel.width, panel.top + i / panel.width)
+    }
+  }
+
+  if not fits(picture, panel) { return picture }
+  pixels = List.filled_by(panel.width * panel.height, i => {
+    u8(level(picture, panel.left + i % panel.width, panel.top + i / panel.width))
+  })
+
+  Image.new(panel.width, panel.height, pixels) catch _ { picture }
+}
+
+// The pair as it's judged, with any panel cut out of both images.
+pub spec fn Pair.within(self, panel: Rect?) -> Pair {
+  rect = panel else return self
+  Pair { before: shown_in(@before, rect), after: shown_in(@after, rect) }
+}
+
+// Where that pair's top left pixel is in the whole image.
+pub spec fn origin(panel: Rect?) -> (Int, Int) {
+  if panel is some(rect) { (rect.left, rect.top) } else { (0, 0) }
 }
 
 // Windows are 8x8, unless the images are smaller.
