@@ -325,6 +325,116 @@ pub proof fn no_setting_hides_a_new_shade(
   prove Verdicts { pair, threshold: chartdiff.default_threshold, tolerance }.is_flagged(left, top)
 }
 
+// Whether two images have the same size, and the same pixels in the panel.
+spec fn match_in(panel: Rect, picture: Image, other: Image) -> Bool {
+  other.width == picture.width
+    and other.height == picture.height
+    and every y in panel.top..panel.top + panel.height {
+      every x in panel.left..panel.left + panel.width { change(picture, other, x, y) == 0 }
+    }
+}
+
+pub proof fn pixels_outside_the_panel_play_no_part(
+  pair: Pair,
+  other: Pair,
+  threshold: F64,
+  ignored: [Rect],
+  tolerance: Int,
+  panel: Rect,
+) {
+  require match_in(panel, pair.before, other.before), match_in(panel, pair.after, other.after)
+
+  claim if compare(
+    pair.before, pair.after, threshold, ignored, tolerance, panel,
+  ) returns comparison {
+    spec of_other = compare(other.before, other.after, threshold, ignored, tolerance, panel)
+    identical(of_other.regions, comparison.regions)
+  }
+
+  if pair.is_same_size() and model.fits(pair.before, panel) {
+    model.alike_inside_panel(pair, other, ignored, panel)
+  }
+}
+
+pub proof fn no_box_leaves_the_panel(
+  before: Image,
+  after: Image,
+  threshold: F64,
+  ignored: [Rect],
+  tolerance: Int,
+  panel: Rect,
+) {
+  claim if compare(before, after, threshold, ignored, tolerance, panel) returns comparison {
+    every region in comparison.regions {
+      spec box = region.box
+      panel.left <= box.left
+        and panel.top <= box.top
+        and box.left + box.width <= panel.left + panel.width
+        and box.top + box.height <= panel.top + panel.height
+    }
+  }
+}
+
+pub proof fn no_panel_hides_a_flipped_pixel(
+  before: Image,
+  after: Image,
+  ignored: [Rect],
+  tolerance: Int,
+  panel: Rect,
+  x: Size,
+  y: Size,
+) {
+  require before.width == after.width, before.height == after.height
+  require model.can_ignore(before, ignored), 0 <= tolerance <= 60
+  require panel.left <= x < panel.left + panel.width <= before.width
+  require panel.top <= y < panel.top + panel.height <= before.height
+  require change(before, after, x, y) == 255, not model.is_ignored(ignored, x, y)
+
+  claim reports(
+    compare(before, after, ignored: ignored, edge_tolerance: tolerance, panel: panel),
+    x,
+    y,
+  )
+
+  whole = Pair { before, after }.ignoring(ignored)
+  model.level_when_ignoring(Pair { before, after }, ignored, x, y)
+  model.level_in_panel(whole.before, panel, x, y)
+  model.level_in_panel(whole.after, panel, x, y)
+
+  (pair, column, row) = (whole.within(panel), x - panel.left, y - panel.top)
+  (left, top) = window_over(pair, column, row)
+  model.flipped_pixel_is_noticed(pair, left, top, column, row)
+  model.flipped_pixel_is_not_excused(pair, left, top, column, row, tolerance)
+  prove Verdicts { pair, threshold: chartdiff.default_threshold, tolerance }.is_flagged(left, top)
+}
+
+// If either call gives an answer, the other gives the same one.
+pub proof fn a_whole_panel_changes_nothing(
+  before: Image,
+  after: Image,
+  threshold: F64,
+  ignored: [Rect],
+  tolerance: Int,
+) {
+  require before.width > 0, before.height > 0
+
+  spec whole = Rect { left: 0, top: 0, width: before.width, height: before.height }
+
+  claim if compare(before, after, threshold, ignored, tolerance) returns comparison {
+    identical(compare(before, after, threshold, ignored, tolerance, whole), comparison)
+  }
+
+  claim if compare(before, after, threshold, ignored, tolerance, whole) returns comparison {
+    identical(compare(before, after, threshold, ignored, tolerance), comparison)
+  }
+
+  pair = Pair { before, after }.ignoring(ignored)
+  if pair.is_same_size() {
+    model.whole_panel_shows_all(pair.before, whole)
+    model.whole_panel_shows_all(pair.after, whole)
+  }
+}
+
 // Every pixel is in a window, and this is one of them.
 spec fn window_over(pair: Pair, x: Int, y: Int) -> (Int, Int) {
   require 0 <= x < pair.before.width, 0 <= y < pair.before.height

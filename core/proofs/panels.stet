@@ -7,3 +7,54 @@ pub proof fn cut_out_shows_the_panel(picture: Image, panel: Rect) {
 
   claim identical(image.cut_out(picture, panel), shown_in(picture, panel))
 }
+
+// The pixel at x, y of the whole image is the one that the panel shows there.
+pub proof fn level_in_panel(picture: Image, panel: Rect, x: Int, y: Int) {
+  require fits(picture, panel)
+  require panel.left <= x < panel.left + panel.width, panel.top <= y < panel.top + panel.height
+
+  claim level(shown_in(picture, panel), x - panel.left, y - panel.top) == level(picture, x, y)
+
+  row_of_index((y - panel.top) * panel.width + (x - panel.left), panel.width, y - panel.top)
+}
+
+pub spec fn are_alike_in(panel: Rect, picture: Image, other: Image) -> Bool {
+  other.width == picture.width
+    and other.height == picture.height
+    and every y in panel.top..panel.top + panel.height {
+      every x in panel.left..panel.left + panel.width { level(other, x, y) == level(picture, x, y) }
+    }
+}
+
+proof fn alike_panels_show_the_same(panel: Rect, picture: Image, other: Image) {
+  require fits(picture, panel), are_alike_in(panel, picture, other)
+
+  claim identical(shown_in(other, panel), shown_in(picture, panel))
+}
+
+pub proof fn alike_inside_panel(pair: Pair, other: Pair, ignored: [Rect], panel: Rect) {
+  require pair.is_same_size(), fits(pair.before, panel)
+  require are_alike_in(panel, pair.before, other.before),
+    are_alike_in(panel, pair.after, other.after)
+
+  claim identical(other.ignoring(ignored).within(panel), pair.ignoring(ignored).within(panel))
+
+  (after, other_after) = (pair.ignoring(ignored).after, other.ignoring(ignored).after)
+  prove every y in panel.top..panel.top + panel.height {
+    every x in panel.left..panel.left + panel.width {
+      level(other_after, x, y) == level(after, x, y)
+    }
+  } by {
+    level_when_ignoring(pair, ignored, x, y)
+    level_when_ignoring(other, ignored, x, y)
+  }
+
+  alike_panels_show_the_same(panel, pair.before, other.before)
+  alike_panels_show_the_same(panel, after, other_after)
+}
+
+pub proof fn whole_panel_shows_all(picture: Image, panel: Rect) {
+  require fits(picture, panel), panel.width == picture.width, panel.height == picture.height
+
+  claim identical(shown_in(picture, panel), picture)
+}
