@@ -408,6 +408,72 @@ pub proof fn no_panel_hides_a_flipped_pixel(
   prove Verdicts { pair, threshold: chartdiff.default_threshold, tolerance }.is_flagged(left, top)
 }
 
+// The window is one of the panel's and is clear of the ignored areas, and its mean has moved by 9
+// levels or more.
+pub proof fn no_panel_hides_a_new_shade(
+  before: Image,
+  after: Image,
+  ignored: [Rect],
+  tolerance: Int,
+  panel: Rect,
+  left: Size,
+  top: Size,
+) {
+  spec given = Pair { before, after }
+  spec (width, height) = (min(panel.width, 8), min(panel.height, 8))
+  spec totals = given.totals(left, top, width, height)
+
+  require given.is_same_size(), model.fits(before, panel)
+  require model.can_ignore(before, ignored), 0 <= tolerance <= 60
+  require panel.left <= left, left + width <= panel.left + panel.width
+  require panel.top <= top, top + height <= panel.top + panel.height
+  require (totals.before - totals.after).abs() >= 9 * (width * height)
+  require every y in top..top + height {
+    every x in left..left + width { not model.is_ignored(ignored, x, y) }
+  }
+
+  spec comparison =
+    compare(before, after, ignored: ignored, edge_tolerance: tolerance, panel: panel)
+
+  claim any region in comparison.regions { given.within(panel).is_in_box(left, top, region.box) }
+
+  whole = given.ignoring(ignored)
+  (pair, column, row) = (whole.within(panel), left - panel.left, top - panel.top)
+  prove not model.is_ignored(ignored, left, top)
+  model.clear_totals(given, ignored, left, top, width, height)
+  model.totals_in_panel(whole, panel, column, row, width, height)
+  model.shifted_window_is_noticed(pair, column, row)
+  prove pair.has_new_shade(column, row)
+  prove Verdicts { pair, threshold: chartdiff.default_threshold, tolerance }.is_flagged(column, row)
+}
+
+pub proof fn threshold_1_finds_every_change_in_a_panel(
+  before: Image,
+  after: Image,
+  ignored: [Rect],
+  panel: Rect,
+  x: Size,
+  y: Size,
+) {
+  require before.width == after.width, before.height == after.height
+  require model.can_ignore(before, ignored)
+  require panel.left <= x < panel.left + panel.width <= before.width
+  require panel.top <= y < panel.top + panel.height <= before.height
+  require change(before, after, x, y) > 0, not model.is_ignored(ignored, x, y)
+
+  claim reports(compare(before, after, 1.0, ignored, panel: panel), x, y)
+
+  whole = Pair { before, after }.ignoring(ignored)
+  model.level_when_ignoring(Pair { before, after }, ignored, x, y)
+  model.level_in_panel(whole.before, panel, x, y)
+  model.level_in_panel(whole.after, panel, x, y)
+
+  (pair, column, row) = (whole.within(panel), x - panel.left, y - panel.top)
+  (left, top) = window_over(pair, column, row)
+  model.changed_window_scores_below_1(pair, left, top, column, row)
+  prove Verdicts { pair, threshold: 1.0 }.is_flagged(left, top)
+}
+
 // If either call gives an answer, the other gives the same one.
 pub proof fn a_whole_panel_changes_nothing(
   before: Image,

@@ -58,3 +58,38 @@ pub proof fn whole_panel_shows_all(picture: Image, panel: Rect) {
 
   claim identical(shown_in(picture, panel), picture)
 }
+
+proof fn row_in_panel(pair: Pair, panel: Rect, left: Int, y: Int, width: Int) {
+  require pair.is_same_size(), fits(pair.before, panel)
+  require 0 <= left, left + width <= panel.width, 0 <= y < panel.height
+
+  claim pair.within(panel).row_totals(left, y, width)
+    == pair.row_totals(panel.left + left, panel.top + y, width)
+
+  if width > 0 {
+    row_in_panel(pair, panel, left, y, width - 1)
+    level_in_panel(pair.before, panel, panel.left + left + width - 1, panel.top + y)
+    level_in_panel(pair.after, panel, panel.left + left + width - 1, panel.top + y)
+  }
+}
+
+// A rectangle in the panel has the sums that it had in the whole image.
+pub proof fn totals_in_panel(
+  pair: Pair,
+  panel: Rect,
+  left: Int,
+  top: Int,
+  width: Int,
+  height: Int,
+) {
+  require pair.is_same_size(), fits(pair.before, panel)
+  require 0 <= left, left + width <= panel.width, 0 <= top, top + height <= panel.height
+
+  claim pair.within(panel).totals(left, top, width, height)
+    == pair.totals(panel.left + left, panel.top + top, width, height)
+
+  if height > 0 {
+    totals_in_panel(pair, panel, left, top, width, height - 1)
+    row_in_panel(pair, panel, left, top + height - 1, width)
+  }
+}
