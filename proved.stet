@@ -398,6 +398,8 @@ pub proof fn no_panel_hides_a_flipped_pixel(
 
   whole = Pair { before, after }.ignoring(ignored)
   model.level_when_ignoring(Pair { before, after }, ignored, x, y)
+
+  // The pixel keeps both of its levels when the panel is cut out.
   model.level_in_panel(whole.before, panel, x, y)
   model.level_in_panel(whole.after, panel, x, y)
 
@@ -465,6 +467,8 @@ pub proof fn threshold_1_finds_every_change_in_a_panel(
 
   whole = Pair { before, after }.ignoring(ignored)
   model.level_when_ignoring(Pair { before, after }, ignored, x, y)
+
+  // The pixel keeps both of its levels when the panel is cut out.
   model.level_in_panel(whole.before, panel, x, y)
   model.level_in_panel(whole.after, panel, x, y)
 

@@ -81,10 +81,6 @@ pub fn cut_out(picture: Image, rect: Rect) -> Image {
   pixels.reserve(rect.width * rect.height)
   for y in 0..rect.height {
     invariant pixels.size == y * rect.width
-    invariant every i in 0..pixels.size {
-      picture.pixels.get((rect.top + i / rect.width) * picture.width + rect.left + i % rect.width)
-        == pixels[i]
-    }
 
     pixels.extend(picture.row(rect.top + y, rect.left, rect.width))
   }

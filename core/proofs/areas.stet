@@ -23,12 +23,4 @@ pub proof fn covered_panel_is_ignored(mask: Mask, picture: Image, ignored: [Rect
   require mask.is_of(picture, ignored), model.fits(picture, panel)
 
   claim mask.has_all(picture, panel) == model.is_panel_ignored(panel, ignored)
-
-  prove every y in 0..picture.height {
-    every x in 0..picture.width {
-      mask.is_ignored.get(y * picture.width + x) == model.is_ignored(ignored, x, y)
-    }
-  } by {
-    model.row_of_index(y * picture.width + x, picture.width, y)
-  }
 }

@@ -14,8 +14,6 @@ pub proof fn level_in_panel(picture: Image, panel: Rect, x: Int, y: Int) {
   require panel.left <= x < panel.left + panel.width, panel.top <= y < panel.top + panel.height
 
   claim level(shown_in(picture, panel), x - panel.left, y - panel.top) == level(picture, x, y)
-
-  row_of_index((y - panel.top) * panel.width + (x - panel.left), panel.width, y - panel.top)
 }
 
 pub spec fn are_alike_in(panel: Rect, picture: Image, other: Image) -> Bool {
@@ -49,6 +47,7 @@ pub proof fn alike_inside_panel(pair: Pair, other: Pair, ignored: [Rect], panel:
     level_when_ignoring(other, ignored, x, y)
   }
 
+  // The before images match in the panel as given, and the after images as just shown.
   alike_panels_show_the_same(panel, pair.before, other.before)
   alike_panels_show_the_same(panel, after, other_after)
 }
@@ -68,6 +67,8 @@ proof fn row_in_panel(pair: Pair, panel: Rect, left: Int, y: Int, width: Int) {
 
   if width > 0 {
     row_in_panel(pair, panel, left, y, width - 1)
+
+    // The row's last pixel keeps both of its levels.
     level_in_panel(pair.before, panel, panel.left + left + width - 1, panel.top + y)
     level_in_panel(pair.after, panel, panel.left + left + width - 1, panel.top + y)
   }
