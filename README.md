@@ -46,12 +46,26 @@ test "the chart looks as it did" {
 Use a tolerance of 50 for edges that move by up to about a quarter of a pixel. That can hide a period
 turning into a comma, or a thin line changing shade. A sharp edge that moves a whole pixel still fails.
 
+To test one chart of a figure that holds several, name its panel. Boxes and ignored areas keep the
+whole image's positions, so one list of areas serves all of a figure's tests:
+
+```stet
+test "only the right-hand chart has changed" {
+  left = Rect { left: 0, top: 0, width: 100, height: 100 }
+  expect not chartdiff.compare(render(255), render(0), panel: left).has_changed()
+
+  right = Rect { left: 100, top: 0, width: 100, height: 100 }
+  comparison = chartdiff.compare(render(255), render(0), panel: right)
+  expect "{comparison}" == "score 0.993007, 1 region\n  15x15 at (113, 43), lowest score 0.055"
+}
+```
+
 | Name | What it is |
 |-|-|
 | `Image.new(width, height, pixels)` | Makes an image. It fails unless there are `width * height` pixels. |
-| `compare(before, after, threshold = 0.98, ignored = [], edge_tolerance = 0)` | Returns a `Comparison`, or fails with one of the refusals below. |
+| `compare(before, after, threshold = 0.98, ignored = [], edge_tolerance = 0, panel = none)` | Returns a `Comparison`, or fails with one of the refusals below. |
 | `comparison.has_changed()` | Whether there are any regions. Test this, since a small change hardly moves the score. |
-| `comparison.score` | The mean score of all the windows, from -1 to 1. Only identical images score 1. |
+| `comparison.score` | The mean score of all the windows, or of the panel's, from -1 to 1. Only identical images score 1. |
 | `comparison.regions` | Each has a `box` (`left`, `top`, `width`, `height`, in pixels) and its windows' `lowest_score`. |
 | `comparison.excused_count` | How many windows the edge tolerance excused. The report says so too, if there were any. |
 | `"{comparison}"` | A report. Its scores are rounded down, so only identical images show 1. |
@@ -63,6 +77,9 @@ turning into a comma, or a thin line changing shade. A sharp edge that moves a w
 4. A tolerance above 0 with a threshold of 1, which promises to flag every difference.
 5. An ignored area that's empty, or isn't wholly inside the image.
 6. Ignored areas that together cover every pixel, since that test could never fail.
+7. A panel that's empty.
+8. A panel that isn't wholly inside the image.
+9. A panel whose every pixel is ignored, since that test could never fail either.
 
 demo/main.stet edits a made-up bar chart in a few ways, and prints the report on each:
 
@@ -91,6 +108,10 @@ demo/main.stet edits a made-up bar chart in a few ways, and prints the report on
   its pixels by at most 2 levels plus that percentage of its contrast. That's the highest level minus
   the lowest among the pixel and its neighbors, before or after, whichever is less. An excused window
   plays no part in any region, but counts in the overall score as ever.
+- **A panel is judged as though it had been cut out** of both images. Its windows lie wholly inside it,
+  and shrink if it's narrower or shorter than 8 pixels. A pixel's contrast uses only its neighbors in
+  the panel. An ignored area may lie partly or wholly outside it. Images that differ only outside the
+  panel pass, but score just below 1, since they aren't identical.
 - **Flagged windows that overlap or touch,** even at a corner, make one region. Its box is the smallest
   around them, so it reaches up to 7 pixels past the change. Regions are listed from the top, and the
   boxes of two separate changes may overlap.
@@ -139,9 +160,13 @@ was quiet, they were up to 40% less.
 That program peaks at 200 MB, of which 195 MB is its images. bench/unusual.stet times heavier changes,
 and tiny and very thin images.
 
-bench/excusing.stet times a hundred pairs of a million pixels with both settings, when every edge has
-moved. On four cores, charts take 0.1 s in all, and images with an edge at every pixel 0.2 s, or 3 s
-if they're just one pixel wide or tall.
+bench/excusing.stet times a hundred pairs of a million pixels with an ignored area and a tolerance,
+when every edge has moved. On four cores, charts take 0.1 s in all, and images with an edge at every
+pixel 0.2 s, or 3 s if they're just one pixel wide or tall.
+
+bench/panels.stet times the four quarters of a hundred such charts, each as a panel. That takes under
+0.1 s in all, or 0.2 s with an ignored area and a tolerance. A panel's pixels are copied, and ignored
+areas are applied to the whole image on each call.
 
 ## What's proved, and what's tested
 
@@ -149,13 +174,13 @@ if they're just one pixel wide or tall.
 
 These hold for images of any size, with all the skipping and sharing that Speed describes.
 
-What becomes of a changed pixel, wherever it is, with neither setting (proved.stet):
+What becomes of a changed pixel, wherever it is, with no areas, tolerance or panel (proved.stet):
 - With a threshold of 1, every changed pixel is in a box, and `has_changed()` is true.
 - By default, so is a pixel that flips between black and white, whatever else has changed.
 - By default, an image of at least 8x8 passes if just one pixel has moved, by up to 8 gray levels.
   So does a smaller image, up to the limit in the table under How it decides.
 
-What becomes of a changed shade, with neither setting (proved.stet):
+What becomes of a changed shade, with no areas, tolerance or panel (proved.stet):
 - By default, a window whose mean moves by 9 gray levels or more is inside a box, whatever else has
   changed.
 - By default, an image passes if every pixel moves up by the same amount, or every pixel down, and
@@ -163,14 +188,23 @@ What becomes of a changed shade, with neither setting (proved.stet):
 - Turning both images into their negatives changes no window's score, and at any threshold
   `has_changed()` stays the same. That the boxes and the overall score do too is only tested.
 
-What the settings can't do (proved.stet):
+What ignored areas and a tolerance can't do, with no panel (proved.stet):
 - Whatever the after image shows inside the ignored areas, the regions are the same.
 - Raising the tolerance never flags another window, and never fails a test that passed.
 - At the default threshold and any tolerance, a pixel outside the ignored areas that flips between
   black and white is in a box. So is a window clear of them whose mean moves by 9 levels or more.
 - With a threshold of 1, every changed pixel outside the ignored areas is in a box.
 
-What `compare` returns, with any settings (chartdiff.stet):
+What a panel can't do, with any ignored areas (proved.stet):
+- Whatever either image shows outside the panel, the regions are the same, and no box reaches outside it.
+- At the default threshold and any tolerance, a pixel in the panel and outside the areas that flips
+  between black and white is in a box. So is a window of the panel, clear of them, whose mean moves by
+  9 levels or more.
+- With a threshold of 1, every changed pixel in the panel and outside the areas is in a box.
+- A panel that's the whole of a nonempty image gives exactly the same `Comparison` as no panel, and is
+  refused just when that is.
+
+What `compare` returns, with any settings (chartdiff.stet). With a panel, the windows are the panel's:
 - Every window that scores below the threshold and isn't excused is inside a box.
 - Each box has a flagged window against each of its four sides, and lies inside the image.
 - Identical images get a score of exactly 1 and no regions. No others get 1: a mean that would round
@@ -187,25 +221,27 @@ The arithmetic (core/):
 
 ### Where the proofs stop
 
-- A window, its sums, its score and its being excused mean what core/model.stet says. That its formulas
-  are those above is only tested. The rules about a changed pixel or shade don't rely on that.
+- A window, its sums, its score, its being excused and a panel's being cut out mean what
+  core/model.stet says. That its formulas are those above is only tested. The rules about a changed
+  pixel or shade don't rely on that.
 - The proofs are about the source. They trust Stet's compiler, which picks the vector instructions,
   and its standard library, which shares the bands among the cores.
 - The proofs don't say how windows are grouped. One box around two separate changes would meet them,
   and so would the same box listed twice.
-- Of two images that differ, they only say that the score isn't 1. They say nothing of `lowest_score`.
-- Of `excused_count`, they only say that it's 0 at a tolerance of 0.
+- Of two images that differ, they say that the score isn't 1, but not what it or a `lowest_score` is.
+- Of what `excused_count` is, they only say that it's 0 at a tolerance of 0.
 
 ### Only tested
 
-Against the plain version, on generated images and on the built code at a million pixels:
+Against the plain version, with and without a panel, on generated images and on the built code at a
+million pixels:
 - The overall score, and each region's `lowest_score`, are within 0.000001 of the formula's.
 - The boxes are exactly the same, and in the same order, unless a window's score is within that much
   of the threshold. So windows share a region just when they touch.
 - `excused_count` is exactly the same, with the same exception.
 
 Also tested are the text of a report and of a refusal, the order of the refusals, that a report's
-scores are rounded down, that negatives get the same answers with either setting, the
+scores are rounded down, that negatives get the same answers with ignored areas or a tolerance, the
 examples under How it decides, and that comparisons which run at once get the same answers.
 
 `stet test --scripts` runs the comparisons with the plain version on these versions of the code:
