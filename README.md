@@ -44,7 +44,9 @@ test "the chart looks as it did" {
 ```
 
 Use a tolerance of 50 for edges that move by up to about a quarter of a pixel. That can hide a period
-turning into a comma, or a thin line changing shade. A sharp edge that moves a whole pixel still fails.
+turning into a comma, or a thin line changing shade. A sharp edge that moves a whole pixel still fails,
+unless it's right beside a much stronger one. So a pale bar may grow by a pixel to meet a black line,
+or vanish from a black axis if it was one pixel tall.
 
 To test one chart of a figure that holds several, name its panel. Boxes and ignored areas keep the
 whole image's positions, so one list of areas serves all of a figure's tests:
@@ -174,62 +176,56 @@ areas are applied to the whole image on each call.
 
 These hold for images of any size, with all the skipping and sharing that Speed describes.
 
-What becomes of a changed pixel, wherever it is, with no areas, tolerance or panel (proved.stet):
-- With a threshold of 1, every changed pixel is in a box, and `has_changed()` is true.
-- By default, so is a pixel that flips between black and white, whatever else has changed.
-- By default, an image of at least 8x8 passes if just one pixel has moved, by up to 8 gray levels.
-  So does a smaller image, up to the limit in the table under How it decides.
+These changes always get a box, and so fail the test, whatever else has changed (proved.stet). The
+pixel or window has to be clear of any ignored areas, and inside the panel if there is one.
+- At a threshold of 1, any changed pixel.
+- At the default threshold and any tolerance, a pixel that flips between black and white.
+- At the default threshold and any tolerance, a window whose mean moves by 9 gray levels or more.
 
-What becomes of a changed shade, with no areas, tolerance or panel (proved.stet):
-- By default, a window whose mean moves by 9 gray levels or more is inside a box, whatever else has
-  changed.
-- By default, an image passes if every pixel moves up by the same amount, or every pixel down, and
-  that's 8 levels or fewer.
-- Turning both images into their negatives changes no window's score, and at any threshold
-  `has_changed()` stays the same. That the boxes and the overall score do too is only tested.
+These changes always pass at the default threshold, with no areas, tolerance or panel (proved.stet):
+- Just one pixel moves, by up to 8 levels. In an image narrower or shorter than 8 pixels, the limit is
+  in the table under How it decides.
+- Every pixel moves up by the same amount, or every pixel down, and that's 8 levels or fewer.
 
-What ignored areas and a tolerance can't do, with no panel (proved.stet):
-- Whatever the after image shows inside the ignored areas, the regions are the same.
-- Raising the tolerance never flags another window, and never fails a test that passed.
-- At the default threshold and any tolerance, a pixel outside the ignored areas that flips between
-  black and white is in a box. So is a window clear of them whose mean moves by 9 levels or more.
-- With a threshold of 1, every changed pixel outside the ignored areas is in a box.
+How one call compares with another (proved.stet):
+- Whatever either image shows outside the panel, the regions are the same.
+- A panel that's the whole of a nonempty image gives exactly the same `Comparison` as no panel. If
+  either call is refused, both are.
+- With no panel, the regions are the same whatever the after image shows inside the ignored areas.
+- With no panel, raising the tolerance never flags another window, and never gives regions to a
+  comparison that had none.
+- With no areas, tolerance or panel, turning both images into their negatives changes neither a
+  window's score nor `has_changed()`. That the boxes and the overall score stay the same is only tested.
 
-What a panel can't do, with any ignored areas (proved.stet):
-- Whatever either image shows outside the panel, the regions are the same, and no box reaches outside it.
-- At the default threshold and any tolerance, a pixel in the panel and outside the areas that flips
-  between black and white is in a box. So is a window of the panel, clear of them, whose mean moves by
-  9 levels or more.
-- With a threshold of 1, every changed pixel in the panel and outside the areas is in a box.
-- A panel that's the whole of a nonempty image gives exactly the same `Comparison` as no panel, and is
-  refused just when that is.
-
-What `compare` returns, with any settings (chartdiff.stet). With a panel, the windows are the panel's:
+What `compare` does, with any settings (chartdiff.stet). Windows are scored with the changes in ignored
+areas taken out, and with a panel, they're just the panel's.
 - Every window that scores below the threshold and isn't excused is inside a box.
-- Each box has a flagged window against each of its four sides, and lies inside the image.
-- Identical images get a score of exactly 1 and no regions. No others get 1: a mean that would round
-  up to it is held just below.
-- It fails exactly when one of the refusals above applies. `Image.new` fails
-  exactly when the pixel count is wrong.
+- Each box has a flagged window against each of its four sides, and lies inside the image and any panel.
+- Identical images get a score of exactly 1 and no regions. No others get 1, because every call checks
+  for that, and holds their score just below.
+- It refuses a call exactly when one of the refusals above applies.
 - It always ends, and never panics unless memory runs out.
 
-The arithmetic (core/):
+The images and the arithmetic (core/):
+- `Image.new` fails exactly when the pixel count is wrong.
 - The vector code's window sums are exactly those of a plain version that visits one window at a
   time (tests/plain.stet).
 - A window's score, which is an F32, is within 0.000001 of the formula worked out from those sums in
-  F64. It's the F32 that is compared with the threshold.
+  F64. So a window that's this close to the threshold, or exactly on it, may fall on either side.
 
 ### Where the proofs stop
 
-- A window, its sums, its score, its being excused and a panel's being cut out mean what
-  core/model.stet says. That its formulas are those above is only tested. The rules about a changed
-  pixel or shade don't rely on that.
+- The proofs take the meaning of a window, its mean and its score, an excuse, an ignored area and a
+  panel from core/model.stet. That it matches How it decides is only tested. But a slip in its
+  formulas for a score or an excuse couldn't undo the rules on what always gets a box or always passes.
 - The proofs are about the source. They trust Stet's compiler, which picks the vector instructions,
   and its standard library, which shares the bands among the cores.
-- The proofs don't say how windows are grouped. One box around two separate changes would meet them,
-  and so would the same box listed twice.
-- Of two images that differ, they say that the score isn't 1, but not what it or a `lowest_score` is.
-- Of what `excused_count` is, they only say that it's 0 at a tolerance of 0.
+- They don't say how windows are grouped, or in what order regions come. One box around two separate
+  changes would meet them, and so would the same box listed twice.
+- For images that differ, they don't say what `score`, a `lowest_score` or `excused_count` is, except
+  that `score` isn't 1, and that `excused_count` is 0 at a tolerance of 0.
+- Positions and sizes can't be negative. If you work out a negative one for a `Rect`, your own code
+  panics before `compare` can refuse it.
 
 ### Only tested
 
