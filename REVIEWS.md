@@ -43,3 +43,61 @@ Each of these follows the rules as they're written, but could hurt a user. Image
 Two more are known already. A background that drifts by just 3 levels fails around an ignored area,
 which the owner has accepted. An unchanged panel scores 0.999999 if the images differ outside it, which
 is an open question in NOTES.md.
+
+## 2027-01-07, of 161f49b
+
+**No bug found in the code.** This review looked where the last one didn't. Items 1 to 4 below are
+cases that README.md doesn't prepare a user for. I haven't changed it.
+
+### What I tried
+Everything was called from a new project that added the package.
+- SSE (forced in a debugger), JavaScript, a release and a `--min` build on 10,000 generated pairs with
+  all the settings, and Wasm on 2,000 of them. Each gave exactly the AVX-512 build's answers, which
+  matched a new version in C of README.md's rules. arm64 won't build here, and is still untried.
+- The report on each of those pairs, against its numbers rounded down exactly. 507 had a negative score.
+- The spec's hundred pairs under `stet test`, where README.md tells users to call the package.
+- Shapes and text drawn by Cairo, moved by 0.01 to 0.4 of a pixel and by a whole one. And 16,128 wrong
+  labels: each pair of digits, a lost point and a lost or wrong sign, in two fonts at 7 to 14 pixels
+  and three shades. With no tolerance, every wrong label was boxed.
+- Changes in a narrow margin, large areas that overlap, 1,600 panels of one figure, 64 calls inside a
+  parallel loop, a report on 62,500 regions, and the last pixel of a 66000x66000 image, which is past
+  2^32.
+
+### For the owner to decide
+As before, each follows the rules as they're written. Images are 200x100 and all 255, with the default
+settings, unless an item says otherwise.
+
+1. **A tolerance of 50 can hide a wrong digit.** These are a 0 and an 8 in black DejaVu Serif, 9 pixels
+   high. Put at (100, 50), they give "score 0.998907, 0 regions, 172 windows excused". At 49 or less
+   they're boxed. It's rare: 5 of the 16,128 wrong labels passed at 50, and 13 at 60. But README.md
+   says that a wrong digit doesn't pass, and warns only of commas, thin lines and edges.
+
+       before                        after
+       255 255 241 231 255 255       255 255 231 221 255 255
+       255 172 114 146 124 255       255 124 129 161  80 253
+       254  45 251 255  66 227       255  31 254 255  58 227
+       233  49 255 255 103 179       255 129 149 177  92 253
+       224  54 255 255 110 168       255 113 157 176  91 245
+       248  39 255 255  87 199       231  46 255 255 101 172
+       255  93 209 239  61 253       249  39 239 252  62 211
+       255 246 144 139 226 255       255 214 133 137 188 255
+
+2. **A plain change hides in a margin of under 8 pixels,** if something dark is beside it.
+   - Rows 94 and 95 are a black axis, and a tick of 180, 1x4 at (100, 96), vanishes: 0 regions. With
+     the axis on rows 50 and 51, the same tick is boxed, with a lowest score of 0.149, unless a panel
+     ends at the tick's foot.
+   - An ignored stamp does this too. The area 40x10 at (150, 5) is ignored, and the pixel at (170, 2)
+     turns to 80. That's boxed if the area was white before, but passes if it was black, though
+     README.md says that "a change just outside is still found".
+3. **In a plain `stet test`, `compare` is about a hundred times slower than README.md's figures,** which
+   are for a built program. bench/suite.stet's hundred pairs take 3 s, and a hundred moved charts with
+   both settings 8 to 13 s. A test of a hundred 1000x1000 pairs with faint noise (255 against 253 to
+   255) is stopped at "the limit of 60 billion steps", with no verdict. With `set_time_limit` it takes
+   10 s, and with `stet test --optimized` under 2 s. stet's message names both, but README.md doesn't.
+4. **A tolerance of 50 fails some moves of under a quarter of a pixel,** which README.md suggests it for.
+   A black bar, 30x50 at (50, 30), that moves by 0.15 both right and down gets a box at its corner.
+   So does a black line half a pixel wide that moves by 0.2, along its whole length: columns 99 and
+   100 go from 191 and 191 to 242 and 140. Both fail at 60 too.
+5. **With an ignored area, each panel costs as much as the whole figure,** as README.md says. The 1,600
+   panels of 400x400 in a 16000x16000 figure take 0.3 s in all, but 157 s with one area of 40x10. The
+   100 in a 4000x4000 figure take 0.4 s, so I don't count this as a bug.
