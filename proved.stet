@@ -478,6 +478,23 @@ pub proof fn threshold_1_finds_every_change_in_a_panel(
   prove Verdicts { pair, threshold: 1.0 }.is_flagged(left, top)
 }
 
+// A pixel that moves by 69 levels or more is boxed whatever surrounds it, if there's no tolerance.
+pub proof fn no_contrast_hides_a_plain_change(
+  before: Image,
+  after: Image,
+  ignored: [Rect],
+  panel: Rect?,
+  x: Size,
+  y: Size,
+) {
+  require before.width == after.width, before.height == after.height
+  require model.can_ignore(before, ignored), x < before.width, y < before.height
+  require if panel is some(rect) { model.fits(before, rect) and rect.has(x, y) }
+  require change(before, after, x, y) >= 69, not model.is_ignored(ignored, x, y)
+
+  claim reports(compare(before, after, ignored: ignored, panel: panel), x, y)
+}
+
 // If either call gives an answer, the other gives the same one.
 pub proof fn a_whole_panel_changes_nothing(
   before: Image,

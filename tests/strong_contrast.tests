@@ -1,5 +1,6 @@
 import chartdiff { Comparison, Image, Rect, compare }
-import ./samples
+import random
+import ./samples { Texture }
 
 fn rect(width: Size, height: Size, left: Size, top: Size) -> Rect {
   Rect { left, top, width, height }
@@ -57,4 +58,32 @@ test "one pixel of a checkerboard may move by 68 levels but not by 69, as the RE
 
   passed = compare(checks, samples.with_pixel(checks, 120, 50, 68))
   expect passed.score.is_near(0.999930, 1e-6) and not passed.has_changed()
+}
+
+type Length = Int where 1 <= it <= 40
+type Count = Int where 0 <= it <= 6
+type Step = Int where 69 <= it <= 255
+
+test "a pixel that moves by 69 levels or more is boxed, whatever surrounds it" (
+  size: (Length, Length),
+  texture: Texture,
+  counts: (Count, Count),
+  step: Step,
+  seed: u16,
+) {
+  background = samples.textured(size.0, size.1, texture, seed)
+  picture = samples.with_rectangles(background, counts.0, Int(seed) + 1)
+  panel = each(none, some(samples.any_panel(picture, Int(seed) + 2)))
+  ignored = samples.areas(picture, counts.1 / 2, Int(seed) + 3, panel)
+
+  var rng = random.new(Int(seed) + 4)
+  judged = panel else samples.whole(picture)
+  (x, y) = (judged.left + rng.below(judged.width), judged.top + rng.below(judged.height))
+  level = rng.below(256 - step)
+  darker = samples.with_pixel(picture, x, y, u8(level))
+  lighter = samples.with_pixel(picture, x, y, u8(level + step))
+  (before, after) = each((darker, lighter), (lighter, darker))
+
+  found = boxes(compare(before, after, ignored: ignored, panel: panel))
+  expect found.any(box => box.has(x, y)) == not ignored.any(area => area.has(x, y))
 }
