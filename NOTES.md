@@ -34,6 +34,10 @@ panel, rules 2, 4 and 12 are about the pixels and windows inside it. Rule 1 is a
     black and white is always boxed. So is a window clear of them whose mean moves by 9 levels or more.
 13. Whatever either image shows outside my panel, I get the same regions, and no box reaches outside it.
 14. A panel that's the whole of a nonempty image gives the same answer as no panel.
+15. At the default threshold and with no tolerance, a pixel that moves by 69 levels or more is always
+    boxed, whatever surrounds it, if it's in my panel, if any, and outside my ignored areas.
+16. No window scores higher than its similarity (its factor for brightness times that for contrast and
+    structure), rounding aside. So no change that its similarity alone would box goes unboxed.
 
 ## Other rules
 - A window's brightness factor is 3600 / (3600 + d * d), where d is how far its mean moved, unrounded.

@@ -91,21 +91,31 @@ demo/main.stet edits a made-up bar chart in a few ways, and prints the report on
 
 - **Windows** are 8x8 and unweighted, and there is one at every position where it fits, up to the very
   edges. In an image narrower or shorter than 8 pixels, the window shrinks to fit.
-- **A window's score** is a factor for brightness times one for contrast and structure, where d is the
-  difference between its mean before and its mean after, in gray levels, unrounded:
+- **A window's similarity** is a factor for brightness times one for contrast and structure, where d is
+  the difference between its mean before and its mean after, in gray levels, unrounded:
 
           3600               2 * covariance + 58.5225
       ------------  *  ------------------------------------------
       3600 + d * d     variance before + variance after + 58.5225
 
+- **A window's score** is the lesser of its similarity and this ceiling, where e is the mean, over its
+  pixels, of the square of how far each moved, unrounded. Ignored pixels haven't moved.
+
+        3600
+      --------
+      3600 + e
+
 - **A window is flagged** if its score is below the threshold, and it isn't excused. At the default of
   0.98, a lone pixel in a full-size window may move by 8 gray levels, and one that flips between black
   and white is always flagged. A threshold of 1 flags every difference. Go lower to allow more. It
   isn't a tolerance, so one below 0.1 is refused: 0 or 0.01 would make a test that can hardly fail.
+- **A strong contrast hides more,** as beside a black axis or behind hatching. By default, a lone pixel
+  there may still move by 68 levels. One that moves by 69 or more is boxed whatever surrounds it,
+  unless a tolerance excuses it.
 - **A pixel in an ignored area** is taken to have its before level in both images. Areas may overlap,
-  and a region's box can serve as one. A change just outside is still found, and its box may reach in.
-  Images that differ only in ignored areas score just below 1. If the background around an area
-  drifts, its border becomes a faint edge, which may be flagged.
+  and a region's box can serve as one. A change just outside is judged beside what the area showed
+  before, and its box may reach in. Images that differ only in ignored areas score just below 1. If
+  the background around an area drifts, its border becomes a faint edge, which may be flagged.
 - **An edge tolerance above 0 excuses a window** if its mean moved by less than 9 levels, and each of
   its pixels by at most 2 levels plus that percentage of its contrast. That's the highest level minus
   the lowest among the pixel and its neighbors, before or after, whichever is less. An excused window
@@ -117,7 +127,7 @@ demo/main.stet edits a made-up bar chart in a few ways, and prints the report on
 - **Flagged windows that overlap or touch,** even at a corner, make one region. Its box is the smallest
   around them, so it reaches up to 7 pixels past the change. Regions are listed from the top, and the
   boxes of two separate changes may overlap.
-- **Brightness is judged by difference,** and that's the one departure from the textbook's SSIM. Its
+- **Brightness is judged by difference,** which, like the ceiling, departs from the textbook's SSIM. Its
   factor for means a and b is `(2ab + 6.5025) / (a^2 + b^2 + 6.5025)`, which goes by their ratio. That
   lets a white background turn gray (255 to 215), which is plain to see, and flags a black one that
   goes from 0 to 1, which is invisible. Here, by default, a flat area may move by 8 levels but not by
@@ -131,9 +141,6 @@ demo/main.stet edits a made-up bar chart in a few ways, and prints the report on
   | Pixels in the window | 1 | 2-6 | 7-13 | 14-20 | 21-29 | 30-41 | 42-55 | 56-64 |
   |-|-|-|-|-|-|-|-|-|
   | Levels that one pixel may always move | 8 | 2 | 3 | 4 | 5 | 6 | 7 | 8 |
-
-- **A busy pattern hides more.** By default, one pixel of a black and white checkerboard may move by
-  192 levels.
 
 ## Speed
 

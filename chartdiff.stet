@@ -19,8 +19,8 @@ pub type Rect = image.Rect
 pub type Region = regions.Region
 pub type WrongPixelCount = image.WrongPixelCount
 
-// At this threshold, a lone pixel in an 8x8 window may move by 8 gray levels, while one that flips
-// between black and white is flagged even in the busiest window.
+// At this threshold, a lone pixel in an 8x8 window may move by 8 gray levels, while one that moves
+// by 69 scores too low even in the busiest window.
 pub const default_threshold = 0.98
 
 // Someone who writes 0 or 0.01 means "no tolerance" or "one percent", and would get a test that can

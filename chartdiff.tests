@@ -186,8 +186,8 @@ test "a bar in another series' shade is flagged, in a light theme and in a dark 
   (before, after) =
     each((bar_chart(255, 110), bar_chart(255, 130)), (bar_chart(0, 145), bar_chart(0, 125)))
   comparison = compare(before, after)
-  expect comparison.score.is_near(0.987793, 1e-6)
-  expect boxes(comparison) == [Rect { left: 75, top: 35, width: 50, height: 65 }]
+  expect comparison.score.is_near(0.987286, 1e-6)
+  expect boxes(comparison) == [Rect { left: 74, top: 34, width: 52, height: 66 }]
   expect comparison.regions[0].lowest_score.is_near(0.9, 1e-6)
   expect not compare(before, after, 0.85).has_changed()
 }
@@ -195,6 +195,7 @@ test "a bar in another series' shade is flagged, in a light theme and in a dark 
 test "by default, a bar's shade may drift by 8 levels but not by 9" {
   before = bar_chart(255, 110)
   expect not compare(before, bar_chart(255, each(102, 118))).has_changed()
+  expect compare(before, bar_chart(255, 118)).score.is_near(0.997796, 1e-6)
 
   comparison = compare(before, bar_chart(255, each(101, 119)))
   expect boxes(comparison) == [bar] and comparison.regions[0].lowest_score.is_near(0.977995, 1e-6)
@@ -224,12 +225,6 @@ test "the report on a black dot is the README's" {
   white = blank_chart(255)
   expect "{compare(white, samples.with_pixel(white, 120, 50, 0))}"
     == "score 0.996630, 1 region\n  15x15 at (113, 43), lowest score 0.055"
-}
-
-test "by default, a busy pattern hides a pixel that moves by 192 levels, as the README says" {
-  checks = samples.checks(20, 20)
-  expect not compare(checks, samples.with_pixel(checks, 10, 10, 255 - 192)).has_changed()
-  expect compare(checks, samples.with_pixel(checks, 10, 10, 255 - 193)).has_changed()
 }
 
 test "even the lowest threshold flags white that turns black" {

@@ -7,7 +7,7 @@ import ./image { Band, Grid, Image, lanes, window_side }
 import ./model { Pair, Place, Verdicts }
 import ./regions { Flagged, LastSlab, Slab }
 import ./rows { Row }
-import ./similarity { Area, Cutoff, Scores }
+import ./similarity { Area, Cutoff, Scores, lower }
 import ./sums { History, Padded, Strip, Sums, Walk }
 
 part excuses, proofs/bands
@@ -508,9 +508,4 @@ inline fn lower_of_pairs(row: Scores, step: Int) -> Scores {
   var lowest: Scores = [0.0; lanes]
   for k in 0..lanes { lowest[k] = lower(row[k], row[k ^ step]) }
   lowest
-}
-
-// Unlike `min`, this is one instruction, since no score is NaN.
-inline fn lower(a: F32, b: F32) -> F32 {
-  if a < b { a } else { b }
 }

@@ -199,6 +199,8 @@ pub spec data Terms {
   // 2 covariance, and variance_a + variance_b.
   covariances: Int,
   variances: Int,
+  // The mean of (a - b)^2.
+  squared_moves: Int,
 }
 
 pub spec fn Totals.terms(self, area: Int) -> Terms {
@@ -208,6 +210,7 @@ pub spec fn Totals.terms(self, area: Int) -> Terms {
     squared_shift: (@before - @after) * (@before - @after),
     covariances: 2 * area * @products - mean_products,
     variances: area * @squares - mean_squares,
+    squared_moves: area * (@squares - 2 * @products),
   }
 }
 
@@ -220,10 +223,10 @@ pub spec fn Terms.are_possible(self) -> Bool {
   1 <= @scale <= 64 * 64
     and 0 <= @squared_shift <= 65_025 * @scale
     and -@variances <= @covariances <= @variances <= 32_513 * @scale
+    and @squared_moves == @squared_shift + @variances - @covariances
 }
 
-// The formula in F64. Brightness goes by the difference of the means, and the other factor is that
-// of Wang et al. (2004).
+// A factor for the difference of the means, times that of Wang et al. (2004) for structure.
 pub spec fn Terms.similarity(self) -> F64 {
   if not @are_possible() { return 0.0 }
   (c1, c2) = (3600.0 * F64(@scale), 58.5225 * F64(@scale))
@@ -231,8 +234,28 @@ pub spec fn Terms.similarity(self) -> F64 {
   brightness * ((F64(@covariances) + c2) / (F64(@variances) + c2))
 }
 
+// The most that a window may score, by how far its pixels moved.
+pub spec fn Terms.ceiling(self) -> F64 {
+  if not @are_possible() { return 0.0 }
+  c1 = 3600.0 * F64(@scale)
+  c1 / (F64(@squared_moves) + c1)
+}
+
+// The whole formula, in F64.
+pub spec fn Terms.formula(self) -> F64 { min(@similarity(), @ceiling()) }
+
 // The same, with each step rounded to an F32. This is what the threshold is compared with.
 pub spec fn Terms.score(self) -> F32 {
+  opaque
+
+  if @rounded_similarity() < @rounded_ceiling() {
+    @rounded_similarity()
+  } else {
+    @rounded_ceiling()
+  }
+}
+
+pub spec fn Terms.rounded_similarity(self) -> F32 {
   opaque
 
   if not @are_possible() { return 0.0 }
@@ -240,6 +263,14 @@ pub spec fn Terms.score(self) -> F32 {
   c2 = F32((0.03 * 255.0) * (0.03 * 255.0) * F64(@scale))
   numerator = c1 * (F32(@covariances) + c2)
   numerator / ((F32(@squared_shift) + c1) * (F32(@variances) + c2))
+}
+
+pub spec fn Terms.rounded_ceiling(self) -> F32 {
+  opaque
+
+  if not @are_possible() { return 0.0 }
+  c1 = F32(3600.0 * F64(@scale))
+  c1 / (F32(@squared_moves) + c1)
 }
 
 pub spec fn Pair.window_score(self, left: Int, top: Int) -> F32 {

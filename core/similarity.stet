@@ -1,5 +1,5 @@
-// Turns window sums into scores. A score is a factor for brightness times one for contrast and
-// structure:
+// Turns window sums into scores. A window's similarity is a factor for brightness times one for
+// contrast and structure:
 //
 //                3600                     2 covariance + c2
 //     --------------------------  *  ----------------------------
@@ -8,6 +8,13 @@
 // The second is from the structural similarity formula of Wang et al. (2004). Their first goes by
 // the ratio of the means, so it misses a plain change to a light shade and flags an invisible one
 // to black.
+//
+// A strong contrast swamps the second factor, and would hide a plain change beside it. So a score
+// is the lesser of the similarity and this ceiling:
+//
+//               3600
+//     ------------------------
+//     3600 + mean of (a - b)^2
 
 import ./image { lanes, window_side }
 import ./model { Pair, Place, Totals, Verdicts }
@@ -52,11 +59,18 @@ inline fn score(
   squared_shift = mean_squares -% mean_products
   covariances = 2 * area *% products -% mean_products
   variances = area *% squares -% mean_squares
+  squared_moves = area *% squares -% 2 * area *% products
 
   // Equal windows make these two the same number, so their score is exactly 1.
   numerator = scaled_c1 * (F32(covariances) + scaled_c2)
   denominator = (F32(squared_shift) + scaled_c1) * (F32(variances) + scaled_c2)
-  numerator / denominator
+  ceiling = scaled_c1 / (F32(squared_moves) + scaled_c1)
+  lower(numerator / denominator, ceiling)
+}
+
+// Unlike `min`, this is one instruction, since no score is NaN.
+pub inline fn lower(a: F32, b: F32) -> F32 {
+  if a < b { a } else { b }
 }
 
 pub spec fn lane_score(row: Sums, k: Int, area: Area) -> F32 {

@@ -32,7 +32,7 @@ fn fingerprint(comparisons: [Comparison]) -> u64 {
 // The plain version is too slow for the whole suite, so this is what the package answered when
 // every pair was last checked against it by hand. It will change if the formula does, or the
 // benchmark's drawings.
-const suite_fingerprint: u64 = 0x50ba_cff6_65a5_1ddf
+const suite_fingerprint: u64 = 0x5a10_796d_c7f2_a3cf
 
 fn check_suite() {
   pairs = List.filled_by(suite.pair_count, number => suite.pair(number))

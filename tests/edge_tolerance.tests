@@ -20,9 +20,9 @@ test "a line that drifts by a quarter of a pixel is excused from 33 on, in eithe
   comparison = compare(before, after, edge_tolerance: tolerance)
   expect "{comparison}"
     == if tolerance < 33 {
-      "score 0.991803, 1 region\n  16x100 at (93, 0), lowest score 0.113"
+      "score 0.986729, 1 region\n  16x100 at (93, 0), lowest score 0.113"
     } else {
-      "score 0.991803, 0 regions, 837 windows excused"
+      "score 0.986729, 0 regions, 837 windows excused"
     }
 
   expect compare(negative(before), negative(after), edge_tolerance: tolerance) == comparison
@@ -48,7 +48,7 @@ test "a dot beside an ignored area is found at any tolerance" {
 test "excused windows don't widen a dot's box" {
   after = samples.with_pixel(samples.with_block(line([64, 191]), stamp, 0), 104, 50, 0)
   expect "{compare(line([0]), after, ignored: [stamp], edge_tolerance: 50)}"
-    == "score 0.990361, 1 region, 797 windows excused\n  15x15 at (97, 43), lowest score 0.039"
+    == "score 0.985182, 1 region, 797 windows excused\n  15x15 at (97, 43), lowest score 0.039"
 }
 
 test "nor do they join two regions, or lower their scores" {
@@ -80,11 +80,11 @@ test "a new dot had no contrast before, so it isn't excused" {
 test "a pixel may move by exactly its allowance" {
   before = Image.new(2, 1, [0, 200])
   passed = compare(before, Image.new(2, 1, [52, 152]), edge_tolerance: 50)
-  expect passed.score.is_near(0.800043, 1e-6) and not passed.has_changed()
+  expect passed.score.is_near(0.589777, 1e-6) and not passed.has_changed()
   expect "{passed}".ends_with(", 1 window excused")
 
   flagged = compare(before, Image.new(2, 1, [53, 152]), edge_tolerance: 50)
-  expect flagged.score.is_near(0.794743, 1e-6)
+  expect flagged.score.is_near(0.584748, 1e-6)
   expect boxes(flagged) == [Rect { left: 0, top: 0, width: 2, height: 1 }]
 }
 

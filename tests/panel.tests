@@ -62,7 +62,7 @@ test "an ignored area may lie partly or wholly outside the panel" {
 test "a pixel's contrast uses only its neighbors inside the panel" {
   (before, after) = (line([0]), line([64, 191]))
   expect "{compare(before, after, edge_tolerance: 50, panel: rect(60, 40, 70, 20))}"
-    == "score 0.970153, 0 regions, 297 windows excused"
+    == "score 0.951676, 0 regions, 297 windows excused"
 
   beside = compare(before, after, edge_tolerance: 50, panel: rect(60, 40, 101, 20))
   expect beside.score.is_near(0.983274, 1e-6)

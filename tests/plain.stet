@@ -73,7 +73,7 @@ pub fn window_score(before: Image, after: Image, window: Rect) -> F64 {
   mean_a = F64(total.before) / count
   mean_b = F64(total.after) / count
 
-  var variance_a = 0.0, variance_b = 0.0, covariance = 0.0
+  var variance_a = 0.0, variance_b = 0.0, covariance = 0.0, e = 0.0
   for y in window.top..window.top + window.height {
     for x in window.left..window.left + window.width {
       a = F64(before.pixels[y * before.width + x]) - mean_a
@@ -81,13 +81,15 @@ pub fn window_score(before: Image, after: Image, window: Rect) -> F64 {
       variance_a += a * a / count
       variance_b += b * b / count
       covariance += a * b / count
+      moved = Int(before.pixels[y * before.width + x]) - after.pixels[y * after.width + x]
+      e += F64(moved * moved) / count
     }
   }
 
   d = mean_a - mean_b
   brightness = 3600.0 / (3600.0 + d * d)
   structure = (2.0 * covariance + 58.5225) / (variance_a + variance_b + 58.5225)
-  brightness * structure
+  min(brightness * structure, 3600.0 / (3600.0 + e))
 }
 
 fn contrast(picture: Image, panel: Rect, x: Int, y: Int) -> Int {
