@@ -186,6 +186,7 @@ These hold for images of any size, with all the skipping and sharing that Speed 
 These changes always get a box, and so fail the test, whatever else has changed (proved.stet). The
 pixel or window has to be clear of any ignored areas, and inside the panel if there is one.
 - At a threshold of 1, any changed pixel.
+- At the default threshold and with no tolerance, a pixel that moves by 69 gray levels or more.
 - At the default threshold and any tolerance, a pixel that flips between black and white.
 - At the default threshold and any tolerance, a window whose mean moves by 9 gray levels or more.
 
@@ -207,6 +208,8 @@ How one call compares with another (proved.stet):
 What `compare` does, with any settings (chartdiff.stet). Windows are scored with the changes in ignored
 areas taken out, and with a panel, they're just the panel's.
 - Every window that scores below the threshold and isn't excused is inside a box.
+- No window scores higher than its similarity, worked out in F32. So one whose similarity is below the
+  threshold is inside a box too, unless it's excused (proved.stet).
 - Each box has a flagged window against each of its four sides, and lies inside the image and any panel.
 - Identical images get a score of exactly 1 and no regions. No others get 1, because every call checks
   for that, and holds their score just below.
@@ -258,4 +261,4 @@ examples under How it decides, and that comparisons which run at once get the sa
 
 No script runs the SSE version, which is for a processor that has no AVX2, or those for Wasm and
 JavaScript. Each gave the same answers as the best version when it was tried by hand, which was
-before brightness went by difference. arm64's hasn't been tried.
+before scores had a ceiling. arm64's hasn't been tried.

@@ -42,7 +42,7 @@ pub proof fn default_finds_a_flipped_pixel(before: Image, after: Image, x: Size,
 
   pair = Pair { before, after }
   (left, top) = window_over(pair, x, y)
-  model.flipped_pixel_is_noticed(pair, left, top, x, y)
+  model.plain_change_is_noticed(pair, left, top, x, y)
   prove Verdicts { pair, threshold: chartdiff.default_threshold }.is_flagged(left, top)
 }
 
@@ -289,7 +289,7 @@ pub proof fn no_setting_hides_a_flipped_pixel(
   pair = Pair { before, after }.ignoring(ignored)
   (left, top) = window_over(pair, x, y)
   model.level_when_ignoring(Pair { before, after }, ignored, x, y)
-  model.flipped_pixel_is_noticed(pair, left, top, x, y)
+  model.plain_change_is_noticed(pair, left, top, x, y)
   model.flipped_pixel_is_not_excused(pair, left, top, x, y, tolerance)
   prove Verdicts { pair, threshold: chartdiff.default_threshold, tolerance }.is_flagged(left, top)
 }
@@ -405,7 +405,7 @@ pub proof fn no_panel_hides_a_flipped_pixel(
 
   (pair, column, row) = (whole.within(panel), x - panel.left, y - panel.top)
   (left, top) = window_over(pair, column, row)
-  model.flipped_pixel_is_noticed(pair, left, top, column, row)
+  model.plain_change_is_noticed(pair, left, top, column, row)
   model.flipped_pixel_is_not_excused(pair, left, top, column, row, tolerance)
   prove Verdicts { pair, threshold: chartdiff.default_threshold, tolerance }.is_flagged(left, top)
 }
@@ -493,6 +493,53 @@ pub proof fn no_contrast_hides_a_plain_change(
   require change(before, after, x, y) >= 69, not model.is_ignored(ignored, x, y)
 
   claim reports(compare(before, after, ignored: ignored, panel: panel), x, y)
+
+  whole = Pair { before, after }.ignoring(ignored)
+  model.level_when_ignoring(Pair { before, after }, ignored, x, y)
+
+  // The pixel keeps both of its levels when a panel is cut out.
+  if panel is some(rect) {
+    model.level_in_panel(whole.before, rect, x, y)
+    model.level_in_panel(whole.after, rect, x, y)
+  }
+
+  (pair, column, row) = (whole.within(panel), x - model.origin(panel).0, y - model.origin(panel).1)
+  (left, top) = window_over(pair, column, row)
+  model.plain_change_is_noticed(pair, left, top, column, row)
+  prove Verdicts { pair, threshold: chartdiff.default_threshold }.is_flagged(left, top)
+}
+
+// The ceiling only ever lowers a score, so a window that's too dissimilar is boxed unless it's
+// excused.
+pub proof fn no_window_outscores_its_similarity(
+  given: Pair,
+  threshold: F64,
+  ignored: [Rect],
+  tolerance: Int,
+  panel: Rect?,
+  left: Size,
+  top: Size,
+) {
+  spec pair = given.ignoring(ignored).within(panel)
+  spec similarity = F64(pair.window_terms(left, top).rounded_similarity())
+  spec (x, y) = (model.origin(panel).0, model.origin(panel).1)
+
+  require pair.has_window(left, top)
+
+  claim F64(pair.window_score(left, top)) <= similarity
+  claim if compare(
+    given.before, given.after, threshold, ignored, tolerance, panel,
+  ) returns comparison {
+    not similarity < threshold
+      or (tolerance > 0 and pair.is_excusable(left, top, tolerance))
+      or any region in comparison.regions { pair.is_in_box(x + left, y + top, region.box) }
+  }
+
+  model.score_is_at_most_the_similarity(pair, left, top)
+  prove if similarity < threshold
+      and not (tolerance > 0 and pair.is_excusable(left, top, tolerance)) {
+    Verdicts { pair, threshold, tolerance }.is_flagged(left, top)
+  }
 }
 
 // If either call gives an answer, the other gives the same one.

@@ -128,6 +128,7 @@ proof fn nothing_wraps(row: Sums, k: Int, area: Area, totals: Totals) {
     and i32(mean_squares) -% i32(mean_products) == terms.squared_shift
     and 2 * area *% row.products[k] -% i32(mean_products) == terms.covariances
     and area *% row.squares[k] -% i32(mean_squares) == terms.variances
+    and area *% row.squares[k] -% 2 * area *% row.products[k] == terms.squared_moves
 }
 
 // A threshold, as the least F32 that isn't below it, so that a score is compared with it exactly.

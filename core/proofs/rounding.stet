@@ -5,17 +5,74 @@ part of model
 pub proof fn score_is_near_the_formula(pair: Pair, left: Int, top: Int) {
   require pair.has_window(left, top)
 
-  claim (F64(pair.window_score(left, top)) - pair.window_terms(left, top).similarity()).abs()
-    <= 1e-6
+  claim (F64(pair.window_score(left, top)) - pair.window_terms(left, top).formula()).abs() <= 1e-6
 
   terms_are_bounded(pair, left, top)
   rounding_is_small(pair.window_terms(left, top))
 }
 
+pub proof fn score_is_at_most_the_similarity(pair: Pair, left: Int, top: Int) {
+  require pair.has_window(left, top)
+
+  spec terms = pair.window_terms(left, top)
+
+  claim F64(pair.window_score(left, top)) <= F64(terms.rounded_similarity())
+  claim (F64(terms.rounded_similarity()) - terms.similarity()).abs() <= 1e-6
+
+  terms_are_bounded(pair, left, top)
+  score_is_the_lesser(terms)
+  similarity_rounds_well(terms)
+}
+
 proof fn rounding_is_small(terms: Terms) {
   require terms.are_possible()
 
-  claim (F64(terms.score()) - terms.similarity()).abs() <= 1e-6
+  claim (F64(terms.score()) - terms.formula()).abs() <= 1e-6
+
+  similarity_rounds_well(terms)
+  ceiling_rounds_well(terms)
+  score_is_the_lesser(terms)
+  lesser_is_near(
+    F64(terms.score()),
+    F64(terms.rounded_similarity()),
+    F64(terms.rounded_ceiling()),
+    terms.similarity(),
+    terms.ceiling(),
+  )
+}
+
+proof fn lesser_is_near(lesser: F64, a: F64, b: F64, exact_a: F64, exact_b: F64) {
+  require -2.0 <= lesser <= 2.0, -2.0 <= a <= 2.0, -2.0 <= b <= 2.0
+  require -1.0 <= exact_a <= 1.0, -1.0 <= exact_b <= 1.0
+  require lesser <= a, lesser <= b, lesser == a or lesser == b
+  require (a - exact_a).abs() <= 9.9e-7, (b - exact_b).abs() <= 9.9e-7
+
+  claim (lesser - min(exact_a, exact_b)).abs() <= 1e-6
+}
+
+proof fn score_is_the_lesser(terms: Terms) {
+  require terms.are_possible()
+
+  claim terms.score() <= terms.rounded_similarity(), terms.score() <= terms.rounded_ceiling()
+  claim terms.score() == terms.rounded_similarity() or terms.score() == terms.rounded_ceiling()
+
+  similarity_rounds_well(terms)
+  ceiling_rounds_well(terms)
+  unfold terms.score()
+}
+
+proof fn ceiling_rounds_well(terms: Terms) {
+  require terms.are_possible()
+
+  claim (F64(terms.rounded_ceiling()) - terms.ceiling()).abs() <= 9.9e-7
+  claim 0.0 <= terms.ceiling() <= 1.0, -2.0 <= terms.rounded_ceiling() <= 2.0
+}
+
+proof fn similarity_rounds_well(terms: Terms) {
+  require terms.are_possible()
+
+  claim (F64(terms.rounded_similarity()) - terms.similarity()).abs() <= 9.9e-7
+  claim -1.0 <= terms.similarity() <= 1.0, -2.0 <= terms.rounded_similarity() <= 2.0
 
   factors = terms.factors()
   (c1, c2) = (3600.0 * F64(terms.scale), 58.5225 * F64(terms.scale))
@@ -61,7 +118,7 @@ proof fn rounded_product(factors: Factors) {
   spec brightness = F64(factors.brightness) / F64(factors.best_brightness)
   spec structure = F64(factors.structure) / F64(factors.best_structure)
 
-  claim (F64(factors.score()) - brightness * structure).abs() <= 2.5e-7
+  claim (F64(factors.similarity()) - brightness * structure).abs() <= 2.5e-7
 
   cases factors.structure >= 0.0
 }

@@ -11,7 +11,7 @@ pub proof fn shifted_window_is_noticed(pair: Pair, left: Int, top: Int) {
 
   terms_are_bounded(pair, left, top)
   large_shift(n, totals.before - totals.after)
-  large_gap(totals.terms(n))
+  low_ceiling(totals.terms(n))
 }
 
 proof fn wash_in_row(pair: Pair, left: Int, y: Int, width: Int, step: Int) {

@@ -62,6 +62,8 @@ proof fn no_gaps(terms: Terms) {
   claim terms.score() == 1.0
 
   factors_are_possible(terms)
+  score_is_the_lesser(terms)
+  prove terms.rounded_ceiling() == 1.0
 }
 
 pub proof fn changed_window_scores_below_1(pair: Pair, left: Int, top: Int, x: Int, y: Int) {
@@ -78,6 +80,7 @@ pub proof fn changed_window_scores_below_1(pair: Pair, left: Int, top: Int, x: I
   least_gap(n, sum, squares, sum.floor_div(n))
   gaps(totals, n)
   gap_outlasts_rounding(totals.terms(n))
+  score_is_the_lesser(totals.terms(n))
 }
 
 // Either every pixel has moved by the same step, or the differences have a variance of at least
@@ -95,7 +98,7 @@ proof fn least_gap(n: Int, sum: Int, squares: Int, mean: Int) {
   prove n * squares - sum * sum >= rest * (n - rest)
 }
 
-// The four factors of the formula, as F32s.
+// The four factors of a window's similarity, as F32s.
 spec data Factors { brightness: F32, best_brightness: F32, structure: F32, best_structure: F32 }
 
 spec fn Terms.factors(self) -> Factors {
@@ -113,7 +116,7 @@ spec fn Terms.factors(self) -> Factors {
   }
 }
 
-spec fn Factors.score(self) -> F32 {
+spec fn Factors.similarity(self) -> F32 {
   (@brightness * @structure) / (@best_brightness * @best_structure)
 }
 
@@ -128,7 +131,7 @@ proof fn factors_are_possible(terms: Terms) {
 
   spec factors = terms.factors()
 
-  claim identical(terms.score(), factors.score()), factors.are_possible()
+  claim identical(terms.rounded_similarity(), factors.similarity()), factors.are_possible()
   claim if terms.squared_shift == 0 { factors.brightness == factors.best_brightness }
   claim if terms.structure_gap() == 0 { factors.structure == factors.best_structure }
 }
@@ -137,7 +140,7 @@ proof fn gap_outlasts_rounding(terms: Terms) {
   require terms.are_possible()
   require terms.squared_shift >= terms.scale or 4096 * terms.structure_gap() >= 63 * terms.scale
 
-  claim terms.score() < 1.0
+  claim terms.rounded_similarity() < 1.0
 
   factors = terms.factors()
   factors_are_possible(terms)
@@ -150,34 +153,33 @@ proof fn gap_outlasts_rounding(terms: Terms) {
   product_is_below(factors, 1.0 - 2.2e-7)
 }
 
-// If either ratio is at most `limit`, so is the score, but for three roundings.
+// If either ratio is at most `limit`, so is the similarity, but for three roundings.
 proof fn product_is_below(factors: Factors, limit: F64) {
   require factors.are_possible(), 0.5 <= limit <= 1.0
   require F64(factors.brightness) <= F64(factors.best_brightness) * limit
     or F64(factors.structure) <= F64(factors.best_structure) * limit
 
-  claim F64(factors.score()) <= limit + 2e-7
+  claim F64(factors.similarity()) <= limit + 2e-7
 }
 
-// That's so whatever else has changed in the window.
-pub proof fn flipped_pixel_is_noticed(pair: Pair, left: Int, top: Int, x: Int, y: Int) {
+// That's so whatever else is in the window, since the ceiling takes no account of contrast.
+pub proof fn plain_change_is_noticed(pair: Pair, left: Int, top: Int, x: Int, y: Int) {
   require pair.has_window(left, top), pair.window_has(left, top, x, y)
-  require (level(pair.before, x, y) - level(pair.after, x, y)).abs() == 255
+  require (level(pair.before, x, y) - level(pair.after, x, y)).abs() >= 69
 
   claim F64(pair.window_score(left, top)) < 0.98
 
   (n, totals) = (pair.window_area(), pair.window_totals(left, top))
-  (sum, squares) = totals.differences()
   terms_are_bounded(pair, left, top)
-  gaps(totals, n)
-  if sum.abs() >= 9 * n {
-    large_shift(n, sum)
-  } else {
-    window_parabola(pair, left, top, -1, n, sum, sum, x, y)
-    large_outlier(n, n * pair.mix(-1, x, y) - sum, n * squares - sum * sum)
-  }
+  window_parabola(pair, left, top, -1, 1, 0, 0, x, y)
+  large_move(totals, n, pair.mix(-1, x, y))
+  low_ceiling(totals.terms(n))
+}
 
-  large_gap(totals.terms(n))
+proof fn large_move(totals: Totals, n: Int, step: Int) {
+  require 1 <= n <= 64, step.abs() >= 69, totals.differences().1 >= step * step
+
+  claim totals.terms(n).squared_moves >= 74 * totals.terms(n).scale
 }
 
 proof fn large_shift(n: Int, sum: Int) {
@@ -186,30 +188,14 @@ proof fn large_shift(n: Int, sum: Int) {
   claim sum * sum >= 81 * (n * n)
 }
 
-proof fn large_outlier(n: Int, distance: Int, gap: Int) {
-  require 1 <= n <= 64, distance.abs() >= 205 * n, n * gap >= distance * distance
-
-  claim gap >= 656 * (n * n)
-}
-
-proof fn large_gap(terms: Terms) {
-  require terms.are_possible()
-
-  spec is_shifted = terms.squared_shift >= 81 * terms.scale
-
-  require is_shifted or terms.structure_gap() >= 656 * terms.scale
+proof fn low_ceiling(terms: Terms) {
+  require terms.are_possible(), terms.squared_moves >= 74 * terms.scale
 
   claim F64(terms.score()) < 0.98
 
-  factors = terms.factors()
-  factors_are_possible(terms)
-  if is_shifted {
-    prove F64(factors.brightness) <= F64(factors.best_brightness) * 0.9799
-  } else {
-    prove F64(factors.structure) <= F64(factors.best_structure) * 0.9799 by {
-      cases terms.covariances >= 0
-    }
-  }
+  score_is_the_lesser(terms)
+  ceiling_rounds_well(terms)
+  prove terms.ceiling() <= 0.9799
 }
 
 // Whether a lone pixel's step is small enough for `small_gaps`, in a window of n pixels.
@@ -250,7 +236,26 @@ proof fn small_gaps(terms: Terms) {
 
   claim F64(terms.score()) >= 0.98
 
-  rounding_is_small(terms)
+  score_is_the_lesser(terms)
+  high_ceiling(terms)
+  high_similarity(terms)
+}
+
+proof fn high_ceiling(terms: Terms) {
+  require terms.are_possible(), terms.has_small_gaps()
+
+  claim F64(terms.rounded_ceiling()) >= 0.98
+
+  ceiling_rounds_well(terms)
+  prove terms.ceiling() >= 0.9801
+}
+
+proof fn high_similarity(terms: Terms) {
+  require terms.are_possible(), terms.has_small_gaps()
+
+  claim F64(terms.rounded_similarity()) >= 0.98
+
+  similarity_rounds_well(terms)
   (c1, c2) = (3600.0 * F64(terms.scale), 58.5225 * F64(terms.scale))
   (shift, gap) =
     (F64(terms.squared_shift) / F64(terms.scale), F64(terms.structure_gap()) / F64(terms.scale))
