@@ -1,6 +1,7 @@
 // Times the 1,600 panels of a 16000x16000 figure, and fails if a few ignored areas slow them down.
 
 import chartdiff { Image, Rect }
+import /tests/samples
 
 const side = 16_000
 const panel_side = 400
@@ -59,7 +60,8 @@ fn timed_reports(title: Str, before: Image, after: Image, ignored: [Rect]) -> Li
     }
   }
 
-  panic("ignoring {title} makes the panels slow")
+  Log.line("too slow: {title}")
+  panic("a few ignored areas make the panels slow")
 }
 
 fn main() {
@@ -71,4 +73,15 @@ fn main() {
   })
 
   if timed_reports("a time stamp", before, after, [stamp]) != expected { panic("wrong reports") }
+
+  // These areas are of any size and may overlap, so that many panels are refused.
+  for seed in 0..12 {
+    ignored = samples.areas(before, 2 + seed % 4, seed)
+    _ = timed_reports("{ignored.size} drawn from seed {seed}", before, after, ignored)
+  }
+
+  whole = samples.whole(before)
+  (upper, leftmost) = (Rect { ..whole, height: side - 1 }, Rect { ..whole, width: side - 1 })
+  _ = timed_reports("all but the last pixel", before, after, [upper, leftmost])
+  _ = timed_reports("every pixel", before, after, [upper, whole])
 }

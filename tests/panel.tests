@@ -139,6 +139,40 @@ test "an empty image has no room for a panel" {
   expect compare(empty, empty, panel: rect(1, 1, 0, 0)) fails :panel_outside(_)
 }
 
+type Place = Int where 0 <= it <= 3
+type Block = (Place, Place, Place, Place)
+
+// A rectangle with these two corner pixels, so it's never empty.
+fn between(block: Block) -> Rect {
+  (x, y, other_x, other_y) = block
+  rect((x - other_x).abs() + 1, (y - other_y).abs() + 1, min(x, other_x), min(y, other_y))
+}
+
+fn is_covered(part: Rect, ignored: [Rect]) -> Bool {
+  pixels = List.filled_by(part.width * part.height, i => (i % part.width, i / part.width))
+  pixels.all(((x, y)) => ignored.any(area => area.has(part.left + x, part.top + y)))
+}
+
+test "however the areas lie, a panel gets the first refusal that applies" (
+  blocks: List<Block>,
+  panel_block: Block,
+) {
+  (picture, ignored) = (samples.flat(4, 4, 255), blocks.map(block => between(block)))
+  inside = between(panel_block)
+  panel = each(inside, Rect { ..inside, width: 0 }, Rect { ..inside, height: 5 })
+  if is_covered(samples.whole(picture), ignored) {
+    expect compare(picture, picture, ignored: ignored, panel: panel) fails :all_ignored
+  } else if panel.width == 0 {
+    expect compare(picture, picture, ignored: ignored, panel: panel) fails :empty_panel(_)
+  } else if panel.height == 5 {
+    expect compare(picture, picture, ignored: ignored, panel: panel) fails :panel_outside(_)
+  } else if is_covered(panel, ignored) {
+    expect compare(picture, picture, ignored: ignored, panel: panel) fails :panel_ignored(_)
+  } else {
+    expect compare(picture, picture, ignored: ignored, panel: panel).score == 1.0
+  }
+}
+
 type Length = Int where 1 <= it <= 80
 type Count = Int where 0 <= it <= 6
 type Tolerance = Int where 0 <= it <= 60
