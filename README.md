@@ -174,8 +174,12 @@ when every edge has moved. On four cores, charts take 0.1 s in all, and images w
 pixel 0.2 s, or 3 s if they're just one pixel wide or tall.
 
 bench/panels.stet times the four quarters of a hundred such charts, each as a panel. That takes under
-0.1 s in all, or 0.2 s with an ignored area and a tolerance. A panel's pixels are copied, and ignored
-areas are applied to the whole image on each call.
+0.1 s in all, or 0.2 s with an ignored area and a tolerance.
+
+A panel's pixels are copied, and ignored areas are applied just to those. bench/figure.stet times the
+1,600 panels of a 16000x16000 figure, which take about 0.1 s in all, with a few areas or with none.
+But if nothing in a panel has changed, the call also reads both images as far as their first
+difference, to tell whether they're identical. That's all of them if they are.
 
 ## What's proved, and what's tested
 

@@ -225,39 +225,14 @@ pub fn compare(
     }
   }
 
-  if ignored.is_empty() and panel is none {
-    return compare_windows(before, after, threshold, tolerance)
-  }
-
-  var comparison = if ignored.is_empty() {
-    check_panel(before, panel)
-    compare_panel(before, after, threshold, tolerance, panel)
-  } else {
-    mask = Mask.new(before, ignored)
-    if mask.is_full() { fail :all_ignored }
-    check_panel(before, panel)
-    proof {
-      if panel is some(rect) { areas.covered_panel_is_ignored(mask, before, ignored, rect) }
+  if panel is some(rect) {
+    compare_panel(before, after, threshold, ignored, tolerance, rect) catch problem {
+      // Areas that cover the image leave no panel to judge, and that refusal comes first.
+      if areas.cover_all(before, ignored) { fail :all_ignored }
+      fail problem
     }
-
-    if panel is some(rect) and mask.covers(before, rect) { fail :panel_ignored(rect) }
-    compare_panel(before, mask.restore(before, after), threshold, tolerance, panel)
-  }
-
-  // Only identical images score 1, even if all their differences were left out.
-  if comparison.score == 1.0 and before.pixels != after.pixels { comparison.score = just_below_1 }
-  comparison
-}
-
-fn check_panel(picture: Image, wanted: Rect?) fails Problem {
-  panel = wanted else return
-  if panel.is_empty() { fail :empty_panel(panel) }
-  if not picture.contains(panel) {
-    fail :panel_outside(PanelOutside {
-      panel,
-      image_width: picture.width,
-      image_height: picture.height,
-    })
+  } else {
+    compare_unignored(before, after, threshold, ignored, tolerance) else fail :all_ignored
   }
 }
 
@@ -303,38 +278,89 @@ spec fn is_moved(moved: Region, region: Region, x: Int, y: Int) -> Bool {
     and identical(moved.lowest_score, region.lowest_score)
 }
 
-// Compares just the panel, if there is one, and gives its boxes the whole image's positions.
+// Compares just the panel, and gives its boxes the whole image's positions.
 fn compare_panel(
   before: Image,
   after: Image,
   threshold: F64,
+  ignored: [Rect],
   tolerance: Tolerance,
-  panel: Rect?,
-) -> Comparison {
-  spec verdicts = Verdicts { pair: Pair { before, after }.within(panel), threshold, tolerance }
+  panel: Rect,
+) -> Comparison fails Problem {
+  spec pair = Pair { before, after }.ignoring(ignored).within(panel)
+  spec verdicts = Verdicts { pair, threshold, tolerance }
 
   require before.width == after.width, before.height == after.height
   require min_threshold <= threshold <= 1.0
-  proved require if panel is some(rect) { model.fits(before, rect) }
 
-  spec judged = compare_windows(verdicts.pair.before, verdicts.pair.after, threshold, tolerance)
+  spec judged = compare_windows(pair.before, pair.after, threshold, tolerance)
 
   claim terminates
-  claim result.has_findings_of(judged, panel) and identical(result.score, judged.score)
-  claim if before.pixels == after.pixels { result.score == 1.0 and result.regions.is_empty() }
-  claim result.boxes_every_flag(verdicts, panel) and result.has_tight_boxes(verdicts, panel)
-  claim if tolerance == 0 { result.excused_count == 0 }
-
-  rect = panel else return compare_windows(before, after, threshold, tolerance)
-  proof model.cut_out_shows_the_panel(before, rect)
-  proof model.cut_out_shows_the_panel(after, rect)
-  var comparison =
-    compare_windows(image.cut_out(before, rect), image.cut_out(after, rect), threshold, tolerance)
-  for edit region in comparison.regions {
-    region.box.left += rect.left
-    region.box.top += rect.top
+  claim succeeds == model.can_judge(before, ignored, panel)
+  claim if succeeds {
+    spec is_held_back = judged.score == 1.0 and before.pixels != after.pixels
+    result.has_findings_of(judged, panel)
+      and identical(result.score, if is_held_back { just_below_1 } else { judged.score })
   }
 
+  claim if succeeds and before.pixels == after.pixels {
+    result.score == 1.0 and result.regions.is_empty()
+  }
+
+  claim if succeeds {
+    result.boxes_every_flag(verdicts, panel) and result.has_tight_boxes(verdicts, panel)
+  }
+
+  claim if succeeds and tolerance == 0 { result.excused_count == 0 }
+
+  if panel.is_empty() { fail :empty_panel(panel) }
+  if not before.contains(panel) {
+    fail :panel_outside(PanelOutside {
+      panel,
+      image_width: before.width,
+      image_height: before.height,
+    })
+  }
+
+  proof model.cut_out_shows_the_panel(before, panel)
+  proof model.cut_out_shows_the_panel(after, panel)
+  (was, now) = (image.cut_out(before, panel), image.cut_out(after, panel))
+  parts = areas.within(ignored, panel)
+  var comparison =
+    compare_unignored(was, now, threshold, parts, tolerance) else fail :panel_ignored(panel)
+  for edit region in comparison.regions {
+    region.box.left += panel.left
+    region.box.top += panel.top
+  }
+
+  held_back(comparison, before, after)
+}
+
+// Takes out the changes in the ignored areas, and compares. Returns none if they cover every pixel.
+fn compare_unignored(
+  before: Image,
+  after: Image,
+  threshold: F64,
+  ignored: [Rect],
+  tolerance: Tolerance,
+) -> Comparison? {
+  require before.width == after.width, before.height == after.height
+  require min_threshold <= threshold <= 1.0
+  proved require ignored.all(area => before.contains(area))
+
+  if ignored.is_empty() { return compare_windows(before, after, threshold, tolerance) }
+  mask = Mask.new(before.width, before.height, ignored)
+  if mask.is_full() { return none }
+  held_back(
+    compare_windows(before, mask.restore(before, after), threshold, tolerance),
+    before,
+    after,
+  )
+}
+
+// Only identical images score 1, even if all their differences were left out of the comparison.
+fn held_back(take comparison: Comparison, before: Image, after: Image) -> Comparison {
+  if comparison.score == 1.0 and before.pixels != after.pixels { comparison.score = just_below_1 }
   comparison
 }
 

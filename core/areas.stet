@@ -8,24 +8,25 @@ part proofs/areas
 // Says of each of an image's pixels whether it's in an ignored area.
 pub type Mask { is_ignored: List<Bool> }
 
-pub spec fn Mask.is_of(self, picture: Image, ignored: [Rect]) -> Bool {
-  @is_ignored.size == picture.pixels.size and every i in 0..picture.pixels.size {
-    @is_ignored[i] == model.is_ignored(ignored, i % picture.width, i / picture.width)
+pub spec fn Mask.is_of(self, width: Int, height: Int, ignored: [Rect]) -> Bool {
+  @is_ignored.size == width * height and every i in 0..@is_ignored.size {
+    @is_ignored[i] == model.is_ignored(ignored, i % width, i / width)
   }
 }
 
-pub fn Mask.new(picture: Image, ignored: [Rect]) -> Mask {
-  require ignored.all(area => picture.contains(area))
+pub fn Mask.new(width: Size, height: Size, ignored: [Rect]) -> Mask {
+  require width * height <= 1 << 48
+  proved require ignored.all(area => area.right() <= width and area.bottom() <= height)
 
-  claim result.is_of(picture, ignored)
-  claim result.is_full() == model.is_all_ignored(picture, ignored) by {
-    full_mask_ignores_all(result, picture, ignored)
+  claim result.is_of(width, height, ignored)
+  claim result.is_full() == model.is_all_ignored(width, height, ignored) by {
+    full_mask_ignores_all(result, width, height, ignored)
   }
 
-  var is_ignored = List.filled(picture.pixels.size, false)
+  var is_ignored = List.filled(width * height, false)
   for area in ignored {
     for y in area.top..area.bottom() {
-      start = y * picture.width + area.left
+      start = y * width + area.left
       is_ignored[start..start + area.width].fill(true)
     }
   }
@@ -35,28 +36,6 @@ pub fn Mask.new(picture: Image, ignored: [Rect]) -> Mask {
 
 pub fn Mask.is_full(self) -> Bool { not @is_ignored.has(false) }
 
-pub spec fn Mask.has_all(self, picture: Image, panel: Rect) -> Bool {
-  every y in panel.top..panel.top + panel.height {
-    every x in panel.left..panel.left + panel.width {
-      @is_ignored.get(y * picture.width + x) == true
-    }
-  }
-}
-
-// Whether every pixel of the panel is ignored.
-pub fn Mask.covers(self, picture: Image, panel: Rect) -> Bool {
-  require picture.pixels.size == @is_ignored.size, picture.contains(panel)
-
-  claim result == @has_all(picture, panel)
-
-  for y in panel.top..panel.bottom() {
-    start = y * picture.width + panel.left
-    if @is_ignored[start..start + panel.width].has(false) { return false }
-  }
-
-  true
-}
-
 // Returns the after image, with each ignored pixel put back to its before level.
 pub simd fn Mask.restore(self, before: Image, after: Image) -> Image {
   require before.width == after.width, before.height == after.height
@@ -64,7 +43,7 @@ pub simd fn Mask.restore(self, before: Image, after: Image) -> Image {
 
   claim result.width == after.width and result.height == after.height
   claim every ignored: [Rect] {
-    if @is_of(before, ignored) {
+    if @is_of(before.width, before.height, ignored) {
       identical(result, Pair { before, after }.ignoring(ignored).after)
     }
   }
@@ -74,3 +53,44 @@ pub simd fn Mask.restore(self, before: Image, after: Image) -> Image {
     if @is_ignored[i] { was } else { now }
   }))
 }
+
+// Returns the parts of the areas that are in the panel, at their positions once it's cut out.
+pub fn within(ignored: [Rect], panel: Rect) -> List<Rect> {
+  var parts = List<Rect>()
+  for area in ignored {
+    (left, top) = (max(area.left, panel.left), max(area.top, panel.top))
+    width = min(area.right(), panel.right()) - left
+    height = min(area.bottom(), panel.bottom()) - top
+    if width > 0 and height > 0 {
+      parts.push(Rect { left: left - panel.left, top: top - panel.top, width, height })
+    }
+  }
+
+  parts
+}
+
+// Whether there are areas, and they cover every pixel. If they leave a gap, one starts at the
+// picture's left or where an area ends, and likewise from the top. So this only masks those columns
+// and rows, and a few areas cost little in a picture of any size.
+pub fn cover_all(picture: Image, ignored: [Rect]) -> Bool {
+  columns = gap_starts(ignored.map(area => area.right()), picture.width)
+  rows = gap_starts(ignored.map(area => area.bottom()), picture.height)
+  shrunk = ignored.map(area => {
+    (left, top) = (count_below(columns, area.left), count_below(rows, area.top))
+    (right, bottom) = (count_below(columns, area.right()), count_below(rows, area.bottom()))
+    Rect { left, top, width: right - left, height: bottom - top }
+  })
+
+  Mask.new(columns.size, rows.size, shrunk).is_full()
+}
+
+// Returns 0 and each end that's below `size`, in order and without repeats.
+fn gap_starts(take ends: List<Int>, size: Size) -> List<Int> {
+  ends.retain(end => end < size)
+  ends.push(0)
+  ends.sort()
+  ends.dedup()
+  ends
+}
+
+fn count_below(sorted: [Int], limit: Int) -> Size { sorted.partition_point(each => each < limit) }

@@ -53,12 +53,12 @@ pub spec fn can_ignore(picture: Image, ignored: [Rect]) -> Bool {
       and area.top < area.top + area.height <= picture.height
   }
 
-  are_inside and (ignored.is_empty() or not is_all_ignored(picture, ignored))
+  are_inside and (ignored.is_empty() or not is_all_ignored(picture.width, picture.height, ignored))
 }
 
-pub spec fn is_all_ignored(picture: Image, ignored: [Rect]) -> Bool {
-  every x in 0..picture.width {
-    every y in 0..picture.height { is_ignored(ignored, x, y) }
+pub spec fn is_all_ignored(width: Int, height: Int, ignored: [Rect]) -> Bool {
+  every x in 0..width {
+    every y in 0..height { is_ignored(ignored, x, y) }
   }
 }
 
