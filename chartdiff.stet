@@ -326,6 +326,7 @@ fn compare_panel(
   proof model.cut_out_shows_the_panel(after, panel)
   (was, now) = (image.cut_out(before, panel), image.cut_out(after, panel))
   parts = areas.within(ignored, panel)
+  proof model.cutting_out_keeps_areas(Pair { before, after }, ignored, panel, parts)
   var comparison =
     compare_unignored(was, now, threshold, parts, tolerance) else fail :panel_ignored(panel)
   for edit region in comparison.regions {

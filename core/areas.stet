@@ -56,8 +56,16 @@ pub simd fn Mask.restore(self, before: Image, after: Image) -> Image {
 
 // Returns the parts of the areas that are in the panel, at their positions once it's cut out.
 pub fn within(ignored: [Rect], panel: Rect) -> List<Rect> {
+  claim every area in result {
+    not area.is_empty() and area.right() <= panel.width and area.bottom() <= panel.height
+  }
+
+  claim model.are_cut_out(result, ignored, panel)
+
   var parts = List<Rect>()
-  for area in ignored {
+  for done, area in ignored {
+    invariant model.are_cut_out(parts, ignored[..done], panel)
+
     (left, top) = (max(area.left, panel.left), max(area.top, panel.top))
     width = min(area.right(), panel.right()) - left
     height = min(area.bottom(), panel.bottom()) - top
@@ -73,6 +81,12 @@ pub fn within(ignored: [Rect], panel: Rect) -> List<Rect> {
 // picture's left or where an area ends, and likewise from the top. So this only masks those columns
 // and rows, and a few areas cost little in a picture of any size.
 pub fn cover_all(picture: Image, ignored: [Rect]) -> Bool {
+  proved require ignored.all(area => not area.is_empty() and picture.contains(area))
+
+  claim result
+    == (not ignored.is_empty() and model.is_all_ignored(picture.width, picture.height, ignored))
+
+  if ignored.is_empty() { return false }
   columns = gap_starts(ignored.map(area => area.right()), picture.width)
   rows = gap_starts(ignored.map(area => area.bottom()), picture.height)
   shrunk = ignored.map(area => {
@@ -81,11 +95,20 @@ pub fn cover_all(picture: Image, ignored: [Rect]) -> Bool {
     Rect { left, top, width: right - left, height: bottom - top }
   })
 
+  proof shrinking_keeps_gaps(picture, ignored, columns, rows, shrunk)
+  proof few_starts(columns, columns.size - 1)
+  proof few_starts(rows, rows.size - 1)
+  proof mul_monotonic(columns.size, picture.width, rows.size)
+  proof mul_monotonic(rows.size, picture.height, picture.width)
   Mask.new(columns.size, rows.size, shrunk).is_full()
 }
 
 // Returns 0 and each end that's below `size`, in order and without repeats.
 fn gap_starts(take ends: List<Int>, size: Size) -> List<Int> {
+  proved require every end in ends { end >= 0 }
+
+  claim are_gap_starts(result, old ends, size)
+
   ends.retain(end => end < size)
   ends.push(0)
   ends.sort()
@@ -93,4 +116,10 @@ fn gap_starts(take ends: List<Int>, size: Size) -> List<Int> {
   ends
 }
 
-fn count_below(sorted: [Int], limit: Int) -> Size { sorted.partition_point(each => each < limit) }
+fn count_below(sorted: [Int], limit: Int) -> Size {
+  proved require is_increasing(sorted)
+
+  claim result <= sorted.size and every i in 0..sorted.size { (i < result) == (sorted[i] < limit) }
+
+  sorted.partition_point(each => each < limit)
+}

@@ -52,6 +52,29 @@ pub proof fn alike_inside_panel(pair: Pair, other: Pair, ignored: [Rect], panel:
   alike_panels_show_the_same(panel, after, other_after)
 }
 
+// Whether the parts ignore the same pixels of the cut-out panel as the areas do in the whole image.
+pub spec fn are_cut_out(parts: [Rect], ignored: [Rect], panel: Rect) -> Bool {
+  every x in 0..panel.width {
+    every y in 0..panel.height {
+      is_ignored(parts, x, y) == is_ignored(ignored, panel.left + x, panel.top + y)
+    }
+  }
+}
+
+// It makes no difference whether the panel is cut out first, or the areas are ignored first.
+pub proof fn cutting_out_keeps_areas(pair: Pair, ignored: [Rect], panel: Rect, parts: [Rect]) {
+  require pair.is_same_size(), fits(pair.before, panel), are_cut_out(parts, ignored, panel)
+
+  claim identical(pair.within(panel).ignoring(parts), pair.ignoring(ignored).within(panel))
+  claim is_all_ignored(panel.width, panel.height, parts) == is_panel_ignored(panel, ignored)
+
+  (cut_first, cut_last) =
+    (pair.within(panel).ignoring(parts).after, pair.ignoring(ignored).within(panel).after)
+  prove every i in 0..cut_first.pixels.size { cut_first.pixels[i] == cut_last.pixels[i] } by {
+    level_when_ignoring(pair, ignored, panel.left + i % panel.width, panel.top + i / panel.width)
+  }
+}
+
 pub proof fn whole_panel_shows_all(picture: Image, panel: Rect) {
   require fits(picture, panel), panel.width == picture.width, panel.height == picture.height
 
