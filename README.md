@@ -30,6 +30,33 @@ test "a black dot is found" {
 }
 ```
 
+A plain `stet test` doesn't optimize, and stops a test after 60 billion steps, which a hundred large
+pairs can reach. So run a large suite with this command, and it gets its verdict in seconds:
+
+    stet test --optimized
+
+Begin a long test with `set_time_limit` too. That lifts the limit on steps, so that a plain run also
+gets a verdict, if a slower one:
+
+```stet
+test "a hundred noisy charts pass" {
+  set_time_limit(120s)
+
+  before = Image.new(1000, 1000, List.filled(1_000_000, u8(255)))
+  after = Image.new(1000, 1000, List.filled_by(1_000_000, i => u8(253 + (i % 1000 + i / 1000) % 3)))
+  for _ in 0..100 { expect chartdiff.compare(before, after).regions == [] }
+}
+```
+
+The times under Speed are for a built program. These are for that test, on the same machine:
+
+| How it's run | Time |
+|-|-|
+| `stet test`, without `set_time_limit` | Stopped after 13 s, with no verdict |
+| `stet test` | 15 to 20 s |
+| `stet test --optimized` | 0.4 s, or 4 s the first time, when it builds the package |
+| The same comparisons in a built program | 0.04 s |
+
 Two optional settings excuse harmless differences, alone or together. This test ignores a time stamp,
 and allows for antialiased edges that have moved a little:
 
@@ -143,6 +170,8 @@ demo/main.stet edits a made-up bar chart in a few ways, and prints the report on
   | Levels that one pixel may always move | 8 | 2 | 3 | 4 | 5 | 6 | 7 | 8 |
 
 ## Speed
+
+These times are all for a built program. Using it has those for a test.
 
 `compare` cuts the images into bands, and shares those among the cores. Set `STET_CORES=1` to keep it
 on one. The answers are the same on any number.
