@@ -100,6 +100,90 @@ test "a tolerance of 50 can hide a thin line's new shade, as the README says" {
   expect not compare(line([0]), line([64]), edge_tolerance: 50).has_changed()
 }
 
+// A 0 and an 8 in black DejaVu Serif at 9 pixels.
+const zero = """
+  255 255 241 231 255 255
+  255 172 114 146 124 255
+  254  45 251 255  66 227
+  233  49 255 255 103 179
+  224  54 255 255 110 168
+  248  39 255 255  87 199
+  255  93 209 239  61 253
+  255 246 144 139 226 255
+  """
+
+const eight = """
+  255 255 231 221 255 255
+  255 124 129 161  80 253
+  255  31 254 255  58 227
+  255 129 149 177  92 253
+  255 113 157 176  91 245
+  231  46 255 255 101 172
+  249  39 239 252  62 211
+  255 214 133 137 188 255
+  """
+
+fn labeled(digit: Str) -> Image {
+  levels = digit.words().map(word => u8(word.to_int() else panic("a level is a number")))
+  place = Rect { left: 100, top: 50, width: 6, height: 8 }
+  samples.from_pixels(200, 100, (x, y) => {
+    if place.has(x, y) { levels[(y - place.top) * place.width + x - place.left] } else { 255 }
+  })
+}
+
+test "a tolerance of 50 can hide a wrong digit that's found with none, as the README says" {
+  (before, after) = (labeled(zero), labeled(eight))
+  hidden = compare(before, after, edge_tolerance: 50)
+  expect hidden.score.is_near(0.998624, 1e-6) and hidden.excused_count == 177
+  expect not hidden.has_changed() and compare(before, after).has_changed()
+
+  found = compare(before, after, edge_tolerance: 49)
+  expect boxes(found) == [Rect { left: 95, top: 46, width: 15, height: 15 }]
+  expect found.regions[0].lowest_score.is_near(0.763966, 1e-6)
+}
+
+// A white image with an antialiased bar, whose place and size are in hundredths of a pixel.
+fn with_bar(bar: Rect, level: u8) -> Image {
+  samples.from_pixels(200, 100, (x, y) => {
+    across = max(min(100 * x + 100, bar.right()) - max(100 * x, bar.left), 0)
+    down = max(min(100 * y + 100, bar.bottom()) - max(100 * y, bar.top), 0)
+    u8(255 - ((255 - Int(level)) * across * down + 5000) / 10_000)
+  })
+}
+
+test "a tolerance of 50 fails a corner that moves 0.15 both ways, as the README says" {
+  bar = Rect { left: 5000, top: 3000, width: 3000, height: 5000 }
+  moved = Rect { ..bar, left: 5015, top: 3015 }
+  expect compare(with_bar(bar, 0), with_bar(moved, 0), edge_tolerance: 50).has_changed()
+}
+
+test "and a hairline that moves 0.2" {
+  hairline = Rect { left: 9975, top: 0, width: 50, height: 10_000 }
+  (before, after) = (with_bar(hairline, 0), with_bar(Rect { ..hairline, left: 9995 }, 0))
+  expect before.pixels[99..101] == [191, 191] and after.pixels[99..101] == [242, 140]
+
+  comparison = compare(before, after, edge_tolerance: 50)
+  expect comparison.score.is_near(0.985855, 1e-6)
+  expect boxes(comparison) == [Rect { left: 92, top: 0, width: 16, height: 100 }]
+}
+
+type Fraction = Int where 0 <= it < 100
+type Thickness = Int where 100 <= it <= 1200
+type Drift = Int where -25 <= it <= 25
+
+test "but a straight line that's at least a pixel wide may move by a quarter, in any shade" (
+  start: Fraction,
+  thickness: Thickness,
+  drift: Drift,
+  level: u8,
+) {
+  [before, after] = [0, drift].map(step => {
+    with_bar(Rect { left: 5000 + start + step, top: 0, width: thickness, height: 10_000 }, level)
+  }) else panic("there are two images")
+
+  expect not compare(before, after, edge_tolerance: 50).has_changed()
+}
+
 // The report on two identical images, or the text of the refusal.
 fn outcome(threshold: F64, tolerance: Int) -> Text {
   "{compare(white(), white(), threshold, edge_tolerance: tolerance)}" catch e { "{e}" }
