@@ -1,8 +1,8 @@
 # chartdiff
 
 A Stet package that compares two renderings of a chart by structural similarity (SSIM), and tells a
-test whether the picture changed noticeably, and where. One faintly different pixel passes. A moved
-bar, a bar in the wrong shade or a wrong digit in an axis label doesn't.
+test whether the picture changed noticeably, and where. By default, one faintly different pixel
+passes. A moved bar, a bar in the wrong shade or a wrong digit in an axis label doesn't.
 
 ## Using it
 
@@ -70,10 +70,17 @@ test "the chart looks as it did" {
 }
 ```
 
-Use a tolerance of 50 for edges that move by up to about a quarter of a pixel. That can hide a period
-turning into a comma, or a thin line changing shade. A sharp edge that moves a whole pixel still fails,
-unless it's right beside a much stronger one. So a pale bar may grow by a pixel to meet a black line,
-or vanish from a black axis if it was one pixel tall.
+Use a tolerance of 50 for straight edges, and lines at least a pixel wide, that move by up to about a
+quarter of a pixel. It has these limits:
+- **It can hide a wrong digit.** A 0 that's nine pixels high can become an 8 unnoticed. That digit is
+  found with no tolerance, so use none where the labels matter.
+- **It can hide other small changes,** such as a period turning into a comma, or a thin line changing
+  shade. A sharp edge that moves a whole pixel still fails, unless it's right beside a much stronger
+  one. So a pale bar may grow by a pixel to meet a black line, or vanish from a black axis if it was
+  one pixel tall.
+- **Some smaller moves still fail.** A black bar's corner that moves by 0.15 of a pixel both ways does,
+  and so does a hairline, half a pixel wide, that moves by 0.2. So may an edge on a panel's border,
+  if its contrast comes from outside the panel.
 
 To test one chart of a figure that holds several, name its panel. Boxes and ignored areas keep the
 whole image's positions, so one list of areas serves all of a figure's tests:
@@ -281,7 +288,8 @@ million pixels:
 
 Also tested are the text of a report and of a refusal, the order of the refusals, that a report's
 scores are rounded down, that negatives get the same answers with ignored areas or a tolerance, the
-examples under How it decides, and that comparisons which run at once get the same answers.
+examples under Using it and How it decides, that comparisons which run at once get the same answers,
+and that a few ignored areas don't make a large figure's panels take over three times as long.
 
 `stet test --scripts` runs the comparisons with the plain version on these versions of the code:
 

@@ -129,7 +129,8 @@ Problem is Shown {
 //
 // An `edge_tolerance` from 1 to 60 excuses a window if its mean moved by less than 9 levels, and
 // each of its pixels by at most 2 levels plus that percentage of the contrast around it. Use 50 for
-// edges that move by up to about a quarter of a pixel.
+// straight edges that move by up to about a quarter of a pixel. A corner or a hairline may fail
+// sooner, and a small wrong digit may pass, which is found with no tolerance.
 //
 // A `panel` is judged as though it had been cut out of both images, but boxes and ignored areas
 // keep the whole image's positions. Images that differ only outside it score just below 1.
