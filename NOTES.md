@@ -1,18 +1,14 @@
 # Notes
 
 ## Open questions
-- Should an unchanged panel score exactly 1 when the images differ outside it? Cut out, it would, but
-  rule 1 keeps that score for identical images. I kept the rule, so it passes with a score just below
-  1, as when images differ only in ignored areas.
-- Should a panel that's wholly covered by ignored areas be refused? The ticket lists no such refusal,
-  but that test could never fail, and would be refused if the panel were cut out. I refuse it, by
-  rule 6, after all the other refusals.
+None.
 
 ## Rules that must always hold
 "By default" means at the default threshold, with no ignored areas, edge tolerance or panel. With a
 panel, rules 2, 4 and 12 are about the pixels and windows inside it. Rule 1 is about the whole images.
 
-1. Identical images get a perfect score and no regions, and no others get that score.
+1. Identical images get a perfect score and no regions, and no others get that score. So images that
+   differ only outside my panel score just below 1.
 2. Every pixel belongs to some window, even at an edge or in an image that is smaller than a window.
 3. The vector code's window sums are exactly those of a plain version that visits one window at a
    time, and the scores differ only by rounding.
@@ -21,7 +17,8 @@ panel, rules 2, 4 and 12 are about the pixels and windows inside it. Rule 1 is a
    every difference outside my ignored areas.
 5. By default, one faintly different pixel in a chart of at least 8x8 never fails my test, and one
    that flips between black and white always does.
-6. A comparison that makes no sense, such as one of different sizes, is refused and never passes.
+6. A comparison that makes no sense, such as one of different sizes, is refused and never passes. So
+   is a panel that's wholly ignored, after all the other refusals.
 7. By default, a window whose mean moves by 9 gray levels or more is always inside a box, whatever
    else has changed.
 8. By default, when every pixel moves up by the same amount, or every pixel down, and that's 8 levels
