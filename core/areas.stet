@@ -63,9 +63,7 @@ pub fn within(ignored: [Rect], panel: Rect) -> List<Rect> {
   claim model.are_cut_out(result, ignored, panel)
 
   var parts = List<Rect>()
-  for done, area in ignored {
-    invariant model.are_cut_out(parts, ignored[..done], panel)
-
+  for area in ignored {
     (left, top) = (max(area.left, panel.left), max(area.top, panel.top))
     width = min(area.right(), panel.right()) - left
     height = min(area.bottom(), panel.bottom()) - top

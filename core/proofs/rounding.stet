@@ -31,7 +31,6 @@ proof fn rounding_is_small(terms: Terms) {
 
   similarity_rounds_well(terms)
   ceiling_rounds_well(terms)
-  score_is_the_lesser(terms)
   lesser_is_near(
     F64(terms.score()),
     F64(terms.rounded_similarity()),
@@ -55,10 +54,6 @@ proof fn score_is_the_lesser(terms: Terms) {
 
   claim terms.score() <= terms.rounded_similarity(), terms.score() <= terms.rounded_ceiling()
   claim terms.score() == terms.rounded_similarity() or terms.score() == terms.rounded_ceiling()
-
-  similarity_rounds_well(terms)
-  ceiling_rounds_well(terms)
-  unfold terms.score()
 }
 
 proof fn ceiling_rounds_well(terms: Terms) {

@@ -7,13 +7,6 @@ spec fn Totals.differences(self) -> (Int, Int) { (@before - @after, @squares - 2
 
 spec fn Terms.structure_gap(self) -> Int { @variances - @covariances }
 
-proof fn gaps(totals: Totals, n: Int) {
-  spec (sum, squares) = (totals.differences().0, totals.differences().1)
-
-  claim totals.terms(n).squared_shift == sum * sum
-  claim totals.terms(n).structure_gap() == n * squares - sum * sum
-}
-
 proof fn lone_change_in_row(pair: Pair, left: Int, row: Int, width: Int, x: Int, y: Int) {
   require every i in left..left + width { not pair.is_changed(i, row) or (i == x and row == y) }
 
@@ -78,7 +71,6 @@ pub proof fn changed_window_scores_below_1(pair: Pair, left: Int, top: Int, x: I
   window_parabola(pair, left, top, -1, 1, sum.floor_div(n), sum.floor_div(n) + 1, x, y)
   prove pair.mix(-1, x, y) * pair.mix(-1, x, y) >= 1
   least_gap(n, sum, squares, sum.floor_div(n))
-  gaps(totals, n)
   gap_outlasts_rounding(totals.terms(n))
   score_is_the_lesser(totals.terms(n))
 }
@@ -193,7 +185,6 @@ proof fn low_ceiling(terms: Terms) {
 
   claim F64(terms.score()) < 0.98
 
-  score_is_the_lesser(terms)
   ceiling_rounds_well(terms)
   prove terms.ceiling() <= 0.9799
 }
@@ -236,7 +227,6 @@ proof fn small_gaps(terms: Terms) {
 
   claim F64(terms.score()) >= 0.98
 
-  score_is_the_lesser(terms)
   high_ceiling(terms)
   high_similarity(terms)
 }
@@ -245,9 +235,6 @@ proof fn high_ceiling(terms: Terms) {
   require terms.are_possible(), terms.has_small_gaps()
 
   claim F64(terms.rounded_ceiling()) >= 0.98
-
-  ceiling_rounds_well(terms)
-  prove terms.ceiling() >= 0.9801
 }
 
 proof fn high_similarity(terms: Terms) {
