@@ -161,11 +161,11 @@ demo/main.stet edits a made-up bar chart in a few ways, and prints the report on
 - **Flagged windows that overlap or touch,** even at a corner, make one region. Its box is the smallest
   around them, so it reaches up to 7 pixels past the change. Regions are listed from the top, and the
   boxes of two separate changes may overlap.
-- **Brightness is judged by difference,** which, like the ceiling, departs from the textbook's SSIM. Its
-  factor for means a and b is `(2ab + 6.5025) / (a^2 + b^2 + 6.5025)`, which goes by their ratio. That
-  lets a white background turn gray (255 to 215), which is plain to see, and flags a black one that
-  goes from 0 to 1, which is invisible. Here, by default, a flat area may move by 8 levels but not by
-  9, whether it's dark or light. So the scores won't match another SSIM tool's.
+- **Brightness is judged by difference.** That and the ceiling are the two departures from the
+  textbook's SSIM. Its factor for means a and b is `(2ab + 6.5025) / (a^2 + b^2 + 6.5025)`, which goes
+  by their ratio. That lets a white background turn gray (255 to 215), which is plain to see, and
+  flags a black one that goes from 0 to 1, which is invisible. Here, by default, a flat area may move
+  by 8 levels but not by 9, whether it's dark or light. So the scores won't match another SSIM tool's.
 - **A faint edge can be flagged sooner,** since its contrast changes too. By default, a bar on white
   may go from 110 to 118, but not from 230 to 238, and a new bar of 252 is flagged.
 - **One pixel weighs more in a window that has shrunk,** since a small image isn't padded. By default,
@@ -178,7 +178,7 @@ demo/main.stet edits a made-up bar chart in a few ways, and prints the report on
 
 ## Speed
 
-These times are all for a built program. Using it has those for a test.
+These times are all for a built program. Those for a test are under Using it.
 
 `compare` cuts the images into bands, and shares those among the cores. Set `STET_CORES=1` to keep it
 on one. The answers are the same on any number.
@@ -188,17 +188,17 @@ inside a bar, are scored once. In the rest, running integer sums give the means,
 covariances of 16 neighboring windows at a time, with vector instructions.
 
 bench/main.stet compares a hundred pairs of bar, line and scatter charts, of a million pixels each, 50
-times over. These are its median times for one pair on a busy, shared Intel Xeon. When that machine
-was quiet, they were up to 40% less.
+times over. These are its median times for one pair on a shared Intel Xeon. They vary with how busy
+that machine is.
 
 | The change | Four cores | One core | Four cores, without AVX-512 |
 |-|-:|-:|-:|
-| None | 0.07 ms | 0.20 ms | 0.07 ms |
-| One bar or a few labels | 0.07 ms | 0.21 ms | 0.08 ms |
-| Redrawn from other data | 0.20 ms | 0.55 ms | 0.26 ms |
-| Everything moved by a fraction of a pixel | 0.24 ms | 0.65 ms | 0.33 ms |
-| Faint noise on every pixel | 0.39 ms | 1.3 ms | 0.60 ms |
-| All 5,000 comparisons | 0.75 s | 2.2 s | 0.98 s |
+| None | 0.05 ms | 0.13 ms | 0.04 ms |
+| One bar or a few labels | 0.05 ms | 0.14 ms | 0.05 ms |
+| Redrawn from other data | 0.19 ms | 0.50 ms | 0.23 ms |
+| Everything moved by a fraction of a pixel | 0.23 ms | 0.60 ms | 0.28 ms |
+| Faint noise on every pixel | 0.42 ms | 1.3 ms | 0.57 ms |
+| All 5,000 comparisons | 0.69 s | 1.9 s | 0.82 s |
 
     stet build bench/main.stet -o tmp/bench && tmp/bench
 
@@ -209,8 +209,8 @@ bench/excusing.stet times a hundred pairs of a million pixels with an ignored ar
 when every edge has moved. On four cores, charts take 0.1 s in all, and images with an edge at every
 pixel 0.2 s, or 3 s if they're just one pixel wide or tall.
 
-bench/panels.stet times the four quarters of a hundred such charts, each as a panel. That takes under
-0.1 s in all, or 0.2 s with an ignored area and a tolerance.
+bench/panels.stet times the four quarters of a hundred such charts, each as a panel. That takes about
+0.1 s in all, with or without an ignored area and a tolerance.
 
 A panel's pixels are copied, and ignored areas are applied just to those. bench/figure.stet times the
 1,600 panels of a 16000x16000 figure, which take about 0.1 s in all, with a few areas or with none.
