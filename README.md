@@ -106,7 +106,7 @@ test "only the right-hand chart has changed" {
 | `comparison.excused_count` | How many windows the edge tolerance excused. The report says so too, if there were any. |
 | `"{comparison}"` | A report. Its scores are rounded down, so only identical images show 1. |
 
-`compare` refuses these, in this order, even for identical images:
+`compare` refuses these, in this order, even for identical or empty images:
 1. A threshold that isn't from 0.1 to 1.
 2. Images of different sizes.
 3. A tolerance that isn't from 0 to 60.
