@@ -1,4 +1,5 @@
 import ./tests/agreement
+import ./tests/helpers { blank_chart, boxes, negative, white, whole_chart }
 import ./tests/plain
 import ./tests/samples { Texture }
 
@@ -57,15 +58,13 @@ test "a threshold that isn't a possible score is refused" {
 
 test "a threshold just outside 0.1 to 1, or far below, is refused for any images" {
   (width, height) = each((200, 100), (0, 0))
-  (white, other) = (samples.flat(width, height, 255), samples.flat(width, height, each(0, 255)))
+  (blank, other) = (samples.flat(width, height, 255), samples.flat(width, height, each(0, 255)))
   threshold = each(0.1.nextafter(0.0), 0.0999, 0.05, 0.0, -1.0, 1.01, F64.nan())
-  expect compare(white, other, threshold) fails :bad_threshold(_)
+  expect compare(blank, other, threshold) fails :bad_threshold(_)
 }
 
 expect "{Problem.bad_threshold(0.05)}"
   == "the threshold is 0.05, but has to be from 0.1 to 1, where 1 is the strictest"
-
-fn boxes(comparison: Comparison) -> List<Rect> { comparison.regions.map(region => region.box) }
 
 test "a changed pixel gets a box around the windows that hold it" {
   blank = samples.flat(50, 40, 255)
@@ -152,19 +151,15 @@ test "by default, one pixel of a small image may move as far as the README says,
   expect compare(before, samples.with_pixel(flat, 0, 0, u8(start + levels + 1))).has_changed()
 }
 
-const whole = Rect { left: 0, top: 0, width: 200, height: 100 }
-
-fn blank_chart(level: u8) -> Image { samples.flat(200, 100, level) }
-
 test "a white background that turns gray is flagged" {
-  comparison = compare(blank_chart(255), blank_chart(215))
-  expect comparison.score.is_near(0.692308, 1e-6) and boxes(comparison) == [whole]
+  comparison = compare(white(), blank_chart(215))
+  expect comparison.score.is_near(0.692308, 1e-6) and boxes(comparison) == [whole_chart()]
 }
 
 test "a black background that goes from 0 to 1 passes, except at a threshold of 1" {
   comparison = compare(blank_chart(0), blank_chart(1))
   expect comparison.score.is_near(0.999722, 1e-6) and not comparison.has_changed()
-  expect boxes(compare(blank_chart(0), blank_chart(1), 1.0)) == [whole]
+  expect boxes(compare(blank_chart(0), blank_chart(1), 1.0)) == [whole_chart()]
 }
 
 test "by default, a background may move by 8 levels but not by 9, whether it's dark or light" {
@@ -173,7 +168,7 @@ test "by default, a background may move by 8 levels but not by 9, whether it's d
   expect passed.score.is_near(0.982533, 1e-6) and not passed.has_changed()
 
   flagged = compare(blank_chart(u8(level)), blank_chart(u8(far)))
-  expect flagged.score.is_near(0.977995, 1e-6) and boxes(flagged) == [whole]
+  expect flagged.score.is_near(0.977995, 1e-6) and boxes(flagged) == [whole_chart()]
 }
 
 const bar = Rect { left: 80, top: 40, width: 40, height: 60 }
@@ -210,26 +205,24 @@ test "by default, a wash over any picture passes up to 8 levels, and is boxed wh
   picture = samples.textured(size.0, size.1, texture, seed)
   dark = samples.with_levels(picture, level => u8(min(Int(level), 255 - step)))
   light = samples.with_levels(dark, level => level + u8(step))
-  everything = Rect { left: 0, top: 0, width: size.0, height: size.1 }
-  expected: List<Rect> = if step <= 8 { [] } else { [everything] }
+  expected: List<Rect> = if step <= 8 { [] } else { [samples.whole(picture)] }
   expect boxes(compare(dark, light)) == expected and boxes(compare(light, dark)) == expected
 }
 
 test "by default, a faint edge is flagged sooner, as the README says" {
-  expect not compare(blank_chart(255), bar_chart(255, 253)).has_changed()
-  expect compare(blank_chart(255), bar_chart(255, 252)).has_changed()
+  expect not compare(white(), bar_chart(255, 253)).has_changed()
+  expect compare(white(), bar_chart(255, 252)).has_changed()
   expect compare(bar_chart(255, 230), bar_chart(255, 238)).has_changed()
 }
 
 test "the report on a black dot is the README's" {
-  white = blank_chart(255)
-  expect "{compare(white, samples.with_pixel(white, 120, 50, 0))}"
+  expect "{compare(white(), samples.with_pixel(white(), 120, 50, 0))}"
     == "score 0.996630, 1 region\n  15x15 at (113, 43), lowest score 0.055"
 }
 
 test "even the lowest threshold flags white that turns black" {
-  comparison = compare(blank_chart(255), blank_chart(0), 0.1)
-  expect comparison.score.is_near(0.052459, 1e-6) and boxes(comparison) == [whole]
+  comparison = compare(white(), blank_chart(0), 0.1)
+  expect comparison.score.is_near(0.052459, 1e-6) and boxes(comparison) == [whole_chart()]
 }
 
 test "by default, a flipped pixel is flagged in the busiest window, at a corner" {
@@ -244,11 +237,11 @@ test "the report on a chart that has changed doesn't show a perfect score" {
 }
 
 test "the report doesn't show a flagged region as meeting the threshold" {
-  white = samples.flat(8, 8, 255)
+  blank = samples.flat(8, 8, 255)
 
   // This scores 0.977995.
-  expect "{compare(white, samples.flat(8, 8, 246), 0.978)}".ends_with("lowest score 0.977")
-  expect "{compare(white, samples.flat(8, 8, 254), 1.0)}".ends_with("lowest score 0.999")
+  expect "{compare(blank, samples.flat(8, 8, 246), 0.978)}".ends_with("lowest score 0.977")
+  expect "{compare(blank, samples.flat(8, 8, 254), 1.0)}".ends_with("lowest score 0.999")
 }
 
 test "a report rounds down the score that's nearest to 1, and one just below 0" {
@@ -388,5 +381,3 @@ test "a dark theme gets the boxes and the scores of a light one" (
   threshold = F64(percent) / 100.0
   expect compare(negative(before), negative(after), threshold) == compare(before, after, threshold)
 }
-
-fn negative(picture: Image) -> Image { samples.with_levels(picture, level => 255 - level) }

@@ -1,7 +1,7 @@
 import /tests/plain
 import /tests/samples { Texture }
 import /tests/vector_sums
-import ./image { Grid, Image, Rect }
+import ./image { Grid, Image }
 
 type Width = Int where 1 <= it <= 40
 type Height = Int where 1 <= it <= 12
@@ -11,8 +11,7 @@ fn window_scores(before: Image, after: Image) -> List<F32> {
   grid = Grid.new(before.width, before.height)
   area = i32(grid.window_width * grid.window_height)
   var found = List<F32>.filled(grid.across * grid.down, 0.0)
-  whole = Rect { left: 0, top: 0, width: before.width, height: before.height }
-  vector_sums.each_window(before, after, whole, (window, row, lane) => {
+  vector_sums.each_window(before, after, samples.whole(before), (window, row, lane) => {
     found[window.top * grid.across + window.left] = scores(row, area)[lane]
   })
 

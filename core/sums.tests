@@ -5,8 +5,6 @@ import ./image { Rect }
 type Width = Int where 1 <= it <= 70
 type Height = Int where 1 <= it <= 20
 
-fn whole(width: Size, height: Size) -> Rect { Rect { left: 0, top: 0, width, height } }
-
 test "window sums equal the plain version's" (
   width: Width,
   height: Height,
@@ -15,7 +13,7 @@ test "window sums equal the plain version's" (
 ) {
   before = samples.textured(width, height, textures.0, seed)
   after = samples.textured(width, height, textures.1, Int(seed) + 1)
-  expect vector_sums.agree(before, after, whole(width, height))
+  expect vector_sums.agree(before, after, samples.whole(before))
 }
 
 test "they do at every width, so wherever a vector ends" {
@@ -23,7 +21,7 @@ test "they do at every width, so wherever a vector ends" {
     for height in [1, 7, 8, 10] {
       before = samples.textured(width, height, :noise, 1)
       after = samples.textured(width, height, :noise, 2)
-      expect vector_sums.agree(before, after, whole(width, height))
+      expect vector_sums.agree(before, after, samples.whole(before))
     }
   }
 }
@@ -32,8 +30,8 @@ test "they do for the largest sums, and the largest steps between rows" {
   white = samples.flat(40, 30, 255)
   stripes = samples.from_pixels(40, 30, (_, y) => if y / 8 % 2 == 0 { 255 } else { 0 })
   inverse = samples.from_pixels(40, 30, (_, y) => if y / 8 % 2 == 0 { 0 } else { 255 })
-  expect vector_sums.agree(white, white, whole(40, 30))
-  expect vector_sums.agree(stripes, inverse, whole(40, 30))
+  expect vector_sums.agree(white, white, samples.whole(white))
+  expect vector_sums.agree(stripes, inverse, samples.whole(stripes))
 }
 
 test "they do for a part of the images" {

@@ -35,7 +35,7 @@ fn main() {
 
   noise = samples.textured(1003, 997, :noise, 1)
   other_noise = samples.textured(1003, 997, :black_and_white, 2)
-  whole = Rect { left: 0, top: 0, width: 1003, height: 997 }
+  whole = samples.whole(noise)
   check("the sums of noise", vector_sums.agree(noise, other_noise, whole))
   unrelated = chartdiff.compare(noise, other_noise)
   check("every window flagged", unrelated.regions.map(region => region.box) == [whole])

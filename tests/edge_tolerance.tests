@@ -1,19 +1,7 @@
-import chartdiff { Comparison, Image, Rect, compare }
+import chartdiff { Image, Rect, compare }
 import ./agreement
+import ./helpers { boxes, line, negative, outcome, stamp, white }
 import ./samples { Texture }
-
-const stamp = Rect { left: 150, top: 5, width: 40, height: 10 }
-
-// A white image whose columns from 100 on have these levels.
-fn line(levels: [u8]) -> Image {
-  samples.from_pixels(200, 100, (x, _) => levels.get(x - 100) else 255)
-}
-
-fn white() -> Image { samples.flat(200, 100, 255) }
-
-fn negative(picture: Image) -> Image { samples.with_levels(picture, level => 255 - level) }
-
-fn boxes(comparison: Comparison) -> List<Rect> { comparison.regions.map(region => region.box) }
 
 test "a line that drifts by a quarter of a pixel is excused from 33 on, in either theme" {
   (before, after, tolerance) = (line([0]), line([64, 191]), each(0, 32, 33, 50))
@@ -184,17 +172,13 @@ test "but a straight line that's at least a pixel wide may move by a quarter, in
   expect not compare(before, after, edge_tolerance: 50).has_changed()
 }
 
-// The report on two identical images, or the text of the refusal.
-fn outcome(threshold: F64, tolerance: Int) -> Text {
-  "{compare(white(), white(), threshold, edge_tolerance: tolerance)}" catch e { "{e}" }
-}
-
 test "a tolerance that isn't from 0 to 60 is refused, and so is any at a threshold of 1" {
   tolerance = each(-1, 61, Int.min_value(), Int.max_value())
-  expect outcome(0.98, tolerance) == "the edge tolerance is {tolerance}, but has to be from 0 to 60"
-  expect outcome(1.0, 1)
+  expect outcome(0.98, tolerance: tolerance)
+    == "the edge tolerance is {tolerance}, but has to be from 0 to 60"
+  expect outcome(1.0, tolerance: 1)
     == "the edge tolerance is 1, but has to be 0 at a threshold of 1, which flags every difference"
-  expect outcome(1.0.nextafter(0.0), 60) == "score 1.000000, 0 regions"
+  expect outcome(1.0.nextafter(0.0), tolerance: 60) == "score 1.000000, 0 regions"
 }
 
 test "refusals come in order, even for empty images" {

@@ -1,19 +1,12 @@
 import chartdiff { Image, Rect, compare }
 import ./agreement
+import ./helpers { boxes, outcome, rect, stamp, white, whole_chart }
 import ./samples { Texture }
-
-const stamp = Rect { left: 150, top: 5, width: 40, height: 10 }
-
-fn area(width: Size, height: Size, left: Size, top: Size) -> Rect {
-  Rect { left, top, width, height }
-}
-
-fn white() -> Image { samples.flat(200, 100, 255) }
 
 fn stamped() -> Image { samples.with_block(white(), stamp, 0) }
 
 test "an ignored stamp passes, even at a threshold of 1, but doesn't score 1" {
-  choices: List<List<Rect>> = [[stamp], [area(25, 10, 150, 5), area(20, 10, 170, 5)]]
+  choices: List<List<Rect>> = [[stamp], [rect(25, 10, 150, 5), rect(20, 10, 170, 5)]]
   comparison = compare(white(), stamped(), each(0.98, 1.0), ignored: each(choices))
   expect "{comparison}" == "score 0.999999, 0 regions" and comparison.score < 1.0
 }
@@ -37,7 +30,7 @@ test "a threshold of 1 flags the least difference beside each side of an area" {
 }
 
 test "a region's box can serve as an area" {
-  ignored = compare(white(), stamped()).regions.map(region => region.box)
+  ignored = boxes(compare(white(), stamped()))
   expect not compare(white(), stamped(), ignored: ignored).has_changed()
 }
 
@@ -47,38 +40,35 @@ test "a background that drifts around an area leaves a faint edge there" {
   expect compare(white(), drifted, ignored: [stamp]).has_changed()
 }
 
-// The report on two identical images, or the text of the refusal.
-fn outcome(ignored: [Rect]) -> Text {
-  "{compare(white(), white(), ignored: ignored)}" catch e { "{e}" }
-}
-
 test "the first area that's empty or isn't wholly inside the image is refused" {
-  (empty, wide) = (area(0, 10, 5, 5), area(51, 10, 150, 5))
-  expect outcome([empty]) == "the ignored area 0x10 at (5, 5) is empty"
-  expect outcome([area(10, 0, 5, 600)]) == "the ignored area 10x0 at (5, 600) is empty"
-  expect outcome([wide])
+  (empty, wide) = (rect(0, 10, 5, 5), rect(51, 10, 150, 5))
+  expect outcome(ignored: [empty]) == "the ignored area 0x10 at (5, 5) is empty"
+  expect outcome(ignored: [rect(10, 0, 5, 600)]) == "the ignored area 10x0 at (5, 600) is empty"
+  expect outcome(ignored: [wide])
     == "the ignored area 51x10 at (150, 5) isn't wholly inside the 200x100 image"
-  expect outcome([stamp, wide, empty]) == outcome([wide])
-  expect outcome([area(200, 100, 0, 0), empty, wide]) == outcome([empty])
+  expect outcome(ignored: [stamp, wide, empty]) == outcome(ignored: [wide])
+  expect outcome(ignored: [whole_chart(), empty, wide]) == outcome(ignored: [empty])
 
   huge = 1 << 56
-  outside = each(area(10, 96, 5, 5), area(1, 1, 200, 0), area(huge, huge, huge, huge))
+  outside = each(rect(10, 96, 5, 5), rect(1, 1, 200, 0), rect(huge, huge, huge, huge))
   expect compare(white(), white(), ignored: [outside]) fails :area_outside(_)
-  expect outcome([area(50, 10, 150, 5), area(10, 95, 5, 5)]) == "score 1.000000, 0 regions"
+  expect outcome(ignored: [rect(50, 10, 150, 5), rect(10, 95, 5, 5)]) == "score 1.000000, 0 regions"
 }
 
 test "areas that together cover every pixel are refused" {
-  expect outcome([area(120, 100, 0, 0), area(80, 100, 120, 0)])
+  expect outcome(ignored: [rect(120, 100, 0, 0), rect(80, 100, 120, 0)])
     == "the ignored areas cover every pixel, so the test could never fail"
-  expect outcome([area(120, 100, 0, 0), area(100, 99, 100, 0)]) == "score 1.000000, 0 regions"
-  expect outcome([area(199, 100, 0, 0), area(200, 99, 0, 0)]) == "score 1.000000, 0 regions"
+  expect outcome(ignored: [rect(120, 100, 0, 0), rect(100, 99, 100, 0)])
+    == "score 1.000000, 0 regions"
+  expect outcome(ignored: [rect(199, 100, 0, 0), rect(200, 99, 0, 0)])
+    == "score 1.000000, 0 regions"
 }
 
 test "an empty image has no room for an area" {
   empty = samples.flat(0, 3, 0)
   expect compare(empty, empty, ignored: []).score == 1.0
-  expect compare(empty, empty, ignored: [area(0, 3, 0, 0)]) fails :empty_area(_)
-  expect compare(empty, empty, ignored: [area(1, 1, 0, 0)]) fails :area_outside(_)
+  expect compare(empty, empty, ignored: [rect(0, 3, 0, 0)]) fails :empty_area(_)
+  expect compare(empty, empty, ignored: [rect(1, 1, 0, 0)]) fails :area_outside(_)
 }
 
 type Length = Int where 2 <= it <= 70

@@ -1,28 +1,14 @@
-import chartdiff { Comparison, Image, Rect, compare }
+import chartdiff { Image, Rect, compare }
 import ./agreement
+import ./helpers { boxes, line, outcome, rect, stamp, white, whole_chart }
 import ./samples { Texture }
 
-const stamp = Rect { left: 150, top: 5, width: 40, height: 10 }
 const chart = Rect { left: 100, top: 20, width: 60, height: 40 }
-const whole = Rect { left: 0, top: 0, width: 200, height: 100 }
-
-fn rect(width: Size, height: Size, left: Size, top: Size) -> Rect {
-  Rect { left, top, width, height }
-}
-
-fn white() -> Image { samples.flat(200, 100, 255) }
 
 // A white image with these pixels black.
 fn dotted(dots: [(Int, Int)]) -> Image {
   samples.from_pixels(200, 100, (x, y) => if dots.has((x, y)) { 0 } else { 255 })
 }
-
-// A white image whose columns from 100 on have these levels.
-fn line(levels: [u8]) -> Image {
-  samples.from_pixels(200, 100, (x, _) => levels.get(x - 100) else 255)
-}
-
-fn boxes(comparison: Comparison) -> List<Rect> { comparison.regions.map(region => region.box) }
 
 test "only the panel's changes are found, at the whole image's positions" {
   expect "{compare(white(), dotted([(20, 50), (120, 50)]), panel: rect(100, 100, 100, 0))}"
@@ -31,7 +17,7 @@ test "only the panel's changes are found, at the whole image's positions" {
 
 test "a panel that's the whole image is the same as none" {
   after = dotted([(20, 50), (120, 50)])
-  comparison = compare(white(), after, panel: whole)
+  comparison = compare(white(), after, panel: whole_chart())
   expect comparison == compare(white(), after)
   expect comparison.score.is_near(0.993261, 1e-6)
   expect boxes(comparison) == [rect(15, 15, 13, 43), rect(15, 15, 113, 43)]
@@ -88,18 +74,14 @@ test "identical images score 1 in a panel" {
   expect compare(white(), white(), panel: rect(50, 10, 150, 5)).score == 1.0
 }
 
-// The report on two identical images, or the text of the refusal.
-fn outcome(panel: Rect, ignored: [Rect] = []) -> Text {
-  "{compare(white(), white(), ignored: ignored, panel: panel)}" catch e { "{e}" }
-}
-
 test "a panel that's empty or isn't wholly inside the image is refused" {
   ignored = List.filled(each(0, 1), stamp)
-  expect outcome(rect(0, 10, 5, 5), ignored) == "the panel 0x10 at (5, 5) is empty"
-  expect outcome(rect(10, 0, 5, 600), ignored) == "the panel 10x0 at (5, 600) is empty"
-  expect outcome(rect(51, 10, 150, 5), ignored)
+  expect outcome(ignored: ignored, panel: rect(0, 10, 5, 5)) == "the panel 0x10 at (5, 5) is empty"
+  expect outcome(ignored: ignored, panel: rect(10, 0, 5, 600))
+    == "the panel 10x0 at (5, 600) is empty"
+  expect outcome(ignored: ignored, panel: rect(51, 10, 150, 5))
     == "the panel 51x10 at (150, 5) isn't wholly inside the 200x100 image"
-  expect outcome(rect(1, 1, 199, 99), ignored) == "score 1.000000, 0 regions"
+  expect outcome(ignored: ignored, panel: rect(1, 1, 199, 99)) == "score 1.000000, 0 regions"
 
   huge = 1 << 56
   outside = each(rect(10, 96, 5, 5), rect(1, 1, 200, 0), rect(huge, huge, huge, huge))
@@ -107,9 +89,12 @@ test "a panel that's empty or isn't wholly inside the image is refused" {
 }
 
 test "a panel that's wholly ignored is refused, since its test could never fail" {
-  expect outcome(chart, [chart])
+  expect outcome(ignored: [chart], panel: chart)
     == "the ignored areas cover the whole panel 60x40 at (100, 20), so the test could never fail"
-  expect outcome(chart, [rect(130, 100, 0, 0), rect(70, 90, 130, 0)]) == outcome(chart, [chart])
+  expect outcome(ignored: [rect(130, 100, 0, 0), rect(70, 90, 130, 0)], panel: chart)
+    == outcome(ignored: [chart], panel: chart)
+
+  whole = whole_chart()
   expect compare(white(), white(), ignored: [whole], panel: each(chart, whole)) fails :all_ignored
 }
 
@@ -130,7 +115,7 @@ test "a panel's refusals come after all the others" {
   expect compare(white(), white(), ignored: [rect(201, 1, 0, 0)], panel: panel) fails :area_outside(
     _
   )
-  expect compare(white(), white(), ignored: [whole], panel: panel) fails :all_ignored
+  expect compare(white(), white(), ignored: [whole_chart()], panel: panel) fails :all_ignored
 }
 
 test "an empty image has no room for a panel" {

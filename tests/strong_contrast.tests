@@ -1,16 +1,7 @@
-import chartdiff { Comparison, Image, Rect, compare }
+import chartdiff { Image, compare }
 import random
+import ./helpers { boxes, negative, rect, stamp, white }
 import ./samples { Texture }
-
-fn rect(width: Size, height: Size, left: Size, top: Size) -> Rect {
-  Rect { left, top, width, height }
-}
-
-fn white() -> Image { samples.flat(200, 100, 255) }
-
-fn negative(picture: Image) -> Image { samples.with_levels(picture, level => 255 - level) }
-
-fn boxes(comparison: Comparison) -> List<Rect> { comparison.regions.map(region => region.box) }
 
 test "a tick that vanishes between a black axis and the image's foot is boxed, in either theme" {
   after = samples.with_block(white(), rect(200, 2, 0, 94), 0)
@@ -27,7 +18,6 @@ test "a tick that vanishes between a black axis and the image's foot is boxed, i
 }
 
 test "a speck above an ignored black stamp is boxed" {
-  stamp = rect(40, 10, 150, 5)
   before = samples.with_block(white(), stamp, 0)
   comparison = compare(before, samples.with_pixel(before, 170, 2, 80), ignored: [stamp])
   expect boxes(comparison) == [rect(15, 10, 163, 0)]
