@@ -302,7 +302,7 @@ test "scattered changes get the plain version's score and boxes" (
   expect agreement.holds(before, after, F64(percent) / 100.0)
 }
 
-test "so do bars and lines, whose rows and columns repeat" (
+test "bars and lines, whose rows and columns repeat, get the plain version's answer" (
   size: (Length, Length),
   texture: Texture,
   counts: (Count, Count),
@@ -315,14 +315,14 @@ test "so do bars and lines, whose rows and columns repeat" (
   expect agreement.holds(before, after, F64(percent) / 100.0)
 }
 
-test "so do changes on either side of a band that has none" {
+test "changes on either side of a band that has none get the plain version's answer" {
   (blank, grid) = (samples.flat(10, 140, 255), Grid.new(10, 140))
   above = samples.with_pixel(blank, 5, grid.band(1).top - 1, 0)
   both = samples.with_pixel(above, 5, grid.band(2).top + 7, 0)
   expect agreement.holds(blank, both, default_threshold)
 }
 
-test "so do patterns that repeat in every strip, across the seam between two bands" {
+test "patterns that repeat in every strip, across two bands' seam, get the plain version's answer" {
   (period, gap) = (each(1, 8, 16), each(0, 8, 9, 15, 16))
   seam = Grid.new(90, 80).band(1).top
   blank = samples.flat(90, 80, 255)
@@ -335,7 +335,7 @@ test "so do patterns that repeat in every strip, across the seam between two ban
   expect agreement.holds(blank, dotted, default_threshold)
 }
 
-test "so does faint noise, whether or not any of it is flagged" {
+test "faint noise gets the plain version's answer, whether or not any of it is flagged" {
   blank = samples.flat(45, 70, 253)
   expect agreement.holds(blank, samples.textured(45, 70, :faint_noise, 1), each(0.5, 0.935))
 
@@ -343,26 +343,26 @@ test "so does faint noise, whether or not any of it is flagged" {
   expect agreement.holds(samples.flat(45, 70, 254), speckled, default_threshold)
 }
 
-test "so does a faint change that's alike in every strip, but not in any two rows" {
+test "a faint change that repeats across but not down gets the plain version's answer" {
   before = samples.from_pixels(100, 30, (_, y) => u8(200 + y % 5))
   after = samples.from_pixels(100, 30, (_, y) => u8(200 + y % 5 + y % 2))
   expect agreement.holds(before, after, 0.5)
 }
 
-test "so does a change on either side of the seam between two bands" {
+test "a change on either side of the seam between two bands gets the plain version's answer" {
   blank = samples.flat(20, 80, 255)
   y = Grid.new(20, 80).band(1).top + each(-2..10)
   expect agreement.holds(blank, samples.with_pixel(blank, 9, y, 0), default_threshold)
 }
 
-test "so does a change across the second seam, below another one" {
+test "a change across the second seam, below another change, gets the plain version's answer" {
   blank = samples.flat(20, 140, 255)
   seam = Grid.new(20, 140).band(2).top
   both = samples.with_pixel(samples.with_pixel(blank, 9, 10, 0), 9, seam + 3, 0)
   expect agreement.holds(blank, both, default_threshold)
 }
 
-test "so do many changes, side by side in several bands" {
+test "many changes, side by side in several bands, get the plain version's answer" {
   before = samples.flat(150, 110, 255)
   expect agreement.holds(before, samples.speckled(before, 25, each(0..4)), default_threshold)
 }

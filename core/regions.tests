@@ -44,7 +44,7 @@ test "windows that touch, even at a corner, share a box" {
   expect boxes_of([(20, 20), (12, 28)]) == [Rect { left: 12, top: 20, width: 16, height: 16 }]
 }
 
-test "windows with a pixel between them don't" {
+test "windows with a pixel between them don't share a box" {
   expect boxes_of([(20, 20), each((29, 20), (20, 29), (29, 28), (11, 28), (28, 29))]).size == 2
 }
 
@@ -74,7 +74,7 @@ fn Run.flagged(self, band: Band, row: Int) -> Flagged {
   flagged
 }
 
-test "so do runs of copied slabs, wherever along each other they meet" {
+test "runs of copied slabs in two bands share a box just if they touch, wherever they meet" {
   grid = Grid.new(100, 100)
   upper = Run { first_slab: 4, copies: each(1, 3), column: each(0, 3, 7) }
   lower = Run { first_slab: each(0..9), copies: each(1, 3), column: each(0, 3, 7) }

@@ -16,7 +16,7 @@ test "a line that drifts by a quarter of a pixel is excused from 33 on, in eithe
   expect compare(negative(before), negative(after), edge_tolerance: tolerance) == comparison
 }
 
-test "a line that moves by a whole pixel isn't" {
+test "a line that moves by a whole pixel isn't excused" {
   comparison = compare(line([0]), line([255, 0]), edge_tolerance: 60)
   expect boxes(comparison) == [Rect { left: 93, top: 0, width: 16, height: 100 }]
   expect comparison.excused_count == 0
@@ -39,7 +39,7 @@ test "excused windows don't widen a dot's box" {
     == "score 0.985182, 1 region, 797 windows excused\n  15x15 at (97, 43), lowest score 0.039"
 }
 
-test "nor do they join two regions, or lower their scores" {
+test "excused windows don't join two regions, or lower their scores" {
   after = samples.with_pixel(samples.with_pixel(line([64, 191]), 87, 20, 235), 87, 60, 235)
   comparison = compare(line([0]), after, edge_tolerance: 50)
   expect compare(line([0]), after).regions.size == 1 and comparison.excused_count == 837
@@ -145,7 +145,7 @@ test "a tolerance of 50 fails a corner that moves 0.15 both ways, as the README 
   expect compare(with_bar(bar, 0), with_bar(moved, 0), edge_tolerance: 50).has_changed()
 }
 
-test "and a hairline that moves 0.2" {
+test "a tolerance of 50 fails a hairline that moves 0.2, as the README says" {
   hairline = Rect { left: 9975, top: 0, width: 50, height: 10_000 }
   (before, after) = (with_bar(hairline, 0), with_bar(Rect { ..hairline, left: 9995 }, 0))
   expect before.pixels[99..101] == [191, 191] and after.pixels[99..101] == [242, 140]
@@ -159,7 +159,7 @@ type Fraction = Int where 0 <= it < 100
 type Thickness = Int where 100 <= it <= 1200
 type Drift = Int where -25 <= it <= 25
 
-test "but a straight line that's at least a pixel wide may move by a quarter, in any shade" (
+test "a tolerance of 50 lets a straight line of any shade, a pixel or more wide, move a quarter" (
   start: Fraction,
   thickness: Thickness,
   drift: Drift,
@@ -212,7 +212,7 @@ test "a chart that drifts gets the plain version's answer, in either theme" (
     == compare(before, after, threshold, ignored, tolerance)
 }
 
-test "so do alike windows, of which just some have an edge beside them" {
+test "alike windows, of which just some have an edge beside them, get the plain version's answer" {
   // A line changes shade all along, but has a dark neighbor only for a part of the way.
   (is_upright, at, side) = (each(false, true), each(15, 16, 56, 57, 63, 64), each(-1, 1))
   [before, after] = [u8(250), u8(220)].map(level => {
