@@ -1,5 +1,5 @@
 import ./tests/agreement
-import ./tests/helpers { blank_chart, boxes, negative, white, whole_chart }
+import ./tests/helpers { blank_chart, boxes, checkerboard, negative, rect, white, whole_chart }
 import ./tests/plain
 import ./tests/samples { Texture }
 
@@ -48,6 +48,16 @@ test "a refusal names the sizes or the threshold that it was given" {
   of_threshold = "{compare(small, small, 98.0)}" catch e { "{e}" }
   expect of_threshold
     == "the threshold is 98, but has to be from 0.1 to 1, where 1 is the strictest"
+}
+
+test "empty images of different sizes are refused, but a bad threshold is refused first" {
+  (before, after) = (samples.flat(0, 2, 255), samples.flat(0, 3, 255))
+  of_sizes = "{compare(before, after)}" catch e { "{e}" }
+  expect of_sizes == "the image was 0x2, and is now 0x3"
+
+  of_threshold = "{compare(before, after, F64.nan())}" catch e { "{e}" }
+  expect of_threshold
+    == "the threshold is NaN, but has to be from 0.1 to 1, where 1 is the strictest"
 }
 
 test "a threshold that isn't a possible score is refused" {
@@ -247,6 +257,30 @@ test "the report doesn't show a flagged region as meeting the threshold" {
 test "a report rounds down the score that's nearest to 1, and one just below 0" {
   expect "{Comparison { score: 1.0.nextafter(0.0), regions: [] }}" == "score 0.999999, 0 regions"
   expect "{Comparison { score: -1e-9, regions: [] }}" == "score -0.000001, 0 regions"
+}
+
+test "a report lists a box that lies inside another" {
+  upright = samples.with_block(white(), rect(1, 80, 20, 10), 0)
+  axes = samples.with_block(upright, rect(100, 1, 20, 89), 0)
+  expect "{compare(white(), samples.with_pixel(axes, 80, 30, 128))}".lines() == [
+    "score 0.914837, 2 regions",
+    "  114x94 at (13, 3), lowest score 0.002",
+    "  15x15 at (73, 23), lowest score 0.190",
+  ]
+}
+
+test "a report rounds negative scores down too" {
+  expect "{compare(checkerboard(), negative(checkerboard()))}"
+    == "score -0.996407, 1 region\n  200x100 at (0, 0), lowest score -0.997"
+}
+
+test "over a thousand regions are listed in reading order, and counted with a comma" {
+  dotted =
+    samples.from_pixels(640, 640, (x, y) => if (x % 20, y % 20) == (10, 10) { 0 } else { 255 })
+  comparison = compare(samples.flat(640, 640, 255), dotted)
+  expect "{comparison}".lines()[0] == "score 0.845443, 1,024 regions"
+  expect boxes(comparison)
+    == List.filled_by(1024, i => rect(15, 15, 3 + 20 * (i % 32), 3 + 20 * (i / 32)))
 }
 
 // Reads the overall score and each region's lowest one back from a report.

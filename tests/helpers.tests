@@ -26,6 +26,9 @@ pub fn line(levels: [u8]) -> Image {
 
 pub fn negative(picture: Image) -> Image { samples.with_levels(picture, level => 255 - level) }
 
+// A chart in which each pixel whose x + y is even is black, and the others are white.
+pub fn checkerboard() -> Image { negative(samples.checks(200, 100)) }
+
 pub fn boxes(comparison: Comparison) -> List<Rect> { comparison.regions.map(region => region.box) }
 
 // The report on two white charts with these settings, or the text of the refusal.

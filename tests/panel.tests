@@ -55,6 +55,15 @@ test "a pixel's contrast uses only its neighbors inside the panel" {
   expect boxes(beside) == [rect(8, 40, 101, 20)] and beside.excused_count == 0
 }
 
+test "a panel, an ignored area and a tolerance together leave just the dot that none excuses" {
+  stamped = samples.with_block(line([64, 191]), stamp, 0)
+  after = samples.with_pixel(samples.with_pixel(stamped, 20, 50, 0), 140, 30, 0)
+  comparison =
+    compare(line([0]), after, ignored: [stamp], edge_tolerance: 50, panel: rect(100, 60, 80, 0))
+  expect "{comparison}"
+    == "score 0.960190, 1 region, 477 windows excused\n  15x15 at (133, 23), lowest score 0.055"
+}
+
 test "windows shrink to fit a thin panel" {
   (panel, box) =
     each((rect(100, 1, 50, 50), rect(15, 1, 113, 50)), (rect(1, 100, 120, 0), rect(1, 15, 120, 43)))

@@ -1,6 +1,6 @@
 import chartdiff { Image, compare }
 import random
-import ./helpers { boxes, negative, rect, stamp, white }
+import ./helpers { boxes, checkerboard, negative, rect, stamp, white }
 import ./samples { Texture }
 
 test "a tick that vanishes between a black axis and the image's foot is boxed, in either theme" {
@@ -40,7 +40,7 @@ test "a new line behind hatching is boxed" {
 }
 
 test "one pixel of a checkerboard may move by 68 levels but not by 69, as the README says" {
-  checks = negative(samples.checks(200, 100))
+  checks = checkerboard()
   flagged = compare(checks, samples.with_pixel(checks, 120, 50, 69))
   expect boxes(flagged) == [rect(15, 15, 113, 43)]
   expect flagged.score.is_near(0.999928, 1e-6)
@@ -48,6 +48,34 @@ test "one pixel of a checkerboard may move by 68 levels but not by 69, as the RE
 
   passed = compare(checks, samples.with_pixel(checks, 120, 50, 68))
   expect passed.score.is_near(0.999930, 1e-6) and not passed.has_changed()
+}
+
+test "at a tolerance of 50, one pixel of a checkerboard may move by 129 levels but not by 130" {
+  checks = checkerboard()
+  expect "{compare(checks, samples.with_pixel(checks, 120, 50, 129), edge_tolerance: 50)}"
+    == "score 0.999759, 0 regions, 64 windows excused"
+  expect "{compare(checks, samples.with_pixel(checks, 120, 50, 130), edge_tolerance: 50)}"
+    == "score 0.999756, 1 region\n  15x15 at (113, 43), lowest score 0.931"
+}
+
+test "beside an ignored area, one pixel of a checkerboard may move by 68 levels but not by 69" {
+  (before, block) = (checkerboard(), rect(20, 20, 121, 40))
+  painted = samples.with_block(before, block, 128)
+  passed = compare(before, samples.with_pixel(painted, 120, 50, 68), ignored: [block])
+  expect passed.score.is_near(0.999930, 1e-6) and not passed.has_changed()
+
+  flagged = compare(before, samples.with_pixel(painted, 120, 50, 69), ignored: [block])
+  expect flagged.score.is_near(0.999928, 1e-6) and boxes(flagged) == [rect(15, 15, 113, 43)]
+  expect flagged.regions[0].lowest_score.is_near(0.979754, 1e-6)
+}
+
+test "in a 4x4 panel, one pixel of a checkerboard may move by 34 levels but not by 35" {
+  (checks, panel) = (checkerboard(), rect(4, 4, 118, 48))
+  passed = compare(checks, samples.with_pixel(checks, 120, 50, 34), panel: panel)
+  expect passed.score.is_near(0.980325, 1e-6) and not passed.has_changed()
+
+  flagged = compare(checks, samples.with_pixel(checks, 120, 50, 35), panel: panel)
+  expect flagged.score.is_near(0.979176, 1e-6) and boxes(flagged) == [panel]
 }
 
 type Length = Int where 1 <= it <= 40
