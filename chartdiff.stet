@@ -14,6 +14,8 @@ import ./core/model { Pair, Verdicts }
 import ./core/regions { Regions }
 import ./core/similarity
 
+part core/refusals, core/report
+
 pub type Image = image.Image
 pub type Rect = image.Rect
 pub type Region = regions.Region
@@ -22,10 +24,6 @@ pub type WrongPixelCount = image.WrongPixelCount
 // At this threshold, a lone pixel in an 8x8 window may move by 8 gray levels, while one that moves
 // by 69 scores too low even in the busiest window.
 pub const default_threshold = 0.98
-
-// Someone who writes 0 or 0.01 means "no tolerance" or "one percent", and would get a test that can
-// hardly fail.
-const min_threshold = 0.1
 
 pub data Comparison {
   // The mean of all the windows' scores, from -1 to 1. Only identical images score 1.
@@ -39,87 +37,6 @@ pub data Comparison {
 // Whether the picture changed noticeably. Test this and not the score, in which a small change is
 // diluted by the rest of the image.
 pub fn Comparison.has_changed(self) -> Bool { not @regions.is_empty() }
-
-// A report for a failing test, with a line for each region. Its scores are rounded down, so that
-// one which is below 1, or below the threshold, is shown that way.
-Comparison is Shown {
-  fn text(self) -> Text {
-    var report = "score {rounded_down(@score, 6)}, {@regions.size.with_noun("region", "regions")}"
-    if @excused_count > 0 {
-      report.add(", {@excused_count.with_noun("window", "windows")} excused")
-    }
-
-    for region in @regions {
-      report.add("\n  {describe(region.box)}, lowest score {rounded_down(region.lowest_score, 3)}")
-    }
-
-    report
-  }
-}
-
-fn describe(rect: Rect) -> Text { "{rect.width}x{rect.height} at ({rect.left}, {rect.top})" }
-
-fn rounded_down(score: F64, places: Int) -> Text {
-  require 0 <= places <= 6
-
-  scale = 10.0.powi(places)
-  ((score * scale).floor() / scale).to_fixed(places)
-}
-
-// Why a comparison was refused.
-pub type Problem =
-  | sizes_differ(Sizes)
-  | bad_threshold(F64)
-  | bad_tolerance(Int)
-  | tolerance_at_threshold_1(Int)
-  | empty_area(Rect)
-  | area_outside(AreaOutside)
-  | all_ignored
-  | empty_panel(Rect)
-  | panel_outside(PanelOutside)
-  | panel_ignored(Rect)
-
-pub data Sizes { before_width: Size, before_height: Size, after_width: Size, after_height: Size }
-
-pub data AreaOutside { area: Rect, image_width: Size, image_height: Size }
-
-pub data PanelOutside { panel: Rect, image_width: Size, image_height: Size }
-
-Problem is Shown {
-  fn text(self) -> Text {
-    match self {
-      :sizes_differ(sizes) => {
-        before = "{sizes.before_width}x{sizes.before_height}"
-        "the image was {before}, and is now {sizes.after_width}x{sizes.after_height}"
-      }
-      :bad_threshold(threshold) => {
-        range = "from {min_threshold} to 1, where 1 is the strictest"
-        "the threshold is {threshold}, but has to be {range}"
-      }
-      :bad_tolerance(tolerance) => {
-        "the edge tolerance is {tolerance}, but has to be from 0 to {edges.max_tolerance}"
-      }
-      :tolerance_at_threshold_1(tolerance) => {
-        limit = "0 at a threshold of 1, which flags every difference"
-        "the edge tolerance is {tolerance}, but has to be {limit}"
-      }
-      :empty_area(area) => "the ignored area {describe(area)} is empty"
-      :area_outside(outside) => {
-        size = "{outside.image_width}x{outside.image_height}"
-        "the ignored area {describe(outside.area)} isn't wholly inside the {size} image"
-      }
-      :all_ignored => "the ignored areas cover every pixel, so the test could never fail"
-      :empty_panel(panel) => "the panel {describe(panel)} is empty"
-      :panel_outside(outside) => {
-        size = "{outside.image_width}x{outside.image_height}"
-        "the panel {describe(outside.panel)} isn't wholly inside the {size} image"
-      }
-      :panel_ignored(panel) => {
-        "the ignored areas cover the whole panel {describe(panel)}, so the test could never fail"
-      }
-    }
-  }
-}
 
 // Scores every 8x8 window of two images of the same size, and puts boxes around those that score
 // below the threshold. A threshold of 1 flags every difference, and a lower one, down to 0.1,
