@@ -118,40 +118,14 @@ pub fn compare(
     }
   }
 
-  // This refuses NaN too, which no score is below, so that every test would pass.
-  if not (min_threshold <= threshold <= 1.0) { fail :bad_threshold(threshold) }
-  if before.width != after.width or before.height != after.height {
-    fail :sizes_differ(Sizes {
-      before_width: before.width,
-      before_height: before.height,
-      after_width: after.width,
-      after_height: after.height,
-    })
-  }
-
-  tolerance = Tolerance.of(edge_tolerance) else fail :bad_tolerance(edge_tolerance)
-  if tolerance > 0 and threshold == 1.0 { fail :tolerance_at_threshold_1(tolerance) }
-
-  for area in ignored {
-    if area.is_empty() { fail :empty_area(area) }
-    if not before.contains(area) {
-      fail :area_outside(AreaOutside {
-        area,
-        image_width: before.width,
-        image_height: before.height,
-      })
-    }
-  }
-
-  if panel is some(rect) {
-    compare_panel(before, after, threshold, ignored, tolerance, rect) catch problem {
-      // Areas that cover the image leave no panel to judge, and that refusal comes first.
-      if areas.cover_all(before, ignored) { fail :all_ignored }
-      fail problem
-    }
+  tolerance = check_settings(before, after, threshold, ignored, edge_tolerance)
+  found = if panel is some(rect) {
+    compare_panel(before, after, threshold, ignored, tolerance, rect)
   } else {
-    compare_unignored(before, after, threshold, ignored, tolerance) else fail :all_ignored
+    compare_unignored(before, after, threshold, ignored, tolerance)
   }
+
+  found else fail why_nothing_is_judged(before, ignored, panel)
 }
 
 // Whether every flagged window is inside a box. With a panel, the verdicts are on just that.
@@ -196,7 +170,8 @@ spec fn is_moved(moved: Region, region: Region, x: Int, y: Int) -> Bool {
     and identical(moved.lowest_score, region.lowest_score)
 }
 
-// Compares just the panel, and gives its boxes the whole image's positions.
+// Compares just the panel, and gives its boxes the whole image's positions. Returns none if it's
+// empty, isn't wholly inside the images or is wholly ignored.
 fn compare_panel(
   before: Image,
   after: Image,
@@ -204,7 +179,7 @@ fn compare_panel(
   ignored: [Rect],
   tolerance: Tolerance,
   panel: Rect,
-) -> Comparison fails Problem {
+) -> Comparison? {
   spec pair = Pair { before, after }.ignoring(ignored).within(panel)
   spec verdicts = Verdicts { pair, threshold, tolerance }
 
@@ -214,39 +189,31 @@ fn compare_panel(
   spec judged = compare_windows(pair.before, pair.after, threshold, tolerance)
 
   claim terminates
-  claim succeeds == model.can_judge(before, ignored, panel)
-  claim if succeeds {
+  claim (result is not none) == model.can_judge(before, ignored, panel)
+  claim if result is some(found) {
     spec is_held_back = judged.score == 1.0 and before.pixels != after.pixels
-    result.has_findings_of(judged, panel)
-      and identical(result.score, if is_held_back { just_below_1 } else { judged.score })
+    found.has_findings_of(judged, panel)
+      and identical(found.score, if is_held_back { just_below_1 } else { judged.score })
   }
 
-  claim if succeeds and before.pixels == after.pixels {
-    result.score == 1.0 and result.regions.is_empty()
+  claim if result is some(found) and before.pixels == after.pixels {
+    found.score == 1.0 and found.regions.is_empty()
   }
 
-  claim if succeeds {
-    result.boxes_every_flag(verdicts, panel) and result.has_tight_boxes(verdicts, panel)
+  claim if result is some(found) {
+    found.boxes_every_flag(verdicts, panel) and found.has_tight_boxes(verdicts, panel)
   }
 
-  claim if succeeds and tolerance == 0 { result.excused_count == 0 }
+  claim if result is some(found) and tolerance == 0 { found.excused_count == 0 }
 
-  if panel.is_empty() { fail :empty_panel(panel) }
-  if not before.contains(panel) {
-    fail :panel_outside(PanelOutside {
-      panel,
-      image_width: before.width,
-      image_height: before.height,
-    })
-  }
+  if panel.is_empty() or not before.contains(panel) { return none }
 
   proof model.cut_out_shows_the_panel(before, panel)
   proof model.cut_out_shows_the_panel(after, panel)
   (was, now) = (image.cut_out(before, panel), image.cut_out(after, panel))
   parts = areas.within(ignored, panel)
   proof model.cutting_out_keeps_areas(Pair { before, after }, ignored, panel, parts)
-  var comparison =
-    compare_unignored(was, now, threshold, parts, tolerance) else fail :panel_ignored(panel)
+  var comparison = try compare_unignored(was, now, threshold, parts, tolerance)
   for edit region in comparison.regions {
     region.box.left += panel.left
     region.box.top += panel.top
