@@ -8,6 +8,7 @@ must not panic
 import parallel
 import ./core/areas { Mask }
 import ./core/bands
+import ./core/coverage
 import ./core/edges { Tolerance }
 import ./core/image { Grid }
 import ./core/model { Pair, Verdicts }
@@ -81,7 +82,8 @@ pub fn compare(
   claim if succeeds and before.pixels == after.pixels { result.regions.is_empty() }
 
   claim if succeeds {
-    result.boxes_every_flag(verdicts, panel) and result.has_tight_boxes(verdicts, panel)
+    coverage.boxes_every_flag(result.regions, verdicts, panel)
+      and coverage.has_tight_boxes(result.regions, verdicts, panel)
   }
 
   claim if succeeds and edge_tolerance == 0 { result.excused_count == 0 }
@@ -128,46 +130,9 @@ pub fn compare(
   found else fail why_nothing_is_judged(before, ignored, panel)
 }
 
-// Whether every flagged window is inside a box. With a panel, the verdicts are on just that.
-spec fn Comparison.boxes_every_flag(self, verdicts: Verdicts, panel: Rect?) -> Bool {
-  (x, y) = model.origin(panel)
-  every left in 0..verdicts.pair.before.width {
-    every top in 0..verdicts.pair.before.height {
-      if verdicts.is_flagged(left, top) {
-        any region in @regions { verdicts.pair.is_in_box(x + left, y + top, region.box) }
-      }
-    }
-  }
-}
-
-// Whether each box is the smallest around the flagged windows in it, and lies inside the panel,
-// or else the image.
-spec fn Comparison.has_tight_boxes(self, verdicts: Verdicts, panel: Rect?) -> Bool {
-  (x, y) = model.origin(panel)
-  every region in @regions {
-    spec box = region.box
-    box.left >= x
-      and box.top >= y
-      and verdicts.fill(Rect { ..box, left: box.left - x, top: box.top - y })
-      and box.left + box.width <= x + verdicts.pair.before.width
-      and box.top + box.height <= y + verdicts.pair.before.height
-  }
-}
-
 // Whether it has the other's count of excused windows, and its regions moved to the panel's place.
 pub spec fn Comparison.has_findings_of(self, other: Comparison, panel: Rect?) -> Bool {
-  (x, y) = model.origin(panel)
-  @excused_count == other.excused_count
-    and @regions.size == other.regions.size
-    and every i in 0..@regions.size { is_moved(@regions[i], other.regions[i], x, y) }
-}
-
-spec fn is_moved(moved: Region, region: Region, x: Int, y: Int) -> Bool {
-  moved.box.left == x + region.box.left
-    and moved.box.top == y + region.box.top
-    and moved.box.width == region.box.width
-    and moved.box.height == region.box.height
-    and identical(moved.lowest_score, region.lowest_score)
+  @excused_count == other.excused_count and coverage.are_moved(@regions, other.regions, panel)
 }
 
 // Compares just the panel, and gives its boxes the whole image's positions. Returns none if it's
@@ -201,7 +166,8 @@ fn compare_panel(
   }
 
   claim if result is some(found) {
-    found.boxes_every_flag(verdicts, panel) and found.has_tight_boxes(verdicts, panel)
+    coverage.boxes_every_flag(found.regions, verdicts, panel)
+      and coverage.has_tight_boxes(found.regions, verdicts, panel)
   }
 
   claim if result is some(found) and tolerance == 0 { found.excused_count == 0 }
@@ -265,7 +231,8 @@ fn compare_windows(
   claim terminates
   claim (result.score == 1.0) == (before.pixels == after.pixels)
   claim if before.pixels == after.pixels { result.regions.is_empty() }
-  claim result.boxes_every_flag(verdicts, none) and result.has_tight_boxes(verdicts, none)
+  claim coverage.boxes_every_flag(result.regions, verdicts, none)
+    and coverage.has_tight_boxes(result.regions, verdicts, none)
   claim if tolerance == 0 { result.excused_count == 0 }
 
   // An empty image has no windows.
