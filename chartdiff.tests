@@ -1,3 +1,4 @@
+import ./core/image { Grid }
 import ./tests/agreement
 import ./tests/helpers { blank_chart, boxes, checkerboard, negative, rect, white, whole_chart }
 import ./tests/plain
@@ -110,7 +111,7 @@ test "a threshold of 1 flags the least difference, even in the busiest window" {
 test "the least difference doesn't score 1, even in an image of billions of pixels" {
   checks = samples.checks(8, 8)
   shortfall = 1.0 - compare(checks, samples.with_pixel(checks, 0, 0, 254)).score
-  expect mean_score(shortfall, 200_000 * 100_000) < 1.0
+  expect overall_score(findings.mean_score(shortfall, 200_000 * 100_000), false) < 1.0
 }
 
 test "by default, a lone pixel may move by 8 levels on a flat background of any level" {

@@ -43,3 +43,11 @@ spec fn is_moved(moved: Region, region: Region, x: Int, y: Int) -> Bool {
     and moved.box.height == region.box.height
     and identical(moved.lowest_score, region.lowest_score)
 }
+
+// Boxes that are right for a cut-out panel are right for the whole image, once they're moved.
+pub proof fn moving_keeps_boxes(moved: [Region], found: [Region], verdicts: Verdicts, panel: Rect) {
+  require are_moved(moved, found, panel)
+  require boxes_every_flag(found, verdicts, none), has_tight_boxes(found, verdicts, none)
+
+  claim boxes_every_flag(moved, verdicts, panel) and has_tight_boxes(moved, verdicts, panel)
+}
