@@ -4,6 +4,8 @@
 import ./chartdiff { Comparison, Image, Rect, compare }
 import ./core/model { Pair, Verdicts }
 
+part core/proofs/proved
+
 spec fn pixel(picture: Image, x: Int, y: Int) -> Int {
   Int(picture.pixels.get(y * picture.width + x) else 0)
 }
@@ -21,29 +23,127 @@ spec fn reports(comparison: Comparison, x: Int, y: Int) -> Bool {
   }
 }
 
-pub proof fn threshold_1_finds_every_change(before: Image, after: Image, x: Size, y: Size) {
-  require before.width == after.width, before.height == after.height
-  require x < before.width, y < before.height, change(before, after, x, y) > 0
-
-  claim reports(compare(before, after, 1.0), x, y)
-
-  pair = Pair { before, after }
-  (left, top) = window_over(pair, x, y)
-  model.changed_window_scores_below_1(pair, left, top, x, y)
-  prove Verdicts { pair, threshold: 1.0 }.is_flagged(left, top)
+// Whether the images are of one size, and `compare` would accept the areas, and any panel's place.
+spec fn can_compare(before: Image, after: Image, ignored: [Rect], panel: Rect?) -> Bool {
+  before.width == after.width
+    and before.height == after.height
+    and model.can_ignore(before, ignored)
+    and model.fits(before, panel_or_whole(before, panel))
 }
 
-// That's so in an image of any size, and whatever else has changed.
-pub proof fn default_finds_a_flipped_pixel(before: Image, after: Image, x: Size, y: Size) {
-  require before.width == after.width, before.height == after.height
-  require x < before.width, y < before.height, change(before, after, x, y) == 255
+spec fn panel_or_whole(picture: Image, panel: Rect?) -> Rect {
+  panel else Rect { left: 0, top: 0, width: picture.width, height: picture.height }
+}
 
-  claim reports(compare(before, after), x, y)
+// Whether the pixel is in the panel, or else the image, and is outside the ignored areas.
+spec fn is_judged(picture: Image, ignored: [Rect], panel: Rect?, x: Size, y: Size) -> Bool {
+  panel_or_whole(picture, panel).has(x, y) and not model.is_ignored(ignored, x, y)
+}
 
-  pair = Pair { before, after }
-  (left, top) = window_over(pair, x, y)
-  model.plain_change_is_noticed(pair, left, top, x, y)
-  prove Verdicts { pair, threshold: chartdiff.default_threshold }.is_flagged(left, top)
+// A threshold of 1 allows no tolerance.
+pub proof fn threshold_1_finds_every_change(
+  before: Image,
+  after: Image,
+  ignored: [Rect],
+  panel: Rect?,
+  x: Size,
+  y: Size,
+) {
+  require can_compare(before, after, ignored, panel), is_judged(before, ignored, panel, x, y)
+  require change(before, after, x, y) > 0
+
+  claim reports(compare(before, after, 1.0, ignored, panel: panel), x, y)
+
+  spot = locate(before, after, ignored, panel, x, y)
+  model.changed_window_scores_below_1(spot.pair, spot.left, spot.top, spot.x, spot.y)
+  prove spot.is_flagged(1.0, 0)
+}
+
+// At the default threshold and with no tolerance, a pixel that moves by 69 levels or more is boxed.
+pub proof fn no_contrast_hides_a_plain_change(
+  before: Image,
+  after: Image,
+  ignored: [Rect],
+  panel: Rect?,
+  x: Size,
+  y: Size,
+) {
+  require can_compare(before, after, ignored, panel), is_judged(before, ignored, panel, x, y)
+  require change(before, after, x, y) >= 69
+
+  claim reports(compare(before, after, ignored: ignored, panel: panel), x, y)
+
+  spot = locate(before, after, ignored, panel, x, y)
+  model.plain_change_is_noticed(spot.pair, spot.left, spot.top, spot.x, spot.y)
+  prove spot.is_flagged(chartdiff.default_threshold, 0)
+}
+
+// At the default threshold and any tolerance, a pixel that flips between black and white is boxed.
+pub proof fn no_tolerance_hides_a_flipped_pixel(
+  before: Image,
+  after: Image,
+  ignored: [Rect],
+  tolerance: Int,
+  panel: Rect?,
+  x: Size,
+  y: Size,
+) {
+  require can_compare(before, after, ignored, panel), is_judged(before, ignored, panel, x, y)
+  require change(before, after, x, y) == 255, 0 <= tolerance <= 60
+
+  spec comparison =
+    compare(before, after, ignored: ignored, edge_tolerance: tolerance, panel: panel)
+
+  claim reports(comparison, x, y)
+
+  spot = locate(before, after, ignored, panel, x, y)
+  model.plain_change_is_noticed(spot.pair, spot.left, spot.top, spot.x, spot.y)
+  model.flipped_pixel_is_not_excused(spot.pair, spot.left, spot.top, spot.x, spot.y, tolerance)
+  prove spot.is_flagged(chartdiff.default_threshold, tolerance)
+}
+
+// At the default threshold and any tolerance, a window whose mean moves by 9 levels or more is
+// boxed, if it's one of the panel's, or else the image's, and is clear of the ignored areas.
+pub proof fn no_tolerance_hides_a_new_shade(
+  before: Image,
+  after: Image,
+  ignored: [Rect],
+  tolerance: Int,
+  panel: Rect?,
+  left: Size,
+  top: Size,
+) {
+  spec given = Pair { before, after }
+  spec bounds = panel_or_whole(before, panel)
+  spec (width, height) = (min(bounds.width, 8), min(bounds.height, 8))
+  spec totals = given.totals(left, top, width, height)
+
+  require can_compare(before, after, ignored, panel), 0 <= tolerance <= 60
+  require bounds.left <= left, left + width <= bounds.left + bounds.width
+  require bounds.top <= top, top + height <= bounds.top + bounds.height
+  require every y in top..top + height {
+    every x in left..left + width { not model.is_ignored(ignored, x, y) }
+  }
+
+  require (totals.before - totals.after).abs() >= 9 * (width * height)
+
+  spec comparison =
+    compare(before, after, ignored: ignored, edge_tolerance: tolerance, panel: panel)
+
+  claim comparison.has_changed()
+  claim any region in comparison.regions { given.within(panel).is_in_box(left, top, region.box) }
+
+  whole = given.ignoring(ignored)
+  (pair, column, row) = (whole.within(panel), left - bounds.left, top - bounds.top)
+  prove not model.is_ignored(ignored, left, top)
+  model.clear_totals(given, ignored, left, top, width, height)
+  if panel is some(rect) {
+    model.totals_in_panel(whole, rect, column, row, width, height)
+  }
+
+  model.shifted_window_is_noticed(pair, column, row)
+  prove pair.has_new_shade(column, row)
+  prove Verdicts { pair, threshold: chartdiff.default_threshold, tolerance }.is_flagged(column, row)
 }
 
 // How far one pixel may always move, by how many pixels a window has.
@@ -82,30 +182,14 @@ pub proof fn default_passes_one_faint_pixel(before: Image, after: Image, x: Size
   } by {
     if pair.has_window(left, top) { model.faint_pixel_is_not_noticed(pair, left, top, x, y) }
   }
+
+  changed_means_flagged(pair, chartdiff.default_threshold, [], 0)
 }
 
 proof fn allowance_is_faint(area: Int, step: Int) {
   require 1 <= area <= 64, 0 <= step <= allowance(area)
 
   claim model.is_faint(step, area) and model.is_faint(-step, area)
-}
-
-// The window's mean has moved by 9 levels or more. That's in an image of any size, and whatever
-// else has changed.
-pub proof fn default_finds_a_new_shade(before: Image, after: Image, left: Size, top: Size) {
-  spec pair = Pair { before, after }
-  spec totals = pair.window_totals(left, top)
-
-  require pair.is_same_size(), pair.has_window(left, top)
-  require (totals.before - totals.after).abs() >= 9 * pair.window_area()
-
-  spec comparison = compare(before, after)
-
-  claim comparison.has_changed()
-  claim any region in comparison.regions { pair.is_in_box(left, top, region.box) }
-
-  model.shifted_window_is_noticed(pair, left, top)
-  prove Verdicts { pair, threshold: chartdiff.default_threshold }.is_flagged(left, top)
 }
 
 pub proof fn default_passes_a_faint_wash(before: Image, after: Image, step: Int) {
@@ -249,82 +333,6 @@ pub proof fn more_tolerance_flags_nothing_new(
   changed_means_flagged(pair, threshold, ignored, higher)
 }
 
-pub proof fn threshold_1_finds_every_change_outside_areas(
-  before: Image,
-  after: Image,
-  ignored: [Rect],
-  x: Size,
-  y: Size,
-) {
-  require x < before.width, y < before.height, change(before, after, x, y) > 0
-  require not model.is_ignored(ignored, x, y)
-
-  claim if compare(before, after, 1.0, ignored) returns comparison { reports(comparison, x, y) }
-
-  given = Pair { before, after }
-  if given.is_same_size() {
-    pair = given.ignoring(ignored)
-    (left, top) = window_over(pair, x, y)
-    model.level_when_ignoring(given, ignored, x, y)
-    model.changed_window_scores_below_1(pair, left, top, x, y)
-    prove Verdicts { pair, threshold: 1.0 }.is_flagged(left, top)
-  }
-}
-
-pub proof fn no_setting_hides_a_flipped_pixel(
-  before: Image,
-  after: Image,
-  ignored: [Rect],
-  tolerance: Int,
-  x: Size,
-  y: Size,
-) {
-  require before.width == after.width, before.height == after.height
-  require model.can_ignore(before, ignored), 0 <= tolerance <= 60
-  require x < before.width, y < before.height, change(before, after, x, y) == 255
-  require not model.is_ignored(ignored, x, y)
-
-  claim reports(compare(before, after, ignored: ignored, edge_tolerance: tolerance), x, y)
-
-  pair = Pair { before, after }.ignoring(ignored)
-  (left, top) = window_over(pair, x, y)
-  model.level_when_ignoring(Pair { before, after }, ignored, x, y)
-  model.plain_change_is_noticed(pair, left, top, x, y)
-  model.flipped_pixel_is_not_excused(pair, left, top, x, y, tolerance)
-  prove Verdicts { pair, threshold: chartdiff.default_threshold, tolerance }.is_flagged(left, top)
-}
-
-// The window is clear of the ignored areas, and its mean has moved by 9 levels or more.
-pub proof fn no_setting_hides_a_new_shade(
-  before: Image,
-  after: Image,
-  ignored: [Rect],
-  tolerance: Int,
-  left: Size,
-  top: Size,
-) {
-  spec given = Pair { before, after }
-  spec totals = given.window_totals(left, top)
-
-  require given.is_same_size(), given.has_window(left, top)
-  require model.can_ignore(before, ignored), 0 <= tolerance <= 60
-  require (totals.before - totals.after).abs() >= 9 * given.window_area()
-  require every y in top..top + given.window_height() {
-    every x in left..left + given.window_width() { not model.is_ignored(ignored, x, y) }
-  }
-
-  spec comparison = compare(before, after, ignored: ignored, edge_tolerance: tolerance)
-
-  claim comparison.has_changed()
-  claim any region in comparison.regions { given.is_in_box(left, top, region.box) }
-
-  pair = given.ignoring(ignored)
-  model.clear_totals(given, ignored, left, top, given.window_width(), given.window_height())
-  model.shifted_window_is_noticed(pair, left, top)
-  prove pair.has_new_shade(left, top)
-  prove Verdicts { pair, threshold: chartdiff.default_threshold, tolerance }.is_flagged(left, top)
-}
-
 // Whether two images have the same size, and the same pixels in the panel.
 spec fn match_in(panel: Rect, picture: Image, other: Image) -> Bool {
   other.width == picture.width
@@ -373,140 +381,6 @@ pub proof fn no_box_leaves_the_panel(
         and box.top + box.height <= panel.top + panel.height
     }
   }
-}
-
-pub proof fn no_panel_hides_a_flipped_pixel(
-  before: Image,
-  after: Image,
-  ignored: [Rect],
-  tolerance: Int,
-  panel: Rect,
-  x: Size,
-  y: Size,
-) {
-  require before.width == after.width, before.height == after.height
-  require model.can_ignore(before, ignored), 0 <= tolerance <= 60
-  require panel.left <= x < panel.left + panel.width <= before.width
-  require panel.top <= y < panel.top + panel.height <= before.height
-  require change(before, after, x, y) == 255, not model.is_ignored(ignored, x, y)
-
-  claim reports(
-    compare(before, after, ignored: ignored, edge_tolerance: tolerance, panel: panel),
-    x,
-    y,
-  )
-
-  whole = Pair { before, after }.ignoring(ignored)
-  model.level_when_ignoring(Pair { before, after }, ignored, x, y)
-
-  // The pixel keeps both of its levels when the panel is cut out.
-  model.level_in_panel(whole.before, panel, x, y)
-  model.level_in_panel(whole.after, panel, x, y)
-
-  (pair, column, row) = (whole.within(panel), x - panel.left, y - panel.top)
-  (left, top) = window_over(pair, column, row)
-  model.plain_change_is_noticed(pair, left, top, column, row)
-  model.flipped_pixel_is_not_excused(pair, left, top, column, row, tolerance)
-  prove Verdicts { pair, threshold: chartdiff.default_threshold, tolerance }.is_flagged(left, top)
-}
-
-// The window is one of the panel's and is clear of the ignored areas, and its mean has moved by 9
-// levels or more.
-pub proof fn no_panel_hides_a_new_shade(
-  before: Image,
-  after: Image,
-  ignored: [Rect],
-  tolerance: Int,
-  panel: Rect,
-  left: Size,
-  top: Size,
-) {
-  spec given = Pair { before, after }
-  spec (width, height) = (min(panel.width, 8), min(panel.height, 8))
-  spec totals = given.totals(left, top, width, height)
-
-  require given.is_same_size(), model.fits(before, panel)
-  require model.can_ignore(before, ignored), 0 <= tolerance <= 60
-  require panel.left <= left, left + width <= panel.left + panel.width
-  require panel.top <= top, top + height <= panel.top + panel.height
-  require (totals.before - totals.after).abs() >= 9 * (width * height)
-  require every y in top..top + height {
-    every x in left..left + width { not model.is_ignored(ignored, x, y) }
-  }
-
-  spec comparison =
-    compare(before, after, ignored: ignored, edge_tolerance: tolerance, panel: panel)
-
-  claim any region in comparison.regions { given.within(panel).is_in_box(left, top, region.box) }
-
-  whole = given.ignoring(ignored)
-  (pair, column, row) = (whole.within(panel), left - panel.left, top - panel.top)
-  prove not model.is_ignored(ignored, left, top)
-  model.clear_totals(given, ignored, left, top, width, height)
-  model.totals_in_panel(whole, panel, column, row, width, height)
-  model.shifted_window_is_noticed(pair, column, row)
-  prove pair.has_new_shade(column, row)
-  prove Verdicts { pair, threshold: chartdiff.default_threshold, tolerance }.is_flagged(column, row)
-}
-
-pub proof fn threshold_1_finds_every_change_in_a_panel(
-  before: Image,
-  after: Image,
-  ignored: [Rect],
-  panel: Rect,
-  x: Size,
-  y: Size,
-) {
-  require before.width == after.width, before.height == after.height
-  require model.can_ignore(before, ignored)
-  require panel.left <= x < panel.left + panel.width <= before.width
-  require panel.top <= y < panel.top + panel.height <= before.height
-  require change(before, after, x, y) > 0, not model.is_ignored(ignored, x, y)
-
-  claim reports(compare(before, after, 1.0, ignored, panel: panel), x, y)
-
-  whole = Pair { before, after }.ignoring(ignored)
-  model.level_when_ignoring(Pair { before, after }, ignored, x, y)
-
-  // The pixel keeps both of its levels when the panel is cut out.
-  model.level_in_panel(whole.before, panel, x, y)
-  model.level_in_panel(whole.after, panel, x, y)
-
-  (pair, column, row) = (whole.within(panel), x - panel.left, y - panel.top)
-  (left, top) = window_over(pair, column, row)
-  model.changed_window_scores_below_1(pair, left, top, column, row)
-  prove Verdicts { pair, threshold: 1.0 }.is_flagged(left, top)
-}
-
-// A pixel that moves by 69 levels or more is boxed whatever surrounds it, if there's no tolerance.
-pub proof fn no_contrast_hides_a_plain_change(
-  before: Image,
-  after: Image,
-  ignored: [Rect],
-  panel: Rect?,
-  x: Size,
-  y: Size,
-) {
-  require before.width == after.width, before.height == after.height
-  require model.can_ignore(before, ignored), x < before.width, y < before.height
-  require if panel is some(rect) { model.fits(before, rect) and rect.has(x, y) }
-  require change(before, after, x, y) >= 69, not model.is_ignored(ignored, x, y)
-
-  claim reports(compare(before, after, ignored: ignored, panel: panel), x, y)
-
-  whole = Pair { before, after }.ignoring(ignored)
-  model.level_when_ignoring(Pair { before, after }, ignored, x, y)
-
-  // The pixel keeps both of its levels when a panel is cut out.
-  if panel is some(rect) {
-    model.level_in_panel(whole.before, rect, x, y)
-    model.level_in_panel(whole.after, rect, x, y)
-  }
-
-  (pair, column, row) = (whole.within(panel), x - model.origin(panel).0, y - model.origin(panel).1)
-  (left, top) = window_over(pair, column, row)
-  model.plain_change_is_noticed(pair, left, top, column, row)
-  prove Verdicts { pair, threshold: chartdiff.default_threshold }.is_flagged(left, top)
 }
 
 // The ceiling only ever lowers a score, so a window that's too dissimilar is boxed unless it's
@@ -567,16 +441,4 @@ pub proof fn a_whole_panel_changes_nothing(
     model.whole_panel_shows_all(pair.before, whole)
     model.whole_panel_shows_all(pair.after, whole)
   }
-}
-
-// Every pixel is in a window, and this is one of them.
-spec fn window_over(pair: Pair, x: Int, y: Int) -> (Int, Int) {
-  require 0 <= x < pair.before.width, 0 <= y < pair.before.height
-
-  claim pair.has_window(result.0, result.1) and pair.window_has(result.0, result.1, x, y)
-
-  (
-    min(x, pair.before.width - pair.window_width()),
-    min(y, pair.before.height - pair.window_height()),
-  )
 }

@@ -1,0 +1,40 @@
+// The steps that the laws in proved.stet share.
+
+part of proved
+
+// A pixel at x, y of the pair as it's judged, and the window at left, top, which holds it.
+spec data Spot { pair: Pair, x: Int, y: Int, left: Int, top: Int }
+
+spec fn Spot.is_flagged(self, threshold: F64, tolerance: Int) -> Bool {
+  Verdicts { pair: @pair, threshold, tolerance }.is_flagged(@left, @top)
+}
+
+// Follows a pixel of the whole image through ignoring the areas and cutting out any panel. It keeps
+// both of its levels, and some window holds it.
+spec fn locate(
+  before: Image,
+  after: Image,
+  ignored: [Rect],
+  panel: Rect?,
+  x: Size,
+  y: Size,
+) -> Spot {
+  require can_compare(before, after, ignored, panel), is_judged(before, ignored, panel, x, y)
+
+  claim result.pair.has_window(result.left, result.top)
+  claim result.pair.window_has(result.left, result.top, result.x, result.y)
+  claim model.level(result.pair.before, result.x, result.y) == pixel(before, x, y)
+  claim model.level(result.pair.after, result.x, result.y) == pixel(after, x, y)
+
+  whole = Pair { before, after }.ignoring(ignored)
+  proof model.level_when_ignoring(Pair { before, after }, ignored, x, y)
+  if panel is some(rect) {
+    proof model.level_in_panel(whole.before, rect, x, y)
+    proof model.level_in_panel(whole.after, rect, x, y)
+  }
+
+  (pair, column, row) = (whole.within(panel), x - model.origin(panel).0, y - model.origin(panel).1)
+  left = min(column, pair.before.width - pair.window_width())
+  top = min(row, pair.before.height - pair.window_height())
+  Spot { pair, x: column, y: row, left, top }
+}
