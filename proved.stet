@@ -1,5 +1,10 @@
-// What `compare` is proved to do about changed pixels. These follow from its claims about windows,
-// but don't mention the formula, so they'd catch a mistake that the code and the model both had.
+// The laws that `compare` is proved to keep, in four groups: changes that are always boxed, changes
+// that always pass, how one call compares with another, and what holds of any one call.
+//
+// They follow from its claims about windows. The first two groups speak only of pixels and boxes,
+// so they'd catch a mistake in the formula that the code and the model both had. Three later laws
+// also name the model's scores or flags, and `no_window_outscores_its_similarity` names a part of
+// the formula itself.
 
 import ./chartdiff { Comparison, Image, Rect, compare }
 import ./core/model { Pair, Verdicts }
@@ -40,7 +45,9 @@ spec fn is_judged(picture: Image, ignored: [Rect], panel: Rect?, x: Size, y: Siz
   panel_or_whole(picture, panel).has(x, y) and not model.is_ignored(ignored, x, y)
 }
 
-// A threshold of 1 allows no tolerance.
+// 1. Changes that are always boxed, with any ignored areas and panel, whatever else has changed.
+
+// At a threshold of 1, which allows no tolerance, any changed pixel is boxed.
 pub proof fn threshold_1_finds_every_change(
   before: Image,
   after: Image,
@@ -146,6 +153,8 @@ pub proof fn no_tolerance_hides_a_new_shade(
   prove Verdicts { pair, threshold: chartdiff.default_threshold, tolerance }.is_flagged(column, row)
 }
 
+// 2. Changes that always pass, with the default settings.
+
 // How far one pixel may always move, by how many pixels a window has.
 spec fn allowance(area: Int) -> Int {
   match area {
@@ -160,7 +169,7 @@ spec fn allowance(area: Int) -> Int {
   }
 }
 
-// That's 8 levels in an image of at least 8x8.
+// Just one pixel moves, and within its allowance. That's 8 levels in an image of at least 8x8.
 pub proof fn default_passes_one_faint_pixel(before: Image, after: Image, x: Size, y: Size) {
   require before.width == after.width, before.height == after.height
   require x < before.width, y < before.height
@@ -186,12 +195,7 @@ pub proof fn default_passes_one_faint_pixel(before: Image, after: Image, x: Size
   changed_means_flagged(pair, chartdiff.default_threshold, [], 0)
 }
 
-proof fn allowance_is_faint(area: Int, step: Int) {
-  require 1 <= area <= 64, 0 <= step <= allowance(area)
-
-  claim model.is_faint(step, area) and model.is_faint(-step, area)
-}
-
+// Every pixel moves by the same step, of 8 levels or fewer.
 pub proof fn default_passes_a_faint_wash(before: Image, after: Image, step: Int) {
   require before.width == after.width, before.height == after.height, -8 <= step <= 8
   require every y in 0..before.height {
@@ -210,66 +214,7 @@ pub proof fn default_passes_a_faint_wash(before: Image, after: Image, step: Int)
   }
 }
 
-spec fn is_negative(negative: Image, picture: Image) -> Bool {
-  negative.width == picture.width
-    and negative.height == picture.height
-    and every y in 0..picture.height {
-      every x in 0..picture.width { pixel(negative, x, y) == 255 - pixel(picture, x, y) }
-    }
-}
-
-// Each window scores exactly as it did, so a test has the same outcome.
-pub proof fn negatives_are_judged_alike(light: Pair, dark: Pair, threshold: F64) {
-  require light.is_same_size(), 0.1 <= threshold <= 1.0
-  require is_negative(dark.before, light.before), is_negative(dark.after, light.after)
-
-  claim every left in 0..light.before.width {
-    every top in 0..light.before.height {
-      if light.has_window(left, top) {
-        identical(dark.window_score(left, top), light.window_score(left, top))
-      }
-    }
-  } by {
-    if light.has_window(left, top) { model.negative_window_scores_alike(light, dark, left, top) }
-  }
-
-  claim if compare(light.before, light.after, threshold) returns of_light {
-    if compare(dark.before, dark.after, threshold) returns of_dark {
-      of_dark.has_changed() == of_light.has_changed()
-    }
-  }
-
-  (in_light, in_dark) = (Verdicts { pair: light, threshold }, Verdicts { pair: dark, threshold })
-  prove every left in 0..light.before.width {
-    every top in 0..light.before.height {
-      in_dark.is_flagged(left, top) == in_light.is_flagged(left, top)
-    }
-  } by {
-    if light.has_window(left, top) { model.negative_window_scores_alike(light, dark, left, top) }
-  }
-
-  changed_means_flagged(light, threshold, [], 0)
-  changed_means_flagged(dark, threshold, [], 0)
-}
-
-proof fn changed_means_flagged(pair: Pair, threshold: F64, ignored: [Rect], tolerance: Int) {
-  spec (before, after) = (pair.before, pair.after)
-  spec verdicts = Verdicts { pair: pair.ignoring(ignored), threshold, tolerance }
-
-  require 0 <= tolerance <= 60, ignored.size <= 1 << 48
-
-  claim if compare(before, after, threshold, ignored, tolerance) returns comparison {
-    comparison.has_changed() == any left in 0..before.width {
-      any top in 0..before.height { verdicts.is_flagged(left, top) }
-    }
-  }
-
-  if compare(before, after, threshold, ignored, tolerance) returns comparison
-      and comparison.has_changed() {
-    box = comparison.regions[0].box
-    prove verdicts.fill(box)
-  }
-}
+// 3. How one call compares with another.
 
 pub proof fn ignored_pixels_play_no_part(
   before: Image,
@@ -294,7 +239,66 @@ pub proof fn ignored_pixels_play_no_part(
   if pair.is_same_size() { model.alike_outside_areas(pair, other, ignored) }
 }
 
-// So a test that passes goes on passing.
+// Whether two images have the same size, and the same pixels in the panel.
+spec fn match_in(panel: Rect, picture: Image, other: Image) -> Bool {
+  other.width == picture.width
+    and other.height == picture.height
+    and every y in panel.top..panel.top + panel.height {
+      every x in panel.left..panel.left + panel.width { change(picture, other, x, y) == 0 }
+    }
+}
+
+pub proof fn pixels_outside_the_panel_play_no_part(
+  pair: Pair,
+  other: Pair,
+  threshold: F64,
+  ignored: [Rect],
+  tolerance: Int,
+  panel: Rect,
+) {
+  require match_in(panel, pair.before, other.before), match_in(panel, pair.after, other.after)
+
+  claim if compare(
+    pair.before, pair.after, threshold, ignored, tolerance, panel,
+  ) returns comparison {
+    spec of_other = compare(other.before, other.after, threshold, ignored, tolerance, panel)
+    identical(of_other.regions, comparison.regions)
+  }
+
+  if pair.is_same_size() and model.fits(pair.before, panel) {
+    model.alike_inside_panel(pair, other, ignored, panel)
+  }
+}
+
+// With a panel that's the whole image or with none, if either call gives an answer, the other gives
+// the same one.
+pub proof fn a_whole_panel_changes_nothing(
+  before: Image,
+  after: Image,
+  threshold: F64,
+  ignored: [Rect],
+  tolerance: Int,
+) {
+  require before.width > 0, before.height > 0
+
+  spec whole = Rect { left: 0, top: 0, width: before.width, height: before.height }
+
+  claim if compare(before, after, threshold, ignored, tolerance) returns comparison {
+    identical(compare(before, after, threshold, ignored, tolerance, whole), comparison)
+  }
+
+  claim if compare(before, after, threshold, ignored, tolerance, whole) returns comparison {
+    identical(compare(before, after, threshold, ignored, tolerance), comparison)
+  }
+
+  pair = Pair { before, after }.ignoring(ignored)
+  if pair.is_same_size() {
+    model.whole_panel_shows_all(pair.before, whole)
+    model.whole_panel_shows_all(pair.after, whole)
+  }
+}
+
+// A test that passes goes on passing at a higher tolerance.
 pub proof fn more_tolerance_flags_nothing_new(
   pair: Pair,
   threshold: F64,
@@ -333,36 +337,50 @@ pub proof fn more_tolerance_flags_nothing_new(
   changed_means_flagged(pair, threshold, ignored, higher)
 }
 
-// Whether two images have the same size, and the same pixels in the panel.
-spec fn match_in(panel: Rect, picture: Image, other: Image) -> Bool {
-  other.width == picture.width
-    and other.height == picture.height
-    and every y in panel.top..panel.top + panel.height {
-      every x in panel.left..panel.left + panel.width { change(picture, other, x, y) == 0 }
+spec fn is_negative(negative: Image, picture: Image) -> Bool {
+  negative.width == picture.width
+    and negative.height == picture.height
+    and every y in 0..picture.height {
+      every x in 0..picture.width { pixel(negative, x, y) == 255 - pixel(picture, x, y) }
     }
 }
 
-pub proof fn pixels_outside_the_panel_play_no_part(
-  pair: Pair,
-  other: Pair,
-  threshold: F64,
-  ignored: [Rect],
-  tolerance: Int,
-  panel: Rect,
-) {
-  require match_in(panel, pair.before, other.before), match_in(panel, pair.after, other.after)
+// In the negatives of two images, each window scores exactly as it did, so a test has the same
+// outcome.
+pub proof fn negatives_are_judged_alike(light: Pair, dark: Pair, threshold: F64) {
+  require light.is_same_size(), 0.1 <= threshold <= 1.0
+  require is_negative(dark.before, light.before), is_negative(dark.after, light.after)
 
-  claim if compare(
-    pair.before, pair.after, threshold, ignored, tolerance, panel,
-  ) returns comparison {
-    spec of_other = compare(other.before, other.after, threshold, ignored, tolerance, panel)
-    identical(of_other.regions, comparison.regions)
+  claim every left in 0..light.before.width {
+    every top in 0..light.before.height {
+      if light.has_window(left, top) {
+        identical(dark.window_score(left, top), light.window_score(left, top))
+      }
+    }
+  } by {
+    if light.has_window(left, top) { model.negative_window_scores_alike(light, dark, left, top) }
   }
 
-  if pair.is_same_size() and model.fits(pair.before, panel) {
-    model.alike_inside_panel(pair, other, ignored, panel)
+  claim if compare(light.before, light.after, threshold) returns of_light {
+    if compare(dark.before, dark.after, threshold) returns of_dark {
+      of_dark.has_changed() == of_light.has_changed()
+    }
   }
+
+  (in_light, in_dark) = (Verdicts { pair: light, threshold }, Verdicts { pair: dark, threshold })
+  prove every left in 0..light.before.width {
+    every top in 0..light.before.height {
+      in_dark.is_flagged(left, top) == in_light.is_flagged(left, top)
+    }
+  } by {
+    if light.has_window(left, top) { model.negative_window_scores_alike(light, dark, left, top) }
+  }
+
+  changed_means_flagged(light, threshold, [], 0)
+  changed_means_flagged(dark, threshold, [], 0)
 }
+
+// 4. What holds of any one call.
 
 pub proof fn no_box_leaves_the_panel(
   before: Image,
@@ -413,32 +431,5 @@ pub proof fn no_window_outscores_its_similarity(
   prove if similarity < threshold
       and not (tolerance > 0 and pair.is_excusable(left, top, tolerance)) {
     Verdicts { pair, threshold, tolerance }.is_flagged(left, top)
-  }
-}
-
-// If either call gives an answer, the other gives the same one.
-pub proof fn a_whole_panel_changes_nothing(
-  before: Image,
-  after: Image,
-  threshold: F64,
-  ignored: [Rect],
-  tolerance: Int,
-) {
-  require before.width > 0, before.height > 0
-
-  spec whole = Rect { left: 0, top: 0, width: before.width, height: before.height }
-
-  claim if compare(before, after, threshold, ignored, tolerance) returns comparison {
-    identical(compare(before, after, threshold, ignored, tolerance, whole), comparison)
-  }
-
-  claim if compare(before, after, threshold, ignored, tolerance, whole) returns comparison {
-    identical(compare(before, after, threshold, ignored, tolerance), comparison)
-  }
-
-  pair = Pair { before, after }.ignoring(ignored)
-  if pair.is_same_size() {
-    model.whole_panel_shows_all(pair.before, whole)
-    model.whole_panel_shows_all(pair.after, whole)
   }
 }

@@ -1,4 +1,4 @@
-// The steps that the laws in proved.stet share.
+// The lemmas behind the laws in proved.stet.
 
 part of proved
 
@@ -37,4 +37,30 @@ spec fn locate(
   left = min(column, pair.before.width - pair.window_width())
   top = min(row, pair.before.height - pair.window_height())
   Spot { pair, x: column, y: row, left, top }
+}
+
+// A test fails just when some window is flagged.
+proof fn changed_means_flagged(pair: Pair, threshold: F64, ignored: [Rect], tolerance: Int) {
+  spec (before, after) = (pair.before, pair.after)
+  spec verdicts = Verdicts { pair: pair.ignoring(ignored), threshold, tolerance }
+
+  require 0 <= tolerance <= 60, ignored.size <= 1 << 48
+
+  claim if compare(before, after, threshold, ignored, tolerance) returns comparison {
+    comparison.has_changed() == any left in 0..before.width {
+      any top in 0..before.height { verdicts.is_flagged(left, top) }
+    }
+  }
+
+  if compare(before, after, threshold, ignored, tolerance) returns comparison
+      and comparison.has_changed() {
+    box = comparison.regions[0].box
+    prove verdicts.fill(box)
+  }
+}
+
+proof fn allowance_is_faint(area: Int, step: Int) {
+  require 1 <= area <= 64, 0 <= step <= allowance(area)
+
+  claim model.is_faint(step, area) and model.is_faint(-step, area)
 }
