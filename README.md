@@ -239,8 +239,8 @@ How one call compares with another (proved.stet):
 - Whatever either image shows outside the panel, the regions are the same.
 - A panel that's the whole of a nonempty image gives exactly the same `Comparison` as no panel. If
   either call is refused, both are.
-- With no panel, the regions are the same whatever the after image shows inside the ignored areas.
-- With no panel, raising the tolerance never flags another window, and never gives regions to a
+- The regions are the same whatever the after image shows inside the ignored areas.
+- Raising the tolerance never flags another window, and never gives regions to a
   comparison that had none.
 - With no areas, tolerance or panel, turning both images into their negatives changes neither a
   window's score nor `has_changed()`. That the boxes and the overall score stay the same is only tested.

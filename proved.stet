@@ -192,7 +192,7 @@ pub proof fn default_passes_one_faint_pixel(before: Image, after: Image, x: Size
     if pair.has_window(left, top) { model.faint_pixel_is_not_noticed(pair, left, top, x, y) }
   }
 
-  changed_means_flagged(pair, chartdiff.default_threshold, [], 0)
+  changed_means_flagged(pair, chartdiff.default_threshold, [], 0, none)
 }
 
 // Every pixel moves by the same step, of 8 levels or fewer.
@@ -223,6 +223,7 @@ pub proof fn ignored_pixels_play_no_part(
   threshold: F64,
   ignored: [Rect],
   tolerance: Int,
+  panel: Rect?,
 ) {
   require other.width == after.width, other.height == after.height
   require every y in 0..after.height {
@@ -231,8 +232,9 @@ pub proof fn ignored_pixels_play_no_part(
     }
   }
 
-  claim if compare(before, after, threshold, ignored, tolerance) returns comparison {
-    identical(compare(before, other, threshold, ignored, tolerance).regions, comparison.regions)
+  claim if compare(before, after, threshold, ignored, tolerance, panel) returns comparison {
+    spec of_other = compare(before, other, threshold, ignored, tolerance, panel)
+    identical(of_other.regions, comparison.regions)
   }
 
   pair = Pair { before, after }
@@ -305,26 +307,27 @@ pub proof fn more_tolerance_flags_nothing_new(
   ignored: [Rect],
   lower: Int,
   higher: Int,
+  panel: Rect?,
 ) {
   require 0 <= lower <= higher <= 60
 
-  spec strict = Verdicts { pair: pair.ignoring(ignored), threshold, tolerance: lower }
+  spec strict = Verdicts { pair: pair.ignoring(ignored).within(panel), threshold, tolerance: lower }
   spec lenient = Verdicts { ..strict, tolerance: higher }
 
-  claim every left in 0..pair.before.width {
-    every top in 0..pair.before.height {
+  claim every left in 0..strict.pair.before.width {
+    every top in 0..strict.pair.before.height {
       if lenient.is_flagged(left, top) { strict.is_flagged(left, top) }
     }
   }
 
-  claim if compare(pair.before, pair.after, threshold, ignored, lower) returns at_lower {
-    if compare(pair.before, pair.after, threshold, ignored, higher) returns at_higher {
+  claim if compare(pair.before, pair.after, threshold, ignored, lower, panel) returns at_lower {
+    if compare(pair.before, pair.after, threshold, ignored, higher, panel) returns at_higher {
       if at_higher.has_changed() { at_lower.has_changed() }
     }
   }
 
-  prove every left in 0..pair.before.width {
-    every top in 0..pair.before.height {
+  prove every left in 0..strict.pair.before.width {
+    every top in 0..strict.pair.before.height {
       if lenient.is_flagged(left, top) { strict.is_flagged(left, top) }
     }
   } by {
@@ -333,8 +336,8 @@ pub proof fn more_tolerance_flags_nothing_new(
     }
   }
 
-  changed_means_flagged(pair, threshold, ignored, lower)
-  changed_means_flagged(pair, threshold, ignored, higher)
+  changed_means_flagged(pair, threshold, ignored, lower, panel)
+  changed_means_flagged(pair, threshold, ignored, higher, panel)
 }
 
 spec fn is_negative(negative: Image, picture: Image) -> Bool {
@@ -376,8 +379,8 @@ pub proof fn negatives_are_judged_alike(light: Pair, dark: Pair, threshold: F64)
     if light.has_window(left, top) { model.negative_window_scores_alike(light, dark, left, top) }
   }
 
-  changed_means_flagged(light, threshold, [], 0)
-  changed_means_flagged(dark, threshold, [], 0)
+  changed_means_flagged(light, threshold, [], 0, none)
+  changed_means_flagged(dark, threshold, [], 0, none)
 }
 
 // 4. What holds of any one call.

@@ -40,22 +40,29 @@ spec fn locate(
 }
 
 // A test fails just when some window is flagged.
-proof fn changed_means_flagged(pair: Pair, threshold: F64, ignored: [Rect], tolerance: Int) {
+proof fn changed_means_flagged(
+  pair: Pair,
+  threshold: F64,
+  ignored: [Rect],
+  tolerance: Int,
+  panel: Rect?,
+) {
   spec (before, after) = (pair.before, pair.after)
-  spec verdicts = Verdicts { pair: pair.ignoring(ignored), threshold, tolerance }
+  spec verdicts = Verdicts { pair: pair.ignoring(ignored).within(panel), threshold, tolerance }
 
-  require 0 <= tolerance <= 60, ignored.size <= 1 << 48
+  require 0 <= tolerance <= 60
 
-  claim if compare(before, after, threshold, ignored, tolerance) returns comparison {
-    comparison.has_changed() == any left in 0..before.width {
-      any top in 0..before.height { verdicts.is_flagged(left, top) }
+  claim if compare(before, after, threshold, ignored, tolerance, panel) returns comparison {
+    comparison.has_changed() == any left in 0..verdicts.pair.before.width {
+      any top in 0..verdicts.pair.before.height { verdicts.is_flagged(left, top) }
     }
   }
 
-  if compare(before, after, threshold, ignored, tolerance) returns comparison
+  if compare(before, after, threshold, ignored, tolerance, panel) returns comparison
       and comparison.has_changed() {
     box = comparison.regions[0].box
-    prove verdicts.fill(box)
+    (x, y) = model.origin(panel)
+    prove verdicts.fill(Rect { ..box, left: box.left - x, top: box.top - y })
   }
 }
 
