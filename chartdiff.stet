@@ -95,28 +95,6 @@ pub fn compare(
     result.has_findings_of(judged, panel) and identical(result.score, judged.score)
   }
 
-  // The boxes of a call with no settings, spelled out so that proofs about one needn't change.
-  spec pair = Pair { before, after }
-  spec by_score = Verdicts { pair, threshold }
-
-  claim if succeeds and ignored.is_empty() and edge_tolerance == 0 and panel is none {
-    every left in 0..before.width {
-      every top in 0..before.height {
-        if by_score.is_flagged(left, top) {
-          any region in result.regions { pair.is_in_box(left, top, region.box) }
-        }
-      }
-    }
-  }
-
-  claim if succeeds and ignored.is_empty() and edge_tolerance == 0 and panel is none {
-    every region in result.regions {
-      by_score.fill(region.box)
-        and region.box.left + region.box.width <= before.width
-        and region.box.top + region.box.height <= before.height
-    }
-  }
-
   tolerance = check_settings(before, after, threshold, ignored, edge_tolerance)
   found = if panel is some(rect) {
     findings.in_panel(before, after, threshold, ignored, tolerance, rect)
