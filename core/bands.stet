@@ -10,7 +10,7 @@ import ./rows { Row }
 import ./similarity { Area, Cutoff, Scores, lower }
 import ./sums { History, Padded, Strip, Sums, Walk }
 
-part excuses, proofs/bands
+part flagging, proofs/bands
 
 pub data Scored {
   // How far the band's scores fall short of 1 in total.
@@ -137,7 +137,7 @@ simd fn score_strips(
       continue
     }
 
-    scorer.flag(
+    scorer.flag_all(
       edit flagged,
       edit last_slab,
       tally,
@@ -189,7 +189,7 @@ inline fn count_copies(
   copies
 }
 
-// What was found in each of a strip's columns.
+// For each of a strip's columns, how far its scores fall short of 1, and which rows score too low.
 type Tally { shortfalls: [F64; lanes] = [0.0; lanes], slabs: [Slab; 2] = [[0; window_side]; 2] }
 
 spec fn Tally.column(self, k: Int) -> u64 {
@@ -198,7 +198,7 @@ spec fn Tally.column(self, k: Int) -> u64 {
   @slabs[k / window_side][k % window_side]
 }
 
-// Whether the slabs mark just the strip's flagged windows.
+// Whether the slabs mark just the strip's windows that score too low. Some may yet be excused.
 spec fn Tally.is_right(self, place: Place, cutoff: Cutoff) -> Bool {
   opaque
 
@@ -225,24 +225,15 @@ inline fn Tally.add_rows(edit self, scores: [Scores; 64], y: Row, end: Row, cuto
 
   for half in 0..2 {
     for k in 0..window_side {
-      flagged_rows = @slabs[half][k]
+      low_rows = @slabs[half][k]
       is_below = scores[y][half * window_side + k] < cutoff
-      @slabs[half][k] = if is_below { flagged_rows | alike } else { flagged_rows }
+      @slabs[half][k] = if is_below { low_rows | alike } else { low_rows }
     }
   }
 }
 
-// Whether the strip's two slabs have the same flags.
-inline fn Tally.is_even(self) -> Bool {
-  claim result == (@slabs[0] == @slabs[1])
-
-  var differences: u32 = 0
-  for k in 0..window_side {
-    differences |= if @slabs[0][k] != @slabs[1][k] { u32(1) << k } else { 0 }
-  }
-
-  differences == 0
-}
+// Loading a number into every lane is quicker than converting it.
+const as_float: List<F64> = List.filled_by(64, i => F64(i))
 
 // Holds the scores of the strip that was scored last, by row.
 type Scorer {
@@ -334,8 +325,8 @@ inline fn add_scores(edit shortfalls: Scores, edit lowest: Scores, row: Scores) 
   for k in 0..lanes { lowest[k] = lower(row[k], lowest[k]) }
 }
 
-// Whether nothing is flagged, and the F32 totals are exact. Each shortfall is a multiple of 2^-24,
-// so they are while they're under 1.
+// Whether no window scores too low, and the F32 totals are exact. Each shortfall is a multiple of
+// 2^-24, so they are while they're under 1.
 inline fn Scorer.is_faint(self, cutoff: F32) -> Bool {
   claim if result {
     every k in 0..lanes { not @lowest[k] < cutoff }
@@ -435,77 +426,4 @@ inline fn Scorer.tally(self, plan: Plan, cutoff: Cutoff, place: ProofOnly<Place>
 
   prove done == past
   tally
-}
-
-// Adds the flagged windows of some copies of the strip, from the column `left` on.
-inline fn Scorer.flag(
-  self,
-  edit flagged: Flagged,
-  edit last_slab: LastSlab,
-  tally: Tally,
-  plan: Plan,
-  left: Size,
-  copies: Size,
-  pair: ProofOnly<Pair>,
-  cutoff: ProofOnly<Cutoff>,
-) {
-  spec band = old flagged.band
-  spec place = pair.place(band, left)
-  spec verdicts = cutoff.verdicts(pair, 0)
-
-  proved require copies >= 1, left + copies * lanes <= 1 << 49, band.top <= 1 << 49
-  proved require tally.is_right(place, cutoff), are_copies(place, cutoff, copies)
-  proved require last_slab.is_of(flagged.groups), flagged.groups.are_tight(verdicts)
-
-  claim flagged.band == band and last_slab.is_of(flagged.groups)
-  claim flagged.groups.keep(old flagged.groups) and flagged.groups.are_tight(verdicts)
-  claim covers_columns(flagged.groups, verdicts, band, left, left + copies * lanes)
-
-  // If the strip's two slabs have the same flags, they're added together with all their copies.
-  is_even = tally.is_even()
-  (slab_count, repeats) = if is_even { (1, 2 * copies) } else { (2 * copies, 1) }
-  for i in 0..slab_count {
-    spec right = left + window_side * if is_even and i > 0 { repeats } else { i }
-
-    invariant covers_columns(flagged.groups, verdicts, band, left, right)
-
-    (slab, slab_left) = (tally.slabs[i % 2], left + i * window_side)
-    proof slab_is_right(tally, place, cutoff, copies, i, repeats)
-    prove every k in 0..window_side { rows.are_above(slab[k], band.rows) } by {
-      prove slab[k] == slab[(slab_left + k - slab_left) % window_side]
-    }
-
-    prove regions.are_flagged(slab, slab_left, repeats, band.top, verdicts)
-    flagged.add_slab(edit last_slab, slab_left, slab, repeats, set => {
-      (in_left, in_right) = @lowest_in(slab, set, plan)
-      if is_even { lower(in_left, in_right) } else if i % 2 == 0 { in_left } else { in_right }
-    })
-  }
-}
-
-// Loading a number into every lane is quicker than converting it.
-const as_float: List<F64> = List.filled_by(64, i => F64(i))
-
-// Returns the lowest score in these rows of the left slab and of the right. If they're all the
-// flagged rows of `slab`, it counts the other rows too, which can't lower that slab's.
-inline fn Scorer.lowest_in(self, slab: Slab, set: u64, plan: Plan) -> (F32, F32) {
-  var flagged_rows: u64 = 0, lowest = @lowest
-  for column in slab { flagged_rows |= column }
-  if set != flagged_rows {
-    lowest = [1.0; lanes]
-    rows.each_in(set & plan.fresh, y => {
-      for k in 0..lanes { lowest[k] = lower(@scores[y][k], lowest[k]) }
-    })
-  }
-
-  lowest = lower_of_pairs(lower_of_pairs(lower_of_pairs(lowest, 1), 2), 4)
-  (lowest[0], lowest[window_side])
-}
-
-inline fn lower_of_pairs(row: Scores, step: Int) -> Scores {
-  require 0 < step < lanes
-
-  var lowest: Scores = [0.0; lanes]
-  for k in 0..lanes { lowest[k] = lower(row[k], row[k ^ step]) }
-  lowest
 }

@@ -303,7 +303,7 @@ proof fn faint_strip_is_not_low(scorer: Scorer, plan: Plan, place: Place, cutoff
   }
 }
 
-// The slab that stands for these columns marks just their flagged windows.
+// The slab that stands for these columns marks just their windows that score too low.
 proof fn slab_is_right(
   tally: Tally,
   place: Place,
