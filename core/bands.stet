@@ -77,52 +77,111 @@ simd fn score_strips(
   proof sides_fit(before)
   grid = Grid.new(before.width, before.height)
   changed = Changes.new(before, after, band)
-  var scorer = Scorer {}, shortfalls = [0.0; lanes], excused_count = 0
-  var flagged = Flagged.new(band), last_slab = LastSlab.new(), number = 0
+  var scorer = Scorer {}, progress = Progress.new(band), number = 0
   while number < grid.strip_count() {
     decreases grid.strip_count() - number
-    invariant flagged.groups.are_tight(verdicts)
-    invariant covers_columns(flagged.groups, verdicts, band, 0, number * lanes)
-    invariant number <= grid.strip_count()
-      and 0 <= excused_count <= if tolerance == 0 { 0 } else { 64 * lanes * number }
+    invariant number <= grid.strip_count() and progress.is_right(verdicts, band, number)
 
-    left = number * lanes
-    spec place = pair.place(band, left)
-    spec earlier = flagged.groups
-    plan = changed.plan(number) else {
-      proof unchanged_rows_are_not_low(place, cutoff)
-      proof nothing_to_cover(earlier, pair, band, left, cutoff, tolerance, 1)
-      number += 1
-      continue
-    }
-
-    var copies = 1
-    if Strip.in_place(before, after, band, left) is some(strip) {
-      copies = count_copies(strip, plan, changed, before, after, band, number)
-      scorer.score(strip, plan, window_side * window_side)
+    number += if changed.plan(number) is some(plan) {
+      copies = scorer.score_strip(plan, changed, before, after, band, number)
+      progress.add_strips(scorer, plan, number, copies, before, after, cutoff, tolerance)
+      copies
     } else {
-      area = i32(grid.window_width * grid.window_height)
-      scorer.score_padded(Padded.new(before, after, band, left), plan, area)
+      // None of this strip's pixels has changed.
+      proof unchanged_rows_are_not_low(pair.place(band, number * lanes), cutoff)
+      proof nothing_to_cover(
+        progress.flagged.groups,
+        pair,
+        band,
+        number * lanes,
+        cutoff,
+        tolerance,
+        1,
+      )
+      1
     }
+  }
 
-    prove are_copies(place, cutoff, copies) and scorer.is_exact(plan, place)
-    number += copies
-    if left + lanes > grid.across {
-      scorer.drop_lanes(grid.across - left, plan, proof_only(place))
-    } else if plan.fresh == plan.span and scorer.is_faint(cutoff.score) {
-      for k in 0..lanes { shortfalls[k] += F64(scorer.shortfalls[k]) * F64(copies) }
-      proof faint_strip_is_not_low(scorer, plan, place, cutoff)
-      proof nothing_to_cover(earlier, pair, band, left, cutoff, tolerance, copies)
-      proof more_columns(earlier, earlier, verdicts, band, 0, left, number * lanes)
-      continue
-    }
+  var shortfall = 0.0
+  for part in progress.shortfalls { shortfall += part }
+  Scored { shortfall, flagged: take progress.flagged, excused_count: progress.excused_count }
+}
 
+// What has been found in a band's strips so far, from the left.
+type Progress {
+  // For each lane, how far its scores fall short of 1 in total.
+  shortfalls: [F64; lanes] = [0.0; lanes],
+  flagged: Flagged,
+  last_slab: LastSlab,
+  excused_count: Int = 0,
+}
+
+inline fn Progress.new(band: Band) -> Progress {
+  Progress { flagged: Flagged.new(band), last_slab: LastSlab.new() }
+}
+
+// Whether it has just the flagged windows of the band's first `count` strips.
+spec fn Progress.is_right(self, verdicts: Verdicts, band: Band, count: Int) -> Bool {
+  @flagged.band == band
+    and @last_slab.is_of(@flagged.groups)
+    and @flagged.groups.are_tight(verdicts)
+    and covers_columns(@flagged.groups, verdicts, band, 0, count * lanes)
+    and 0 <= @excused_count <= if verdicts.tolerance == 0 { 0 } else { 64 * lanes * count }
+}
+
+// Totals and flags the strip that was scored last, and the copies of it that follow.
+inline fn Progress.add_strips(
+  edit self,
+  scorer: Scorer,
+  plan: Plan,
+  number: Size,
+  copies: Size,
+  before: Image,
+  after: Image,
+  cutoff: Cutoff,
+  tolerance: Tolerance,
+) {
+  spec pair = Pair { before, after }
+  spec band = old @flagged.band
+  spec place = pair.place(band, number * lanes)
+  spec verdicts = cutoff.verdicts(pair, tolerance)
+
+  proved require place.is_valid(), plan.is_for(place), scorer.has_scored(plan, place)
+  proved require copies >= 1, pair.has_window((number + copies - 1) * lanes, band.top)
+  proved require are_copies(place, cutoff, copies), @is_right(verdicts, band, number)
+
+  claim @is_right(verdicts, band, number + copies)
+
+  proof sides_fit(before)
+  spec earlier = @flagged.groups
+  left = number * lanes
+  is_whole = left + lanes <= Grid.new(before.width, before.height).across
+  if is_whole and plan.fresh == plan.span and scorer.is_faint(cutoff.score) {
+    // Under faint noise there's nothing to flag. With no lane dropped and no row left to a repeat,
+    // the scorer's own totals are the strip's, which saves a second pass over its rows.
+    for k in 0..lanes { @shortfalls[k] += F64(scorer.shortfalls[k]) * F64(copies) }
+    proof faint_strip_is_not_low(scorer, plan, place, cutoff)
+    proof nothing_to_cover(earlier, pair, band, left, cutoff, tolerance, copies)
+  } else {
     tally = scorer.tally(plan, cutoff, proof_only(place))
-    for k in 0..lanes { shortfalls[k] += tally.shortfalls[k] * F64(copies) }
-    if tolerance > 0 {
-      excused_count += scorer.flag_or_excuse(
-        edit flagged,
-        edit last_slab,
+    for k in 0..lanes { @shortfalls[k] += tally.shortfalls[k] * F64(copies) }
+
+    // flagging.stet says why a tolerance has a route of its own.
+    if tolerance == 0 {
+      scorer.flag_all(
+        edit @flagged,
+        edit @last_slab,
+        tally,
+        plan,
+        left,
+        copies,
+        proof_only(pair),
+        proof_only(cutoff),
+      )
+    } else {
+      @excused_count += scorer.flag_or_excuse(
+        edit @flagged,
+        edit @last_slab,
         tally,
         plan,
         left,
@@ -132,61 +191,10 @@ simd fn score_strips(
         tolerance,
         proof_only(cutoff),
       )
-
-      proof more_columns(flagged.groups, earlier, verdicts, band, 0, left, number * lanes)
-      continue
     }
-
-    scorer.flag_all(
-      edit flagged,
-      edit last_slab,
-      tally,
-      plan,
-      left,
-      copies,
-      proof_only(pair),
-      proof_only(cutoff),
-    )
   }
 
-  var shortfall = 0.0
-  for part in shortfalls { shortfall += part }
-  Scored { shortfall, flagged, excused_count }
-}
-
-// Along a level line or across a wide bar, a strip's scores do for those after it too. This counts
-// them, along with the strip itself.
-inline fn count_copies(
-  strip: Strip,
-  plan: Plan,
-  changed: Changes,
-  before: Image,
-  after: Image,
-  band: Band,
-  number: Size,
-) -> Size {
-  spec pair = Pair { before, after }
-  spec place = pair.place(band, number * lanes)
-
-  proved require identical(strip.place, place), identical(changed.place(number), place)
-  proved require plan.is_for(place), before.height >= window_side
-
-  claim result == 1 or (result > 1 and pair.has_window((number + result) * lanes - 1, band.top))
-  claim every cutoff: Cutoff { are_copies(place, cutoff, result) }
-
-  across = Grid.new(before.width, before.height).across
-  var copies = 1
-  while (number + copies + 1) * lanes <= across and changed.plan(number + copies) == plan {
-    next = Strip.in_place(before, after, band, (number + copies) * lanes) else break
-    if not strip.is_like(next, plan.fresh_pixels) { break }
-    prove every cutoff: Cutoff { are_copies(place, cutoff, copies + 1) } by {
-      one_more_copy(plan, place, next.place, cutoff, copies)
-    }
-
-    copies += 1
-  }
-
-  copies
+  proof more_columns(@flagged.groups, earlier, verdicts, band, 0, left, (number + copies) * lanes)
 }
 
 // For each of a strip's columns, how far its scores fall short of 1, and which rows score too low.
@@ -272,6 +280,81 @@ spec fn Scorer.is_trimmed(self, plan: Plan, place: Place) -> Bool {
       if has_bit(plan.fresh, y) and not place.has_lane(k) { @scores[y][k] == 1.0 }
     }
   }
+}
+
+// Whether it holds the strip's scores. Only a whole strip's `lowest` is used to skip the tally.
+spec fn Scorer.has_scored(self, plan: Plan, place: Place) -> Bool {
+  @is_exact(plan, place)
+    and @is_trimmed(plan, place)
+    and if place.has_lane(lanes - 1) { @has_lowest(plan) }
+}
+
+// Scores the strip with this number. Returns how many strips have those scores, counting from it.
+inline fn Scorer.score_strip(
+  edit self,
+  plan: Plan,
+  changed: Changes,
+  before: Image,
+  after: Image,
+  band: Band,
+  number: Size,
+) -> Size {
+  spec pair = Pair { before, after }
+  spec place = pair.place(band, number * lanes)
+
+  proved require place.is_valid(), identical(changed.place(number), place), plan.is_for(place)
+
+  claim @has_scored(plan, place)
+  claim result >= 1 and pair.has_window((number + result - 1) * lanes, band.top)
+  claim every cutoff: Cutoff { are_copies(place, cutoff, result) }
+
+  (grid, left) = (Grid.new(before.width, before.height), number * lanes)
+  var copies = 1
+  if Strip.in_place(before, after, band, left) is some(strip) {
+    copies = count_copies(strip, plan, changed, before, after, band, number)
+    @score(strip, plan, window_side * window_side)
+  } else {
+    area = i32(grid.window_width * grid.window_height)
+    @score_padded(Padded.new(before, after, band, left), plan, area)
+  }
+
+  if left + lanes > grid.across { @drop_lanes(grid.across - left, plan, proof_only(place)) }
+  copies
+}
+
+// Along a level line or across a wide bar, a strip's scores do for those after it too. This counts
+// them, along with the strip itself.
+inline fn count_copies(
+  strip: Strip,
+  plan: Plan,
+  changed: Changes,
+  before: Image,
+  after: Image,
+  band: Band,
+  number: Size,
+) -> Size {
+  spec pair = Pair { before, after }
+  spec place = pair.place(band, number * lanes)
+
+  proved require identical(strip.place, place), identical(changed.place(number), place)
+  proved require plan.is_for(place), before.height >= window_side
+
+  claim result == 1 or (result > 1 and pair.has_window((number + result) * lanes - 1, band.top))
+  claim every cutoff: Cutoff { are_copies(place, cutoff, result) }
+
+  across = Grid.new(before.width, before.height).across
+  var copies = 1
+  while (number + copies + 1) * lanes <= across and changed.plan(number + copies) == plan {
+    next = Strip.in_place(before, after, band, (number + copies) * lanes) else break
+    if not strip.is_like(next, plan.fresh_pixels) { break }
+    prove every cutoff: Cutoff { are_copies(place, cutoff, copies + 1) } by {
+      one_more_copy(plan, place, next.place, cutoff, copies)
+    }
+
+    copies += 1
+  }
+
+  copies
 }
 
 inline fn Scorer.score(edit self, strip: Strip, plan: Plan, area: Area) {
