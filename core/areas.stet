@@ -1,4 +1,5 @@
-// Takes the changes in a test's ignored areas out of the after image.
+// Works with a test's ignored areas. A `Mask` takes their changes out of the after image, `within`
+// cuts them down to a panel, and `cover_all` tells whether they leave any pixel to judge.
 
 import ./image { Image, Rect }
 import ./model { Pair }

@@ -4,7 +4,7 @@
 import ./image { Band, Grid, Image, Rect }
 
 part places, proofs/model, proofs/scores, proofs/thresholds, proofs/rounding, proofs/shades
-part proofs/settings, proofs/panels
+part proofs/ignoring, proofs/tolerance, proofs/panels
 
 pub spec data Pair { before: Image, after: Image }
 

@@ -1,4 +1,5 @@
-// Why a mask's bytes stand for the image's pixels.
+// Why a full mask means that every pixel is ignored, and why `cover_all` can tell that from just
+// the columns and rows where a gap between the areas could start.
 
 part of areas
 

@@ -14,6 +14,12 @@ pub proof fn shifted_window_is_noticed(pair: Pair, left: Int, top: Int) {
   low_ceiling(totals.terms(n))
 }
 
+proof fn large_shift(n: Int, sum: Int) {
+  require n >= 1, sum.abs() >= 9 * n
+
+  claim sum * sum >= 81 * (n * n)
+}
+
 proof fn wash_in_row(pair: Pair, left: Int, y: Int, width: Int, step: Int) {
   require width >= 0, every x in left..left + width { pair.mix(-1, x, y) == step }
 

@@ -90,44 +90,6 @@ proof fn least_gap(n: Int, sum: Int, squares: Int, mean: Int) {
   prove n * squares - sum * sum >= rest * (n - rest)
 }
 
-// The four factors of a window's similarity, as F32s.
-spec data Factors { brightness: F32, best_brightness: F32, structure: F32, best_structure: F32 }
-
-spec fn Terms.factors(self) -> Factors {
-  opaque
-
-  require @are_possible()
-
-  c1 = F32(3600.0 * F64(@scale))
-  c2 = F32((0.03 * 255.0) * (0.03 * 255.0) * F64(@scale))
-  Factors {
-    brightness: c1,
-    best_brightness: F32(@squared_shift) + c1,
-    structure: F32(@covariances) + c2,
-    best_structure: F32(@variances) + c2,
-  }
-}
-
-spec fn Factors.similarity(self) -> F32 {
-  (@brightness * @structure) / (@best_brightness * @best_structure)
-}
-
-spec fn Factors.are_possible(self) -> Bool {
-  6.0 <= @brightness <= @best_brightness <= 1e9
-    and 58.0 <= @best_structure <= 2e8
-    and -@best_structure <= @structure <= @best_structure
-}
-
-proof fn factors_are_possible(terms: Terms) {
-  require terms.are_possible()
-
-  spec factors = terms.factors()
-
-  claim identical(terms.rounded_similarity(), factors.similarity()), factors.are_possible()
-  claim if terms.squared_shift == 0 { factors.brightness == factors.best_brightness }
-  claim if terms.structure_gap() == 0 { factors.structure == factors.best_structure }
-}
-
 proof fn gap_outlasts_rounding(terms: Terms) {
   require terms.are_possible()
   require terms.squared_shift >= terms.scale or 4096 * terms.structure_gap() >= 63 * terms.scale
@@ -143,15 +105,6 @@ proof fn gap_outlasts_rounding(terms: Terms) {
   }
 
   product_is_below(factors, 1.0 - 2.2e-7)
-}
-
-// If either ratio is at most `limit`, so is the similarity, but for three roundings.
-proof fn product_is_below(factors: Factors, limit: F64) {
-  require factors.are_possible(), 0.5 <= limit <= 1.0
-  require F64(factors.brightness) <= F64(factors.best_brightness) * limit
-    or F64(factors.structure) <= F64(factors.best_structure) * limit
-
-  claim F64(factors.similarity()) <= limit + 2e-7
 }
 
 // That's so whatever else is in the window, since the ceiling takes no account of contrast.
@@ -172,12 +125,6 @@ proof fn large_move(totals: Totals, n: Int, step: Int) {
   require 1 <= n <= 64, step.abs() >= 69, totals.differences().1 >= step * step
 
   claim totals.terms(n).squared_moves >= 74 * totals.terms(n).scale
-}
-
-proof fn large_shift(n: Int, sum: Int) {
-  require n >= 1, sum.abs() >= 9 * n
-
-  claim sum * sum >= 81 * (n * n)
 }
 
 proof fn low_ceiling(terms: Terms) {

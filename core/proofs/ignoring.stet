@@ -1,4 +1,4 @@
-// What ignoring an area does to each pixel, and what no edge tolerance can excuse.
+// What ignoring an area does to each pixel, and to a rectangle's sums.
 
 part of model
 
@@ -66,24 +66,4 @@ pub proof fn clear_totals(
     clear_totals(pair, ignored, left, top, width, height - 1)
     clear_row(pair, ignored, left, top + height - 1, width)
   }
-}
-
-pub proof fn flipped_pixel_is_not_excused(
-  pair: Pair,
-  left: Int,
-  top: Int,
-  x: Int,
-  y: Int,
-  tolerance: Int,
-) {
-  require pair.window_has(left, top, x, y), 0 <= tolerance <= 60
-  require (level(pair.before, x, y) - level(pair.after, x, y)).abs() == 255
-
-  claim not pair.is_excusable(left, top, tolerance)
-}
-
-pub proof fn more_tolerance_excuses_more(pair: Pair, left: Int, top: Int, lower: Int, higher: Int) {
-  require lower <= higher, pair.is_excusable(left, top, lower)
-
-  claim pair.is_excusable(left, top, higher)
 }
