@@ -16,7 +16,7 @@ pub spec fn Mask.is_of(self, width: Int, height: Int, ignored: [Rect]) -> Bool {
 }
 
 pub fn Mask.new(width: Size, height: Size, ignored: [Rect]) -> Mask {
-  require width * height <= 1 << 48
+  require width * height <= image.max_pixels
   proved require ignored.all(area => area.right() <= width and area.bottom() <= height)
 
   claim result.is_of(width, height, ignored)

@@ -3,7 +3,7 @@
 import ./changes { Changes, Plan }
 import ./edges { Tolerance }
 import ./groups { Groups }
-import ./image { Band, Grid, Image, lanes, window_side }
+import ./image { Band, Grid, Image, lanes, max_strip_windows, window_side }
 import ./model { Pair, Place, Verdicts }
 import ./regions { Flagged, LastSlab, Slab }
 import ./rows { Row }
@@ -24,9 +24,10 @@ pub data Scored {
 pub spec fn Scored.is_right(self, verdicts: Verdicts, band: Band) -> Bool {
   @flagged.groups.are_tight(verdicts)
     and covers_columns(@flagged.groups, verdicts, band, 0, verdicts.pair.before.width)
-    // This loose limit only shows that the bands' counts can be added up.
+    // A band has no more strips than columns. This loose limit only shows that the bands' counts
+    // can be added up.
     and @excused_count
-      <= if verdicts.tolerance == 0 { 0 } else { 64 * lanes * verdicts.pair.before.width }
+      <= if verdicts.tolerance == 0 { 0 } else { max_strip_windows * verdicts.pair.before.width }
 }
 
 // Returns none if none of the band's pixels has changed, which is the commonest case.
@@ -126,7 +127,7 @@ spec fn Progress.is_right(self, verdicts: Verdicts, band: Band, count: Int) -> B
     and @last_slab.is_of(@flagged.groups)
     and @flagged.groups.are_tight(verdicts)
     and covers_columns(@flagged.groups, verdicts, band, 0, count * lanes)
-    and 0 <= @excused_count <= if verdicts.tolerance == 0 { 0 } else { 64 * lanes * count }
+    and 0 <= @excused_count <= if verdicts.tolerance == 0 { 0 } else { max_strip_windows * count }
 }
 
 // Totals and flags the strip that was scored last, and the copies of it that follow.

@@ -262,7 +262,8 @@ inline fn Plan.new(span: u64, fresh_rows: u64) -> Plan {
   spec first = rows.first(span)
   spec last = rows.last(span)
 
-  proved require last < 57, every y in 0..64 { has_bit(span, y) == (first <= y <= last) }
+  proved require last < image.max_band_rows,
+    every y in 0..64 { has_bit(span, y) == (first <= y <= last) }
 
   claim result.span == span
   claim every y in 0..64 {

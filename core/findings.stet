@@ -138,7 +138,9 @@ pub fn in_all_windows(
   for number, band in take scored_bands {
     invariant found.groups.are_tight(verdicts)
     invariant bands.covers_rows(found.groups, verdicts, number * image.max_band_rows)
-    invariant 0 <= excused_count <= if tolerance == 0 { 0 } else { 1024 * (number * before.width) }
+    invariant 0
+      <= excused_count
+      <= if tolerance == 0 { 0 } else { image.max_strip_windows * (number * before.width) }
 
     spec earlier = found.groups
     if take band is some(scored) {

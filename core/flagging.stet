@@ -24,7 +24,9 @@ inline fn Scorer.flag_all(
   spec place = pair.place(band, left)
   spec verdicts = cutoff.verdicts(pair, 0)
 
-  proved require copies >= 1, left + copies * lanes <= 1 << 49, band.top <= 1 << 49
+  proved require copies >= 1,
+    left + copies * lanes <= image.max_position,
+    band.top <= image.max_position
   proved require tally.is_right(place, cutoff), are_copies(place, cutoff, copies)
   proved require last_slab.is_of(flagged.groups), flagged.groups.are_tight(verdicts)
 
@@ -108,7 +110,7 @@ simd fn Scorer.flag_or_excuse(
   claim flagged.band == old flagged.band and last_slab.is_of(flagged.groups)
   claim flagged.groups.keep(old flagged.groups) and flagged.groups.are_tight(verdicts)
   claim covers_columns(flagged.groups, verdicts, flagged.band, left, left + copies * lanes)
-  claim result <= 64 * lanes * copies
+  claim result <= max_strip_windows * copies
 
   proof sides_fit(before)
   low_rows = tally.low_rows()

@@ -204,7 +204,7 @@ pub spec fn is_in_box(x: Int, y: Int, grid: Grid, box: Rect) -> Bool {
 
 // Returns a region for each group, in the reading order of their first windows.
 pub fn Groups.regions(self, grid: Grid) -> List<Region> {
-  proved require @lie_in(grid), grid.across * grid.down <= 1 << 48
+  proved require @lie_in(grid), grid.across * grid.down <= image.max_pixels
 
   claim every verdicts: Verdicts {
     if @are_tight(verdicts) and verdicts.pair.grid_is(grid) {

@@ -23,6 +23,10 @@ pub type Image {
   pub readonly pixels: List<u8>,
 } where pixels.size == width * height
 
+// The most items that any list can hold. So it's no limit of this package's, but the proofs use it
+// to show that counts of pixels and windows, and their positions, can't overflow.
+pub const max_pixels = Size.max_items()
+
 pub data WrongPixelCount { width: Int, height: Int, pixel_count: Size }
 
 pub WrongPixelCount is Shown {
@@ -137,6 +141,13 @@ pub type RowCount = Int where 1 <= it <= 64
 pub const lanes = 16
 
 pub fn Grid.strip_count(self) -> Size { @across.ceil_div(lanes) }
+
+// A loose limit on how many windows a strip has, which is a set of rows for each lane.
+pub const max_strip_windows = 64 * lanes
+
+// No strip or band reaches past this column or row. The last strip may overhang the image, but by
+// less than its own width.
+pub const max_position = max_pixels + lanes
 
 pub proof fn every_pixel_is_in_a_window(width: Size, height: Size, x: Size, y: Size) {
   require x < width, y < height

@@ -2,6 +2,13 @@
 
 part of model
 
+// A band's pixels span at most 64 rows, one for each bit of a u64. Its last row of windows starts 7
+// rows above the last of those.
+const max_strip_rows = 64 - 7
+
+// A strip's 16 windows start in neighboring columns, and the last reaches 7 columns further.
+pub const strip_columns = 16 + 7
+
 // Where a strip is: some rows of 16 windows, whose first is at left, top. Its lanes and its columns
 // of pixels count from the left, and its rows from the top.
 pub spec data Place { pair: Pair, left: Int, top: Int, rows: Int }
@@ -13,7 +20,7 @@ pub spec fn Pair.place(self, band: Band, left: Int) -> Place {
 // Whether the strip's first column of windows is inside the images, and fits in a band.
 pub spec fn Place.is_valid(self) -> Bool {
   @pair.is_same_size()
-    and 1 <= @rows <= 57
+    and 1 <= @rows <= max_strip_rows
     and @pair.has_window(@left, @top)
     and @pair.has_window(@left, @top + @rows - 1)
 }
@@ -25,21 +32,21 @@ pub spec fn Place.has_lane(self, k: Int) -> Bool {
 
 // Whether any lane adds up this column.
 pub spec fn Place.has_column(self, x: Int) -> Bool {
-  0 <= x < 23 and @left + x < max(@pair.before.width, 8)
+  0 <= x < strip_columns and @left + x < max(@pair.before.width, 8)
 }
 
 // Whether row y of the strip's pixels is the same before and after.
 pub spec fn Place.is_unchanged(self, y: Int) -> Bool {
   opaque
 
-  every x in 0..23 { not @pair.is_changed(@left + x, @top + y) }
+  every x in 0..strip_columns { not @pair.is_changed(@left + x, @top + y) }
 }
 
 // Whether two rows of the strip's pixels are copies of each other, both before and after.
 pub spec fn Place.are_alike(self, y: Int, other_y: Int) -> Bool {
   opaque
 
-  every x in 0..23 {
+  every x in 0..strip_columns {
     if @has_column(x) {
       @pair.is_like(@left + x, @top + y, @left + x, @top + other_y)
     }
@@ -60,7 +67,7 @@ pub spec fn Place.repeats(self, y: Int) -> Bool {
 pub spec fn Place.is_like(self, other: Place, y: Int) -> Bool {
   opaque
 
-  every x in 0..23 {
+  every x in 0..strip_columns {
     @pair.is_like(@left + x, @top + y, other.left + x, other.top + y)
   }
 }

@@ -5,7 +5,7 @@
 // clear rows between them. Columns only matter in deciding whether a piece reaches the next slab.
 
 import ./groups { Group, Groups }
-import ./image { Band, Grid, window_side }
+import ./image { Band, Grid, max_position, window_side }
 import ./model { Verdicts }
 import ./rows
 
@@ -83,7 +83,7 @@ pub inline fn Flagged.add_slab(
   lowest_in: fn(u64) -> F32,
 ) {
   proved require copies >= 1, last.is_of(@groups)
-  proved require left + copies * window_side <= 1 << 49, @band.top <= 1 << 49
+  proved require left + copies * window_side <= max_position, @band.top <= max_position
   proved require every k in 0..window_side { rows.are_above(slab[k], image.max_band_rows) }
 
   claim @band == old @band and last.is_of(@groups) and @groups.keep(old @groups)
@@ -113,7 +113,7 @@ pub inline fn Flagged.add_slab(
   last.piece_count = 0
   for k in 0..window_side { last.reaches[k] = reach(onward[k]) }
 
-  prove onward[0] < 1 << 57 by { rows.are_below_a_power(onward[0]) }
+  prove onward[0] < 1 << image.max_band_rows by { rows.are_below_a_power(onward[0]) }
   proof all_runs(onward[0])
   var covered = rows.spread_down(onward[0])
   while covered != 0 {
@@ -221,8 +221,8 @@ inline fn bounds(
 ) -> Group {
   proved require flagged_rows != 0,
     copies >= 1,
-    left + copies * window_side <= 1 << 49,
-    top <= 1 << 49
+    left + copies * window_side <= max_position,
+    top <= max_position
   proved require every y in 0..64 {
     if has_bit(flagged_rows, y) {
       any k in 0..window_side { has_bit(slab[k], y) }

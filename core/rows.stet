@@ -1,5 +1,7 @@
 // Sets of a band's rows, with a bit for each row.
 
+import ./image
+
 pub type Row = Int where 0 <= it < 64
 
 // Whether every row in the set comes before this one.
@@ -10,9 +12,9 @@ pub spec fn are_above(set: u64, end: Int) -> Bool {
 }
 
 pub proof fn are_below_a_power(set: u64) {
-  require are_above(set, 57)
+  require are_above(set, image.max_band_rows)
 
-  claim set < 1 << 57
+  claim set < 1 << image.max_band_rows
 }
 
 pub inline fn only(row: Row) -> u64 {

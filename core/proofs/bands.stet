@@ -219,7 +219,7 @@ proof fn more_columns(
   left: Int,
   right: Int,
 ) {
-  require 0 <= start, right <= 1 << 50, now.keep(earlier)
+  require now.keep(earlier)
   require covers_columns(earlier, verdicts, band, start, left),
     covers_columns(now, verdicts, band, left, right)
 
@@ -265,7 +265,7 @@ proof fn flagged_unless_excusable(pair: Pair, cutoff: Cutoff, tolerance: Int, le
 proof fn sides_fit(picture: Image) {
   require picture.width > 0, picture.height > 0
 
-  claim picture.width <= 1 << 48 and picture.height <= 1 << 48
+  claim picture.width <= image.max_pixels and picture.height <= image.max_pixels
 }
 
 proof fn one_more_copy(plan: Plan, place: Place, other: Place, cutoff: Cutoff, copies: Int) {

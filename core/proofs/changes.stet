@@ -56,7 +56,7 @@ proof fn strip_is_marked(changes: Changes, strip: Size) {
   }
 
   (pair, height) = (place.pair, place.rows + place.pair.window_height() - 1)
-  prove every x in place.left..min(place.left + 23, pair.before.width) {
+  prove every x in place.left..min(place.left + model.strip_columns, pair.before.width) {
     is_marked(pair, x, place.top, height, changed, fresh)
   } by {
     word = x / word_size
@@ -64,7 +64,7 @@ proof fn strip_is_marked(changes: Changes, strip: Size) {
   }
 
   prove every y in 0..place.rows + 7 {
-    every x in 0..23 {
+    every x in 0..model.strip_columns {
       (has_bit(changed, y) or not pair.is_changed(place.left + x, place.top + y))
         and (has_bit(fresh, y)
           or y == 0

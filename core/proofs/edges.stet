@@ -103,7 +103,7 @@ proof fn strays_are_marked(
 }
 
 proof fn rows_find_strays(strays: u64, place: Place, k: Int, y: Int, tolerance: Int) {
-  require 0 <= y < 57, place.pair.window_height() >= 1
+  require 0 <= y < image.max_band_rows, place.pair.window_height() >= 1
   require every row in y..y + 8 {
     has_bit(strays, row)
       == (row < y + place.pair.window_height() and has_stray(place, k, row, tolerance))

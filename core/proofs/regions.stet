@@ -17,7 +17,10 @@ proof fn all_runs(flagged_rows: u64) {
 }
 
 proof fn next_run(covered: u64, flagged_rows: u64, count: Int) {
-  require covered != 0, flagged_rows < 1 << 57, count >= 0, are_runs(covered, flagged_rows, count)
+  require covered != 0,
+    flagged_rows < 1 << image.max_band_rows,
+    count >= 0,
+    are_runs(covered, flagged_rows, count)
 
   spec run = rows.first_run(covered)
   spec rest = covered ^ run
@@ -29,12 +32,14 @@ proof fn next_run(covered: u64, flagged_rows: u64, count: Int) {
 }
 
 proof fn run_bits(covered: u64, flagged_rows: u64) {
-  require covered != 0, flagged_rows < 1 << 57, covered == rows.spread_down(flagged_rows & covered)
+  require covered != 0,
+    flagged_rows < 1 << image.max_band_rows,
+    covered == rows.spread_down(flagged_rows & covered)
 
   spec run = rows.first_run(covered)
   spec rest = covered ^ run
 
-  claim covered.trailing_zeros() < 57 by bits
+  claim covered.trailing_zeros() < image.max_band_rows by bits
   claim flagged_rows & run != 0 by bits
   claim rest < covered by bits
   claim rest == rows.spread_down(flagged_rows & rest) by bits
