@@ -10,7 +10,7 @@ Add it to your project with `stet add PATH/TO/THIS/FOLDER charts/chartdiff`. Tha
 since it proves that `compare` can't panic. Then, in a test file:
 
 ```stet
-import charts/chartdiff { Image }
+import charts/chartdiff { Image, Rect }
 
 // Your own renderer goes here: one gray byte for each pixel, row by row from the top.
 fn render(dot_level: u8) -> Image {
@@ -61,8 +61,6 @@ Two optional settings excuse harmless differences, alone or together. This test 
 and allows for antialiased edges that have moved a little:
 
 ```stet
-import charts/chartdiff { Rect }
-
 test "the chart looks as it did" {
   stamp = Rect { left: 150, top: 5, width: 40, height: 10 }
   comparison = chartdiff.compare(render(255), render(250), ignored: [stamp], edge_tolerance: 50)
