@@ -336,6 +336,7 @@ pub proof fn more_tolerance_flags_nothing_new(
     }
   }
 
+  // Each of the two tests fails just when it has a flagged window.
   changed_means_flagged(pair, threshold, ignored, lower, panel)
   changed_means_flagged(pair, threshold, ignored, higher, panel)
 }

@@ -75,7 +75,6 @@ simd fn score_strips(
 
   claim result.is_right(verdicts, band)
 
-  proof sides_fit(before)
   grid = Grid.new(before.width, before.height)
   changed = Changes.new(before, after, band)
   var scorer = Scorer {}, progress = Progress.new(band), number = 0
@@ -153,7 +152,6 @@ inline fn Progress.add_strips(
 
   claim @is_right(verdicts, band, number + copies)
 
-  proof sides_fit(before)
   spec earlier = @flagged.groups
   left = number * lanes
   is_whole = left + lanes <= Grid.new(before.width, before.height).across
@@ -162,7 +160,6 @@ inline fn Progress.add_strips(
     // the scorer's own totals are the strip's, which saves a second pass over its rows.
     for k in 0..lanes { @shortfalls[k] += F64(scorer.shortfalls[k]) * F64(copies) }
     proof faint_strip_is_not_low(scorer, plan, place, cutoff)
-    proof nothing_to_cover(earlier, pair, band, left, cutoff, tolerance, copies)
   } else {
     tally = scorer.tally(plan, cutoff, proof_only(place))
     for k in 0..lanes { @shortfalls[k] += tally.shortfalls[k] * F64(copies) }

@@ -145,7 +145,6 @@ pub fn in_all_windows(
     spec earlier = found.groups
     if take band is some(scored) {
       shortfall += scored.shortfall
-      proof mul_monotonic(number + 1, before.height, before.width)
       excused_count += scored.excused_count
       found.add_band(take scored.flagged)
     }
@@ -153,10 +152,6 @@ pub fn in_all_windows(
     proof bands.one_more_band(found.groups, earlier, verdicts, grid.band(number), all_bands[number])
   }
 
-  proof unfold bands.covers_rows(found.groups, verdicts, grid.band_count() * image.max_band_rows)
-  proof unfold found.groups.are_tight(verdicts)
-  proof mul_monotonic(grid.across, before.width, grid.down)
-  proof mul_monotonic(grid.down, before.height, before.width)
   Findings {
     are_identical: false,
     mean_score: mean_score(shortfall, grid.across * grid.down),

@@ -112,10 +112,7 @@ simd fn Scorer.flag_or_excuse(
   claim covers_columns(flagged.groups, verdicts, flagged.band, left, left + copies * lanes)
   claim result <= max_strip_windows * copies
 
-  proof sides_fit(before)
   low_rows = tally.low_rows()
-  proof unfold tally.is_right(place, cutoff)
-  prove rows.are_above(low_rows, place.rows)
   if low_rows == 0 {
     proof nothing_to_cover(flagged.groups, pair, flagged.band, left, cutoff, tolerance, copies)
     return 0
@@ -124,8 +121,6 @@ simd fn Scorer.flag_or_excuse(
   (band, first, last) = (flagged.band, rows.first(low_rows), rows.last(low_rows))
   var excused_count = 0, inexcusable: edges.Columns = [0; lanes]
   for i in 0..2 * copies {
-    invariant flagged.band == band and last_slab.is_of(flagged.groups)
-    invariant flagged.groups.keep(old flagged.groups) and flagged.groups.are_tight(verdicts)
     invariant covers_columns(flagged.groups, verdicts, band, left, left + i * window_side)
     invariant 0 <= excused_count <= 64 * window_side * i
     invariant i % 2 == 0
@@ -137,7 +132,6 @@ simd fn Scorer.flag_or_excuse(
         tolerance,
       )
 
-    spec earlier = flagged.groups
     (half, slab_left) = (i % 2, left + i * window_side)
     if half == 0 {
       inexcusable = edges.inexcusable(before, after, band, slab_left, first, last, tolerance)
@@ -157,23 +151,12 @@ simd fn Scorer.flag_or_excuse(
       flagged_unless_excusable(pair, cutoff, tolerance, slab_left + k, band.top + y)
     }
 
-    prove regions.are_flagged(slab, slab_left, 1, band.top, verdicts)
     flagged.add_slab(
       edit last_slab,
       slab_left,
       slab,
       1,
       set => @lowest_unexcused(slab, half, set, plan),
-    )
-
-    proof more_columns(
-      flagged.groups,
-      earlier,
-      verdicts,
-      band,
-      left,
-      slab_left,
-      slab_left + window_side,
     )
   }
 

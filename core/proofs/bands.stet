@@ -245,14 +245,6 @@ proof fn nothing_to_cover(
   claim covers_columns(forest, cutoff.verdicts(pair, tolerance), band, left, left + copies * lanes)
 
   unfold are_copies(place, cutoff, copies)
-  prove every x in left..left + copies * lanes {
-    every y in band.top..band.top + band.rows {
-      not cutoff.verdicts(pair, tolerance).is_flagged(x, y)
-    }
-  } by {
-    prove not is_low(place, cutoff, x - left, y - band.top)
-    flagged_unless_excusable(pair, cutoff, tolerance, x, y)
-  }
 }
 
 proof fn flagged_unless_excusable(pair: Pair, cutoff: Cutoff, tolerance: Int, left: Int, top: Int) {
@@ -260,12 +252,6 @@ proof fn flagged_unless_excusable(pair: Pair, cutoff: Cutoff, tolerance: Int, le
 
   claim cutoff.verdicts(pair, tolerance).is_flagged(left, top)
     == (cutoff.verdicts(pair, 0).is_flagged(left, top) and not is_excusable)
-}
-
-proof fn sides_fit(picture: Image) {
-  require picture.width > 0, picture.height > 0
-
-  claim picture.width <= image.max_pixels and picture.height <= image.max_pixels
 }
 
 proof fn one_more_copy(plan: Plan, place: Place, other: Place, cutoff: Cutoff, copies: Int) {
